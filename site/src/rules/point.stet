@@ -1,0 +1,51 @@
+// The geometry that the rules use. It's all in whole numbers, so no verdict depends on rounding.
+
+// A Point counts in tenths of the units that the map is drawn in.
+pub const fineness = 10
+pub const map_width = 960
+pub const map_height = 600
+
+pub type Across = Int where 0 <= it <= map_width * fineness
+pub type Down = Int where 0 <= it <= map_height * fineness
+pub data Point { x: Across, y: Down }
+
+// The point at a position that's given in map units.
+pub fn spot(x: Int, y: Int) -> Point { Point { x: x * fineness, y: y * fineness } }
+
+pub fn Point.squared_distance(self, other: Point) -> Int {
+  (@x - other.x) * (@x - other.x) + (@y - other.y) * (@y - other.y)
+}
+
+// The distance is in map units.
+pub fn Point.is_within(self, distance: Int, other: Point) -> Bool {
+  @squared_distance(other) <= distance * distance * fineness * fineness
+}
+
+// The dot product of the two legs of a journey, which is positive if the second carries on forward.
+fn forward(from: Point, via: Point, to: Point) -> Int {
+  (via.x - from.x) * (to.x - via.x) + (via.y - from.y) * (to.y - via.y)
+}
+
+// The cross product of the two legs, whose sign says which way the journey turns.
+fn sideways(from: Point, via: Point, to: Point) -> Int {
+  (via.x - from.x) * (to.y - via.y) - (via.y - from.y) * (to.x - via.x)
+}
+
+// Whether a journey turns by at most 30° at `via`. The tangent of 30°, squared, is a third.
+pub fn is_gentle(from: Point, via: Point, to: Point) -> Bool {
+  ahead = forward(from, via, to)
+  aside = sideways(from, via, to)
+  ahead > 0 and 3 * aside * aside <= ahead * ahead
+}
+
+// Whether the rail from a to b crosses the one from c to d. Touching counts, so that a line can't
+// slip through another at a joint.
+pub fn rails_cross(a: Point, b: Point, c: Point, d: Point) -> Bool {
+  straddles(a, b, c, d) and straddles(c, d, a, b)
+}
+
+// Whether the rail from c to d reaches across the endless line through a and b.
+fn straddles(a: Point, b: Point, c: Point, d: Point) -> Bool {
+  (first, second) = (sideways(a, b, c), sideways(a, b, d))
+  first != second and min(first, second) <= 0 <= max(first, second)
+}

@@ -1,0 +1,58 @@
+// Track is a web of short straight rails. A curve is many rails, each turned a little from the
+// last.
+import ./joint { BadJoin, Joint, joined }
+import ./point { Point, is_gentle }
+
+pub type Track {
+  pub readonly joints: Map<Point, Joint>,
+  // Where the forks are, in the order that they were made.
+  pub readonly forks: List<Point>,
+}
+  // No track is ever joined at too sharp an angle.
+  claim every at, joint in @joints { joint.is_smooth(at) }
+  // Each rail is known at both of its ends.
+  claim every a: Point, b: Point { links(@joints, a, b) == links(@joints, b, a) }
+  // Each fork is listed, and only once.
+  claim every at: Point { @forks.has(at) == (@joints.get(at) is some(:fork(_, _, _))) }
+  claim every later in 0..@forks.size {
+    every earlier in 0..later { @forks[earlier] != @forks[later] }
+  }
+
+fn links(joints: Map<Point, Joint>, from: Point, to: Point) -> Bool {
+  joints.get(from) is some(joint) and joint.leads_to(to)
+}
+
+pub fn Track.new() -> Track { Track { joints: Map(), forks: [] } }
+
+pub fn Track.has_rail(self, from: Point, to: Point) -> Bool { links(@joints, from, to) }
+
+pub fn Track.is_buffer(self, at: Point) -> Bool { @joints.get(at) is some(:buffer(_)) }
+
+// Whether a new rail may leave `at` for `to`: it's the first one there, or it carries on gently
+// from another at a joint that has room for it.
+spec fn Track.welcomes(self, at: Point, to: Point) -> Bool {
+  not @joints.has(at)
+    or (not @forks.has(at)
+      and not @has_rail(at, to)
+      and any from: Point { @has_rail(at, from) and is_gentle(from, at, to) })
+}
+
+pub fn Track.add_rail(edit self, a: Point, b: Point) {
+  claim succeeds == (a != b and (old self).welcomes(a, b) and (old self).welcomes(b, a))
+  claim if fails { identical(self, old self) } else { @has_rail(a, b) }
+
+  if a == b { fail BadJoin.taken(a) }
+  at_a = joined(@joints.get(a), a, b)
+  at_b = joined(@joints.get(b), b, a)
+  if at_a is :fork(_, _, _) { @forks.push(a) }
+  if at_b is :fork(_, _, _) { @forks.push(b) }
+  @joints[a] = at_a
+  @joints[b] = at_b
+}
+
+// This track with a rail between each point of the line and the next.
+pub fn Track.with_line(self, line: [Point]) -> Track {
+  var track = self
+  for i in 1..line.size { track.add_rail(line[i - 1], line[i]) }
+  track
+}
