@@ -38,6 +38,13 @@ pub fn is_gentle(from: Point, via: Point, to: Point) -> Bool {
   ahead > 0 and 3 * aside * aside <= ahead * ahead
 }
 
+pub proof fn gentle_both_ways(from: Point, via: Point, to: Point) {
+  claim is_gentle(from, via, to) == is_gentle(to, via, from)
+
+  prove forward(from, via, to) == forward(to, via, from)
+  prove sideways(from, via, to) == -sideways(to, via, from)
+}
+
 // Whether the rail from a to b crosses the one from c to d. Touching counts, so that a line can't
 // slip through another at a joint.
 pub fn rails_cross(a: Point, b: Point, c: Point, d: Point) -> Bool {

@@ -1,0 +1,68 @@
+// A whole trip, from the release until the shed or the first repeat.
+import ./caboose { State, roll }
+import ./point { Point }
+import ./track { Track }
+
+// An endless trip's last state is the same as the one at step `since`.
+pub type Ending = shed | endless(since: Size)
+
+pub data Trip { states: List<State>, ending: Ending } where states.size > 0
+
+pub fn Trip.last_step(self) -> Int { @states.size - 1 }
+
+// Whether the states are those of a caboose that rolls on from `start`, and doesn't pass the shed.
+spec fn is_run(states: [State], track: Track, start: State, shed: Point) -> Bool {
+  states.first() == start and every step in 0..states.size - 1 {
+    states[step].at != shed
+      and states[step].is_on(track)
+      and states[step + 1] == roll(track, states[step])
+  }
+}
+
+pub fn travel(track: Track, start: State, shed: Point) -> Trip {
+  require start.is_on(track)
+
+  claim is_run(result.states, track, start, shed)
+  claim (result.ending == :shed) == (result.states[result.last_step()].at == shed)
+
+  // A trip is called endless only when position, direction and every switch setting repeat.
+  claim if result.ending is :endless(since) {
+    since < result.last_step() and result.states[since] == result.states[result.last_step()]
+  }
+
+  // It's called at the first repeat, and no later.
+  claim every later in 0..result.last_step() {
+    every earlier in 0..later { result.states[earlier] != result.states[later] }
+  }
+
+  var states = List<State>(), seen = Map<State, Size>(), now = start
+  loop {
+    invariant now.is_on(track) and is_run(states + [now], track, start, shed)
+    invariant every state, step in seen { step < states.size and states[step] == state }
+    invariant every step in 0..states.size { seen.get(states[step]) == step }
+
+    states.push(now)
+    if now.at == shed { return Trip { states, ending: :shed } }
+    if seen.get(now) is some(since) { return Trip { states, ending: :endless(since) } }
+    seen[now] = states.size - 1
+    now = roll(track, now)
+  }
+}
+
+// Where a caboose that nobody stops would be after so many rails.
+spec fn after(steps: Int, track: Track, start: State) -> State {
+  require start.is_on(track)
+  claim result.is_on(track)
+
+  if steps <= 0 { start } else { roll(track, after(steps - 1, track, start)) }
+}
+
+// Nobody is robbed of a tour: a trip that's called endless wouldn't reach the shed however long
+// they waited.
+pub proof fn endless_is_forever(track: Track, start: State, shed: Point, steps: Size) {
+  require start.is_on(track) and travel(track, start, shed).ending != :shed
+  claim after(steps, track, start).at != shed
+  claim travel(track, start, shed).states.has(after(steps, track, start))
+
+  if steps > 0 { endless_is_forever(track, start, shed, steps - 1) }
+}
