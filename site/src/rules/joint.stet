@@ -14,6 +14,14 @@ pub fn Joint.leads_to(self, other: Point) -> Bool {
   }
 }
 
+pub fn Joint.neighbors(self) -> List<Point> {
+  match self {
+    :buffer(only) => [only]
+    :plain(a, b) => [a, b]
+    :fork(trunk, main, side) => [trunk, main, side]
+  }
+}
+
 pub fn Joint.has_branch(self, other: Point) -> Bool {
   self is :fork(_, main, side) and (other == main or other == side)
 }

@@ -28,6 +28,20 @@ pub fn Track.has_rail(self, from: Point, to: Point) -> Bool { links(@joints, fro
 
 pub fn Track.is_buffer(self, at: Point) -> Bool { @joints.get(at) is some(:buffer(_)) }
 
+pub fn Track.neighbors(self, at: Point) -> List<Point> { @joints.get(at)?.neighbors() else [] }
+
+// The joints that are at most so many rails from `at`, nearest first.
+pub fn Track.around(self, at: Point, rails: Int) -> List<Point> {
+  var found: List<Point> = [at]
+  for _ in 0..rails {
+    for next in found.flat_map(joint => @neighbors(joint)) {
+      if not found.has(next) { found.push(next) }
+    }
+  }
+
+  found
+}
+
 // Whether a new rail may leave `at` for `to`: it's the first one there, or it carries on gently
 // from another at a joint that has room for it.
 spec fn Track.welcomes(self, at: Point, to: Point) -> Bool {

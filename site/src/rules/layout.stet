@@ -1,0 +1,87 @@
+// The lines that have been laid on a map, and the reasons for refusing another.
+import ./bridges { Bridge, bridges_for }
+import ./land { Land }
+import ./point { Point }
+import ./track { Track }
+
+// A line may come within a track's width of another to cross it or join it, but may not stay there.
+const track_width = 13
+const most_joints_alongside = 10
+
+pub data Allowance { forks: Size, bridges: Size }
+
+pub type Reason = too_sharp | crowded | blocked | ends_in_water | on_bridge | no_fork | no_bridge
+pub data Refusal { reason: Reason, at: Point }
+
+pub type Layout {
+  pub readonly allowance: Allowance,
+  pub readonly lines: List<List<Point>>,
+  pub readonly track: Track,
+  pub readonly bridges: List<Bridge>,
+}
+  claim @track.forks.size <= @allowance.forks
+  claim @bridges.size <= @allowance.bridges
+
+pub fn Layout.new(allowance: Allowance) -> Layout {
+  Layout { allowance, lines: [], track: Track(), bridges: [] }
+}
+
+pub fn Layout.forks_left(self) -> Size { @allowance.forks - @track.forks.size }
+
+pub fn Layout.bridges_left(self) -> Size { @allowance.bridges - @bridges.size }
+
+pub fn Layout.is_on_bridge(self, point: Point) -> Bool {
+  @bridges.any(bridge => bridge.holds_up(point))
+}
+
+pub fn Layout.lay(edit self, line: [Point], land: Land) {
+  // A line that's refused costs nothing, and leaves nothing behind.
+  claim if fails { identical(self, old self) }
+  claim @allowance == old @allowance
+
+  @check_ground(line, land)
+  track = @track.with_line(line) catch error {
+    match error {
+      :too_sharp(at) => fail Refusal { reason: :too_sharp, at }
+      :taken(at) => fail Refusal { reason: :crowded, at }
+    }
+  }
+
+  refuse_any(crowded_point(line, @lines), :crowded)
+  refuse_any(track.forks.get(@allowance.forks), :no_fork)
+  bridges = @bridges + bridges_for(line, @lines, track, land)
+  if bridges.get(@allowance.bridges) is some(extra) {
+    fail Refusal { reason: :no_bridge, at: extra.deck[extra.deck.size / 2] }
+  }
+
+  @lines.push(line)
+  @track = track
+  @bridges = bridges
+}
+
+fn Layout.check_ground(self, line: [Point], land: Land) {
+  ends = line.first_items(1) + line.last_items(1)
+  refuse_any(line.first_where(point => land.is_blocked(point)), :blocked)
+  refuse_any(ends.first_where(end => @is_on_bridge(end)), :on_bridge)
+  refuse_any(ends.first_where(end => land.is_wet(end)), :ends_in_water)
+}
+
+fn refuse_any(culprit: Point?, reason: Reason) {
+  if culprit is some(at) { fail Refusal { reason, at } }
+}
+
+// Where the line has run on top of other track, or of itself, for too long.
+fn crowded_point(line: [Point], earlier: [List<Point>]) -> Point? {
+  var alongside = 0
+  for i, point in line {
+    is_close = touches(line[..max(i - 3, 0)], point) or earlier.any(other => touches(other, point))
+    alongside = if is_close { alongside + 1 } else { 0 }
+    if alongside > most_joints_alongside { return point }
+  }
+
+  none
+}
+
+fn touches(line: [Point], point: Point) -> Bool {
+  line.any(other => other.is_within(track_width, point))
+}

@@ -1,0 +1,62 @@
+import ./curve
+import ./land { Circle }
+import ./point { spot }
+import ./vector { positions }
+
+// A square lake with a square island in it, and a rock.
+const country = Land {
+  shores: [
+    positions("400,100 700,100 700,400 400,400"),
+    positions("500,200 600,200 600,300 500,300"),
+  ],
+  obstacles: [Circle { center: spot(200, 500), radius: 30 }],
+}
+
+fn line(pegs: Str) -> List<Point> {
+  curve.evenly_spaced(curve.through(positions(pegs)), 10.0).map(position => position.point())
+}
+
+fn laid(lines: [Str], forks: Size = 9, bridges: Size = 9) -> Layout {
+  var layout = Layout(Allowance { forks, bridges })
+  for pegs in lines { layout.lay(line(pegs), country) }
+  layout
+}
+
+test "each stretch of water takes one bridge, however long it is" {
+  expect laid(["305,50 795,50"]).bridges_left() == 9
+  expect laid(["305,150 795,150"]).bridges == [Bridge { deck: line("395,150 705,150") }]
+  expect laid(["305,250 555,250"]).bridges_left() == 8
+  expect laid(["305,250 795,250"]).bridges_left() == 7
+}
+
+test "crossing track takes a bridge, even at a joint or over the line itself" {
+  crossed = laid(["100,100 300,100", "200,55 200,155"])
+  expect crossed.bridges == [Bridge { deck: [spot(200, 95), spot(200, 105)] }]
+  expect laid(["50,300 200,250 250,150 200,100 150,150 200,250 350,300"]).bridges.size == 1
+}
+
+test "a fork takes one from the allowance, and needs no bridge" {
+  forked = laid(["100,100 300,100", "200,100 300,150"], forks: 1, bridges: 0)
+  expect forked.forks_left() == 0 and forked.track.forks == [spot(200, 100)]
+}
+
+test "one fork or bridge too many is refused" {
+  expect laid(["100,100 300,100", "200,100 300,150"], forks: 0) fails Refusal {
+    reason: :no_fork,
+    at: spot(200, 100),
+  }
+
+  expect laid(["305,250 795,250"], bridges: 1) fails Refusal {
+    reason: :no_bridge,
+    at: spot(655, 250),
+  }
+}
+
+test "a line is refused for what's wrong with it" {
+  expect laid(["100,100 300,100", "200,100 250,200"]) fails Refusal { reason: :too_sharp, .. }
+  expect laid(["100,100 300,100", "100,105 300,105"]) fails Refusal { reason: :crowded, .. }
+  expect laid(["100,500 300,500"]) fails Refusal { reason: :blocked, .. }
+  expect laid(["300,150 450,150"]) fails Refusal { reason: :ends_in_water, .. }
+  expect laid(["450,150 300,150"]) fails Refusal { reason: :ends_in_water, .. }
+  expect laid(["305,150 795,150", "605,150 795,90"]) fails Refusal { reason: :on_bridge, .. }
+}
