@@ -1,0 +1,65 @@
+// What a trip comes to: its strip of postcards, and whether it was a full tour.
+import ./caboose { State }
+import ./trip { Trip }
+import ./village { Stop, Village }
+import ./point
+
+pub data Postcard { village: Village, step: Size }
+
+fn village_at(point: point.Point, stops: [Stop]) -> Village? {
+  claim (result is none) == every stop in stops { not stop.covers(point) }
+  claim result is none or any stop in stops { stop.covers(point) and stop.village == result }
+
+  stops.first_where(stop => stop.covers(point))?.village
+}
+
+// Whether a card has been sent by this step, and the latest one is from this village.
+spec fn is_latest(strip: [Postcard], village: Village, step: Int) -> Bool {
+  strip.size > 0 and strip[0].step <= step and every i in 0..strip.size {
+    if strip[i].step <= step and (i + 1 == strip.size or step < strip[i + 1].step) {
+      strip[i].village == village
+    }
+  }
+}
+
+spec fn has_every_visit(strip: [Postcard], states: [State], stops: [Stop]) -> Bool {
+  every step in 0..states.size {
+    if village_at(states[step].at, stops) is some(village) { is_latest(strip, village, step) }
+  }
+}
+
+// A village sends a card at each visit, unless it sent the last one too.
+pub fn postcards(states: [State], stops: [Stop]) -> List<Postcard> {
+  claim every card in result {
+    card.step < states.size and village_at(states[card.step].at, stops) == card.village
+  }
+
+  claim has_every_visit(result, states, stops)
+  claim every i in 1..result.size {
+    result[i - 1].step < result[i].step and result[i - 1].village != result[i].village
+  }
+
+  var strip = List<Postcard>()
+  for step, state in states {
+    invariant has_every_visit(strip, states[..step], stops)
+    invariant every card in strip { card.step < step }
+
+    village = village_at(state.at, stops) else continue
+    if strip.last()?.village != village { strip.push(Postcard { village, step }) }
+  }
+
+  strip
+}
+
+pub fn missed(states: [State], stops: [Stop]) -> List<Stop> {
+  stops.filter(stop => not states.any(state => stop.covers(state.at)))
+}
+
+pub fn is_full_tour(trip: Trip, stops: [Stop]) -> Bool {
+  claim result
+    == (trip.ending == :shed and every stop in stops {
+      any state in trip.states { stop.covers(state.at) }
+    })
+
+  trip.ending == :shed and missed(trip.states, stops).is_empty()
+}

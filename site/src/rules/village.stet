@@ -1,0 +1,18 @@
+import ./point { Point }
+
+// The caboose visits a village when it comes this close to the middle.
+pub const village_radius = 42
+
+pub table Village | title: Str   | color: Literal {
+  millbrook       | "Millbrook"  | "#b9770e"
+  gull_point      | "Gull Point" | "#2471a3"
+  st_agnes        | "St Agnes"   | "#7d4fa3"
+  high_keep       | "High Keep"  | "#566573"
+  pippin          | "Pippin"     | "#3c8031"
+  merry_end       | "Merry End"  | "#c2407a"
+}
+
+// A village's place on one map.
+pub data Stop { village: Village, at: Point }
+
+pub fn Stop.covers(self, point: Point) -> Bool { point.is_within(village_radius, @at) }
