@@ -9,6 +9,8 @@ const fork_length = 4
 // An unbroken stretch of raised rails. Its first and last points are on the ground.
 pub data Bridge { deck: List<Point> }
 
+pub fn Bridge.middle(self) -> Point { @deck[@deck.size / 2] }
+
 pub fn Bridge.holds_up(self, point: Point) -> Bool {
   @deck.has(point) and @deck.first() != point and @deck.last() != point
 }

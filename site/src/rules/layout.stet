@@ -8,9 +8,21 @@ import ./track { Track }
 const track_width = 13
 const most_joints_alongside = 10
 
+// A bridge has at most this many rails, so a wide lake has to be crossed from island to island.
+const longest_bridge = 13
+
 pub data Allowance { forks: Size, bridges: Size }
 
-pub type Reason = too_sharp | crowded | blocked | ends_in_water | on_bridge | no_fork | no_bridge
+pub type Reason =
+  | too_sharp
+  | crowded
+  | blocked
+  | ends_in_water
+  | on_bridge
+  | too_wide
+  | no_fork
+  | no_bridge
+
 pub data Refusal { reason: Reason, at: Point }
 
 pub type Layout {
@@ -50,9 +62,8 @@ pub fn Layout.lay(edit self, line: [Point], land: Land) {
   refuse_any(crowded_point(line, @lines), :crowded)
   refuse_any(track.forks.get(@allowance.forks), :no_fork)
   bridges = @bridges + bridges_for(line, @lines, track, land)
-  if bridges.get(@allowance.bridges) is some(extra) {
-    fail Refusal { reason: :no_bridge, at: extra.deck[extra.deck.size / 2] }
-  }
+  refuse_any(bridges.get(@allowance.bridges)?.middle(), :no_bridge)
+  refuse_any(bridges.first_where(it => it.deck.size - 1 > longest_bridge)?.middle(), :too_wide)
 
   @lines.push(line)
   @track = track

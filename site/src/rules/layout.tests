@@ -22,9 +22,9 @@ fn laid(lines: [Str], forks: Size = 9, bridges: Size = 9) -> Layout {
   layout
 }
 
-test "each stretch of water takes one bridge, however long it is" {
+test "each stretch of water takes one bridge" {
   expect laid(["305,50 795,50"]).bridges_left() == 9
-  expect laid(["305,150 795,150"]).bridges == [Bridge { deck: line("395,150 705,150") }]
+  expect laid(["305,250 555,250"]).bridges == [Bridge { deck: line("395,250 505,250") }]
   expect laid(["305,250 555,250"]).bridges_left() == 8
   expect laid(["305,250 795,250"]).bridges_left() == 7
 }
@@ -58,5 +58,6 @@ test "a line is refused for what's wrong with it" {
   expect laid(["100,500 300,500"]) fails Refusal { reason: :blocked, .. }
   expect laid(["300,150 450,150"]) fails Refusal { reason: :ends_in_water, .. }
   expect laid(["450,150 300,150"]) fails Refusal { reason: :ends_in_water, .. }
-  expect laid(["305,150 795,150", "605,150 795,90"]) fails Refusal { reason: :on_bridge, .. }
+  expect laid(["305,150 795,150"]) fails Refusal { reason: :too_wide, .. }
+  expect laid(["305,250 555,250", "455,250 555,220"]) fails Refusal { reason: :on_bridge, .. }
 }

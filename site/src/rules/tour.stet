@@ -2,11 +2,11 @@
 import ./caboose { State }
 import ./trip { Trip }
 import ./village { Stop, Village }
-import ./point
+import ./point { Point }
 
 pub data Postcard { village: Village, step: Size }
 
-fn village_at(point: point.Point, stops: [Stop]) -> Village? {
+fn village_at(point: Point, stops: [Stop]) -> Village? {
   claim (result is none) == every stop in stops { not stop.covers(point) }
   claim result is none or any stop in stops { stop.covers(point) and stop.village == result }
 
