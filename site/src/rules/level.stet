@@ -1,0 +1,79 @@
+// A map to play on, and what comes of a player's plan for it.
+import ./caboose { State }
+import ./curve
+import ./land { Circle, Land }
+import ./layout { Allowance, Layout }
+import ./point { Point }
+import ./sketch { rail_length }
+import ./trip { Trip, travel }
+import ./vector { Vector, positions }
+import ./village { Stop }
+
+// The yard or the shed. Each has a stub of track, of which only the outer end can be joined.
+pub data Terminus { at: Point, heading: F64 }
+
+fn Terminus.stub(self) -> List<Point> {
+  rail = Vector.facing(@heading) * rail_length
+  List.filled_by(6, i => (Vector.at(@at) + rail * F64(i)).point())
+}
+
+fn Terminus.grounds(self) -> Circle { Circle { center: @at, radius: 28 } }
+
+// The track that's `given` is written as pegs for a stroke to pass through, as is the `hint`.
+pub data Level {
+  title: Text,
+  brief: Text,
+  yard: Terminus,
+  shed: Terminus,
+  stops: List<Stop>,
+  shores: List<List<Vector>>,
+  crags: List<Circle> = [],
+  given: List<Text> = [],
+  allowance: Allowance,
+  hint: List<Text>,
+}
+
+// All that a player decides: the lines to lay, and which forks start out set to their side branch.
+pub data Plan { lines: List<List<Point>> = [], thrown: List<Point> = [] }
+
+pub fn stroke(pegs: Str) -> List<Vector> { curve.through(positions(pegs)) }
+
+pub fn Level.land(self) -> Land {
+  Land { shores: @shores, obstacles: @crags + [@yard.grounds(), @shed.grounds()] }
+}
+
+pub fn Level.fit(self, pegs: Str, layout: Layout) -> List<Point> {
+  sketch.fit(stroke(pegs), layout, @land(), 20.0)
+}
+
+fn Level.bare_layout(self) -> Layout {
+  var layout = Layout(@allowance)
+  layout.lay(@yard.stub(), Land {})
+  layout.lay(@shed.stub(), Land {})
+  for pegs in @given { layout.lay(@fit(pegs, layout), @land()) }
+  layout
+}
+
+// A line that's refused is left out, so not even a plan that was edited by hand can break a rule.
+pub fn Level.build(self, plan: Plan) -> Layout {
+  var layout = @bare_layout() catch _ { panic("a level's own track keeps the rules") }
+  land = @land()
+  for line in plan.lines {
+    layout.lay(line, land) catch _ { continue }
+  }
+
+  layout
+}
+
+pub fn Level.start(self, layout: Layout, plan: Plan) -> State {
+  stub = @yard.stub()
+  State {
+    from: stub[1],
+    at: stub[2],
+    switches: layout.track.forks.map(fork => if plan.thrown.has(fork) { :side } else { :main }),
+  }
+}
+
+pub fn Level.release(self, layout: Layout, plan: Plan) -> Trip {
+  travel(layout.track, @start(layout, plan), @shed.at)
+}
