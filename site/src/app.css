@@ -1,0 +1,42 @@
+.page { min-height: 100dvh; background: var(--paper); color: var(--ink) }
+
+header {
+  display: flex;
+  flex-wrap: wrap;
+  align-items: center;
+  justify-content: space-between;
+  gap: 0.4rem 2rem;
+  padding: 0.5rem max(1rem, (100% - var(--table-width)) / 2 + 1rem);
+  background: var(--pine);
+  color: var(--cream);
+}
+
+h1 { margin: 0; font-size: 1.45rem; color: inherit }
+h1 em { font-weight: 400; color: var(--brass) }
+
+.table {
+  display: grid;
+  grid-template: "map briefing" auto "map desk" 1fr "strip strip" auto / minmax(0, 1fr) 18.5rem;
+  gap: 0.75rem 1.25rem;
+  max-width: var(--table-width);
+  margin: 0 auto;
+  padding: 0.9rem 1rem 0.5rem;
+}
+
+.briefing { grid-area: briefing }
+.briefing h2 { margin: 0 0 0.2rem; font-size: 1.5rem }
+.briefing p { margin: 0; color: var(--ink) }
+
+.frame {
+  grid-area: map;
+  align-self: start;
+  overflow: hidden;
+  border: 5px solid var(--cream);
+  border-radius: 12px;
+  background: var(--cream);
+  box-shadow: var(--lift);
+}
+
+@media (width < 56rem) {
+  .table { grid-template: "briefing" "map" "strip" "desk" / minmax(0, 1fr); padding-inline: 0.5rem }
+}
