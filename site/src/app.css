@@ -27,6 +27,8 @@ h1 em { font-weight: 400; color: var(--brass) }
 .briefing h2 { margin: 0 0 0.2rem; font-size: 1.5rem }
 .briefing p { margin: 0; color: var(--ink) }
 
+.desk { grid-area: desk; display: flex; flex-direction: column; gap: 0.7rem }
+
 .frame {
   grid-area: map;
   align-self: start;

@@ -1,4 +1,5 @@
 import ./map/board { Board }
+import ./panels/supplies { Supplies }
 import ./state/game
 
 view Page() {
@@ -12,6 +13,9 @@ view Page() {
         <p>{game.level.brief}</p>
       </hgroup>
       <div class="frame"><Board/></div>
+      <div class="desk">
+        <Supplies/>
+      </div>
     </main>
   </div>
 }

@@ -1,1 +1,10 @@
-svg { display: block; width: 100%; user-select: none; -webkit-user-select: none }
+.board { position: relative }
+
+#map {
+  display: block;
+  width: 100%;
+  cursor: crosshair;
+  touch-action: none;
+  user-select: none;
+  -webkit-user-select: none;
+}

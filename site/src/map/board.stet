@@ -1,25 +1,42 @@
 // The whole map, layer by layer.
+import ./input
 import ./rails
+import ./refusal { Complaint, RefusedLine }
 import ./scenery
 import ../rules/point { map_height, map_width }
 import ../state/game
+import ../state/pen
 
 pub view Board() {
-  live joints = game.layout.lines.flatten()
+  <div class="board">
+    <svg
+      id="map"
+      viewBox="0 0 {map_width} {map_height}"
+      role="application"
+      aria-label="Map"
+      on.pointerdown={input.pointer_down(event)}
+      on.pointermove={input.pointer_move(event)}
+      on.pointerup={input.pointer_up(event)}
+      on.pointercancel={input.pointer_cancel(event)}
+    >
+      <Layers/>
+      if pen.reject is some(reject) { <RefusedLine reject={reject}/> }
+    </svg>
+    if pen.reject is some(reject) { <Complaint refusal={reject.refusal}/> }
+  </div>
+}
 
-  <svg id="map" viewBox="0 0 {map_width} {map_height}" role="application" aria-label="Map">
-    <scenery.Ground level={game.level}/>
-    for stop in game.level.stops key stop.village {
-      <scenery.Green stop={stop} is_visited={false}/>
-    }
-    <rails.Lines lines={game.layout.lines}/>
-    <scenery.Woods level={game.level} track={@joints}/>
-    for stop in game.level.stops key stop.village {
-      <scenery.Buildings stop={stop} track={@joints}/>
-    }
-    for i, bridge in game.layout.bridges key i { <rails.Span bridge={bridge}/> }
-    <rails.Buffers track={game.layout.track} shed={game.level.shed.at}/>
-    <rails.Shed shed={game.level.shed}/>
-    for stop in game.level.stops key stop.village { <scenery.Name stop={stop} is_visited={false}/> }
-  </svg>
+view Layers() {
+  live joints = pen.preview.lines.flatten()
+  live stops = game.level.stops
+
+  <scenery.Ground level={game.level}/>
+  for stop in @stops key stop.at { <scenery.Green stop={stop} is_visited={false}/> }
+  <g class="railway"><rails.Lines lines={pen.preview.lines}/></g>
+  <scenery.Woods level={game.level} track={@joints}/>
+  for stop in @stops key stop.at { <scenery.Buildings stop={stop} track={@joints}/> }
+  for i, bridge in pen.preview.bridges key i { <rails.Span bridge={bridge}/> }
+  <rails.Buffers track={pen.preview.track} shed={game.level.shed.at}/>
+  <rails.Shed shed={game.level.shed}/>
+  for stop in @stops key stop.at { <scenery.Name stop={stop} is_visited={false}/> }
 }

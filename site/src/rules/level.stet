@@ -65,6 +65,17 @@ pub fn Level.build(self, plan: Plan) -> Layout {
   layout
 }
 
+// The player's own lines come after the two stubs and the track that's given.
+pub fn Level.drawn_lines(self, layout: Layout) -> List<List<Point>> {
+  layout.lines[2 + @given.size..]
+}
+
+// A map unit is a meter.
+pub fn Level.meters_drawn(self, layout: Layout) -> Int {
+  lengths = @drawn_lines(layout).map(line => curve.length(line.map(point => Vector.at(point))))
+  lengths.sum().round().to_int_clamped()
+}
+
 pub fn Level.start(self, layout: Layout, plan: Plan) -> State {
   stub = @yard.stub()
   State {

@@ -1,0 +1,27 @@
+// Steps that the page tests share.
+import test_tabs { BrowserTab, css }
+import ./rules/curve
+import ./rules/level
+
+pub const map = css("#map")
+
+// A branch that completes the first map.
+pub const branch = "390,468 500,425 590,290 670,175 780,175 850,290 860,460"
+
+// Drags along a curve through the pegs, and keeps the button down.
+pub fn trace_pegs(tab: BrowserTab, pegs: Str) {
+  for i, at in curve.evenly_spaced(level.stroke(pegs), 30.0) {
+    tab.point_at(map, at.x, at.y)
+    if i == 0 { tab.pointer_down() }
+  }
+}
+
+pub fn draw(tab: BrowserTab, pegs: Str) {
+  trace_pegs(tab, pegs)
+  tab.pointer_up()
+}
+
+// The forks left, the bridges left and the length of the track.
+pub fn supplies(tab: BrowserTab) -> List<Text> { tab.texts(css(".supplies dd")) }
+
+pub fn line_count(tab: BrowserTab) -> Int { tab.count(css(".railway .ballast polyline")) }

@@ -1,0 +1,68 @@
+// The stroke that's being drawn, and what would come of it.
+import ./game
+import ../rules/layout { Layout, Refusal }
+import ../rules/point { Point }
+import ../rules/sketch
+import ../rules/vector { Vector }
+
+pub data Reject { line: List<Point>, refusal: Refusal }
+
+type Draft = nothing | fits(line: List<Point>, layout: Layout) | refused(Reject)
+
+// This is empty while the pen is up.
+var stroke: List<Vector> = []
+
+// How far away the stroke snaps to track, in map units.
+var reach = 20.0
+
+var last_reject: Reject? = none
+
+live draft = drafted(sketch.fit(@stroke, game.layout, game.land, @reach))
+
+pub live is_down = not @stroke.is_empty()
+
+// The layout as it would be if the pen were lifted now.
+pub live preview = if @draft is :fits(_, layout) { layout } else { game.layout }
+
+pub live reject = if @draft is :refused(current) { some(current) } else { @last_reject }
+
+fn drafted(line: [Point]) -> Draft {
+  if line.is_empty() { return :nothing }
+  var layout = game.layout
+  layout.lay(line, game.land) catch refusal { return :refused(Reject { line, refusal }) }
+  :fits(line, layout)
+}
+
+pub fn press(at: Vector, snap_within: F64) {
+  @stroke = [at]
+  @reach = snap_within
+  @last_reject = none
+}
+
+pub fn move(to: Vector) {
+  if @is_down { @stroke.push(to) }
+}
+
+pub fn lift() {
+  finished = @draft
+  @stroke = []
+  match finished {
+    :fits(line, _) => game.add_line(line)
+    :refused(refused) => linger(refused)
+    :nothing => return
+  }
+}
+
+pub fn cancel() {
+  @stroke = []
+  @last_reject = none
+}
+
+// A refused line stays for long enough to read why.
+action linger(refused: Reject) {
+  restart if running
+
+  @last_reject = refused
+  await sleep(4s)
+  @last_reject = none
+}

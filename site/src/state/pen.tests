@@ -1,0 +1,63 @@
+import test_tabs { css, open_tab, wait }
+import ../helpers { branch, draw, line_count, map, supplies, trace_pegs }
+import ../rules/vector { positions }
+
+with test_tabs
+
+test "a line is laid where it's drawn, and its length is counted" {
+  tab = open_tab("/")
+  expect supplies(tab) == ["1", "1", "0 m"] and tab.count(css(".buffer")) == 2
+  draw(tab, "500,60 800,60")
+  expect supplies(tab) == ["1", "1", "300 m"] and tab.count(css(".buffer")) == 4
+
+  drawn = positions(tab.attribute(css(".railway .steel polyline:last-child"), "points") else "")
+  expect drawn.size == 26
+  for i, at in drawn { expect at.distance(Vector(500.0 + 12.0 * F64(i), 60)) < 1.0 }
+}
+
+test "a branch spends a fork and a crossing spends a bridge, until there are none" {
+  tab = open_tab("/")
+  draw(tab, branch)
+  draw(tab, "340,80 340,205")
+  expect supplies(tab)[..2] == ["0", "0"] and tab.count(css(".bridge")) == 1
+
+  draw(tab, "100,380 230,380")
+  expect tab.texts(css(".complaint")) == ["You have no bridges left."]
+  draw(tab, "178,300 130,400")
+  expect tab.texts(css(".complaint")) == ["You have no forks left."] and line_count(tab) == 5
+}
+
+test "a square join is refused, costs nothing, and is explained for a while" {
+  tab = open_tab("/")
+  before = supplies(tab)
+  draw(tab, "180,590 180,502")
+  expect tab.is_visible("Too sharp! Bend and join at a gentle slant.")
+  expect supplies(tab) == before and line_count(tab) == 3 and tab.count(css(".refused")) == 1
+  wait(5s)
+  expect tab.count(css(".complaint, .refused")) == 0
+}
+
+test "a stroke shows as track before it's let go" {
+  tab = open_tab("/")
+  trace_pegs(tab, branch)
+  expect line_count(tab) == 4 and supplies(tab)[0] == "0"
+}
+
+test "a second finger doesn't disturb the first" {
+  tab = open_tab("/")
+  tab.finger_down(map, 500.0, 60.0)
+  tab.finger_down(map, 600.0, 400.0, finger: 2)
+  tab.finger_move(map, 600.0, 300.0, finger: 2)
+  tab.finger_up(finger: 2)
+  tab.finger_move(map, 800.0, 60.0)
+  tab.finger_up()
+  expect supplies(tab)[2] == "300 m" and line_count(tab) == 4
+}
+
+test "a touch that's interrupted lays nothing" {
+  tab = open_tab("/")
+  tab.finger_down(map, 500.0, 60.0)
+  tab.finger_move(map, 800.0, 60.0)
+  tab.cancel_touch()
+  expect line_count(tab) == 3
+}
