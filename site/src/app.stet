@@ -1,4 +1,5 @@
 import ./map/board { Board }
+import ./panels/controls { Controls }
 import ./panels/supplies { Supplies }
 import ./state/game
 
@@ -15,6 +16,7 @@ view Page() {
       <div class="frame"><Board/></div>
       <div class="desk">
         <Supplies/>
+        <Controls/>
       </div>
     </main>
   </div>

@@ -25,3 +25,9 @@ pub fn draw(tab: BrowserTab, pegs: Str) {
 pub fn supplies(tab: BrowserTab) -> List<Text> { tab.texts(css(".supplies dd")) }
 
 pub fn line_count(tab: BrowserTab) -> Int { tab.count(css(".railway .ballast polyline")) }
+
+pub fn click_at(tab: BrowserTab, x: F64, y: F64) {
+  tab.point_at(map, x, y)
+  tab.pointer_down()
+  tab.pointer_up()
+}

@@ -8,3 +8,5 @@
   user-select: none;
   -webkit-user-select: none;
 }
+
+#map.locked { cursor: default }

@@ -1,16 +1,21 @@
 // The whole map, layer by layer.
 import ./input
+import ./models { Shed }
 import ./rails
 import ./refusal { Complaint, RefusedLine }
 import ./scenery
+import ./switches { Switches }
+import ./traveler { Traveler }
 import ../rules/point { map_height, map_width }
 import ../state/game
 import ../state/pen
+import ../state/ride
 
 pub view Board() {
   <div class="board">
     <svg
       id="map"
+      class.locked={ride.is_underway}
       viewBox="0 0 {map_width} {map_height}"
       role="application"
       aria-label="Map"
@@ -31,12 +36,18 @@ view Layers() {
   live stops = game.level.stops
 
   <scenery.Ground level={game.level}/>
-  for stop in @stops key stop.at { <scenery.Green stop={stop} is_visited={false}/> }
+  for stop in @stops key stop.at {
+    <scenery.Green stop={stop} is_visited={ride.strip.has(stop.village)}/>
+  }
   <g class="railway"><rails.Lines lines={pen.preview.lines}/></g>
   <scenery.Woods level={game.level} track={@joints}/>
   for stop in @stops key stop.at { <scenery.Buildings stop={stop} track={@joints}/> }
   for i, bridge in pen.preview.bridges key i { <rails.Span bridge={bridge}/> }
   <rails.Buffers track={pen.preview.track} shed={game.level.shed.at}/>
-  <rails.Shed shed={game.level.shed}/>
-  for stop in @stops key stop.at { <scenery.Name stop={stop} is_visited={false}/> }
+  for stop in @stops key stop.at {
+    <scenery.Name stop={stop} is_visited={ride.strip.has(stop.village)}/>
+  }
+  <Switches track={pen.preview.track} settings={ride.now.switches}/>
+  <Traveler bridges={pen.preview.bridges}/>
+  <Shed shed={game.level.shed}/>
 }

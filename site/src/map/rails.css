@@ -9,5 +9,3 @@
 .piers { stroke: #7c3a2b; stroke-width: 29; stroke-dasharray: 5 17 }
 .parapet { stroke: #a8523b; stroke-width: 23 }
 .deck { stroke: #efe3c6; stroke-width: 17 }
-
-.sign { font: 700 10px var(--font-sans); text-anchor: middle; fill: #214a3d }

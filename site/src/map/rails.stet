@@ -1,9 +1,7 @@
-// The railway: its lines, bridges, buffers, switches and shed.
+// The railway: its lines, bridges and buffers.
 import ./svg
 import ../rules/bridges { Bridge }
-import ../rules/caboose { Setting }
 import ../rules/layout { Layout }
-import ../rules/level { Terminus }
 import ../rules/point { Point }
 import ../rules/track { Track }
 import ../rules/vector { Vector }
@@ -45,19 +43,4 @@ pub view Buffers(track: Track, shed: Point) {
       </g>
     }
   }
-}
-
-// It's drawn over the caboose, which rolls in under its roof.
-pub view Shed(shed: Terminus) {
-  <g transform={svg.placed(Vector.at(shed.at), shed.heading)}>
-    <rect x="-30" y="-24" width="60" height="48" rx="5" fill="#2f4a2430"/>
-    <path d="M26-14l12-7M26 14l12 7" stroke="#c8372d" stroke-width="3.5" stroke-linecap="round"/>
-    <rect x="-27" y="-21" width="54" height="42" rx="2" fill="#2f6151"/>
-    <rect x="-27" width="54" height="21" rx="2" fill="#214a3d"/>
-    <path d="M-18-21V21M-9-21V21M0-21V21M9-21V21M18-21V21" stroke="#ffffff20"/>
-  </g>
-  <g transform={svg.moved(Vector.at(shed.at))}>
-    <rect x="-19" y="-8" width="38" height="16" rx="3" fill="#fbf3dc"/>
-    <text class="sign" y="3.6">"SHED"</text>
-  </g>
 }

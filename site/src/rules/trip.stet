@@ -10,6 +10,14 @@ pub data Trip { states: List<State>, ending: Ending } where states.size > 0
 
 pub fn Trip.last_step(self) -> Int { @states.size - 1 }
 
+// The caboose stays in the shed once it's there, and goes round an endless loop for ever.
+pub fn Trip.state_after(self, steps: Int) -> State {
+  match @ending {
+    :endless(since) if steps > since => @states[since + (steps - since) % (@last_step() - since)]
+    else => @states[min(steps, @last_step())]
+  }
+}
+
 // Whether the states are those of a caboose that rolls on from `start`, and doesn't pass the shed.
 spec fn is_run(states: [State], track: Track, start: State, shed: Point) -> Bool {
   states.first() == start and every step in 0..states.size - 1 {

@@ -43,6 +43,13 @@ test "two switches count four laps before everything repeats" {
   expect trip.ending == :endless(0) and trip.last_step() == 24
 }
 
+test "past its last step, a trip stays in the shed or repeats only its loop" {
+  expect trip_to(e, [:main, :main]).state_after(99).at == e
+  states = [a, b, c, d, b].map(at => State { at, from: nowhere, switches: [] })
+  lasso = Trip { states, ending: :endless(1) }
+  expect List.filled_by(9, steps => lasso.state_after(steps).at) == [a, b, c, d, b, c, d, b, c]
+}
+
 test "passing the same place in the other direction isn't a repeat" {
   trip = travel(Track().with_line([a, b, c]), State { at: b, from: a, switches: [] }, nowhere)
   expect trip.places() == [b, c, b, a, b] and trip.ending == :endless(0)

@@ -1,9 +1,13 @@
 // The stroke that's being drawn, and what would come of it.
 import ./game
+import ./ride
 import ../rules/layout { Layout, Refusal }
 import ../rules/point { Point }
 import ../rules/sketch
 import ../rules/vector { Vector }
+
+// A click this close to a fork is on its knob or its arrow.
+const switch_reach = 56
 
 pub data Reject { line: List<Point>, refusal: Refusal }
 
@@ -34,6 +38,7 @@ fn drafted(line: [Point]) -> Draft {
 }
 
 pub fn press(at: Vector, snap_within: F64) {
+  if ride.is_underway { return }
   @stroke = [at]
   @reach = snap_within
   @last_reject = none
@@ -44,13 +49,19 @@ pub fn move(to: Vector) {
 }
 
 pub fn lift() {
+  at = @stroke.first() else return
   finished = @draft
   @stroke = []
   match finished {
     :fits(line, _) => game.add_line(line)
     :refused(refused) => linger(refused)
-    :nothing => return
+    :nothing => tap(at.point())
   }
+}
+
+fn tap(at: Point) {
+  fork = game.layout.track.forks.min_by(fork => fork.squared_distance(at)) else return
+  if fork.is_within(switch_reach, at) { game.flip_switch(fork) }
 }
 
 pub fn cancel() {

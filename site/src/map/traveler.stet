@@ -1,0 +1,36 @@
+// Puts the caboose where the ride has got to.
+import ./models { Caboose }
+import ./rails { Span }
+import ../rules/bridges { Bridge }
+import ../rules/caboose { State }
+import ../rules/vector { Vector, turn_between }
+import ../state/game
+import ../state/ride
+
+pub view Traveler(bridges: [Bridge]) {
+  live rails_in_reach = game.layout.track.around(ride.now.at, 3)
+  live overhead = bridges.filter(bridge => is_overhead(bridge))
+
+  // The caboose passes under a bridge that's close by, but isn't on the track that it's following.
+  fn is_overhead(bridge: Bridge) -> Bool {
+    bridge.deck.any(point => point.is_within(30, ride.now.at))
+      and not bridge.deck.any(point => @rails_in_reach.has(point))
+  }
+
+  // It looks the same from both ends, so it doesn't swing round when a buffer sends it back.
+  swing = turn_between(heading(ride.now) * 2.0, heading(ride.next) * 2.0) / 2.0
+
+  <Caboose
+    at={middle(ride.now).toward(middle(ride.next), ride.between)}
+    heading={heading(ride.now) + swing * ride.between}
+  />
+  for i, bridge in @overhead key i { <g class="overhead"><Span bridge={bridge}/></g> }
+}
+
+fn heading(state: State) -> F64 { Vector.at(state.from).heading_to(Vector.at(state.at)) }
+
+// It's the nose of the caboose that meets a buffer, so its middle stops a rail short.
+fn middle(state: State) -> Vector {
+  is_bouncing = game.layout.track.is_buffer(state.at) and state.at != game.level.shed.at
+  Vector.at(if is_bouncing { state.from } else { state.at })
+}

@@ -1,0 +1,74 @@
+// Plays a trip back. The whole trip is worked out at the release, so the frame rate can't change
+// it.
+import ./game
+import ./pen
+import ../rules/tour { Postcard }
+import ../rules/trip { Trip }
+
+pub table Speed | label: Str | rails_a_second: F64 {
+  amble         | "1×"       | 18.0
+  hurry         | "3×"       | 54.0
+  bolt          | "8×"       | 144.0
+}
+
+data Outing { trip: Trip, postcards: List<Postcard> }
+
+// This is none while the caboose waits in the yard.
+var outing: Outing? = none
+
+// How many rails the caboose has rolled. On an endless trip, it goes on growing.
+var rolled = 0.0
+
+pub var speed = Speed.amble
+pub var is_paused = false
+
+live last_step = @outing?.trip.last_step() else 0
+live steps_rolled = @rolled.floor().to_int_clamped()
+live cards_sent = @outing?.postcards.count(card => card.step <= @steps_rolled) else 0
+
+pub live is_out = @outing is not none
+
+// The ending is kept secret until the caboose gets there.
+pub live ending = if @steps_rolled >= @last_step { @outing?.trip.ending } else { none }
+pub live is_underway = @is_out and @ending is none
+pub live strip = @outing?.postcards.first_items(@cards_sent).map(card => card.village) else []
+
+// The caboose is `between` of the way from its state `now` to the `next` one.
+pub live now = @outing?.trip.state_after(@steps_rolled) else game.start
+pub live next = @outing?.trip.state_after(@steps_rolled + 1) else game.start
+pub live between = @rolled - @rolled.floor()
+
+pub fn release() {
+  trip = game.level.release(game.layout, game.plan)
+  pen.cancel()
+  recall()
+  @outing = Outing { trip, postcards: tour.postcards(trip.states, game.level.stops) }
+}
+
+pub fn recall() {
+  @outing = none
+  @rolled = 0.0
+  @is_paused = false
+}
+
+pub fn toggle_pause() { @is_paused = not @is_paused }
+
+pub fn set_speed(chosen: Speed) { @speed = chosen }
+
+pub fn skip_to_end() {
+  @rolled = max(@rolled, F64(@last_step))
+  @is_paused = false
+}
+
+task roll_on {
+  run while @is_out and not @is_paused and @ending != :shed
+
+  var last_frame = await Window.next_frame()
+  loop {
+    frame = await Window.next_frame()
+
+    // A hidden tab gets no frames, so a long gap counts as a short one.
+    @rolled += min(frame - last_frame, 100.0) / 1000.0 * @speed.rails_a_second
+    last_frame = frame
+  }
+}
