@@ -1,5 +1,6 @@
 import ./map/board { Board }
 import ./panels/controls { Controls }
+import ./panels/strip { Strip }
 import ./panels/supplies { Supplies }
 import ./state/game
 
@@ -18,6 +19,7 @@ view Page() {
         <Supplies/>
         <Controls/>
       </div>
+      <Strip/>
     </main>
   </div>
 }

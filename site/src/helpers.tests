@@ -31,3 +31,12 @@ pub fn click_at(tab: BrowserTab, x: F64, y: F64) {
   tab.pointer_down()
   tab.pointer_up()
 }
+
+// Runs a whole trip, and gives the villages on its postcards.
+pub fn take_trip(tab: BrowserTab) -> List<Text> {
+  tab.click("Release the caboose")
+  tab.click("Skip")
+  tab.texts(css(".postcard strong"))
+}
+
+pub fn verdict(tab: BrowserTab) -> List<Text> { tab.texts(css(".verdict h3, .verdict p")) }

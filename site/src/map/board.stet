@@ -5,7 +5,7 @@ import ./rails
 import ./refusal { Complaint, RefusedLine }
 import ./scenery
 import ./switches { Switches }
-import ./traveler { Traveler }
+import ./traveler { RepeatMark, Traveler }
 import ../rules/point { map_height, map_width }
 import ../state/game
 import ../state/pen
@@ -48,6 +48,7 @@ view Layers() {
     <scenery.Name stop={stop} is_visited={ride.strip.has(stop.village)}/>
   }
   <Switches track={pen.preview.track} settings={ride.now.switches}/>
+  <RepeatMark/>
   <Traveler bridges={pen.preview.bridges}/>
   <Shed shed={game.level.shed}/>
 }

@@ -1,6 +1,7 @@
 // Puts the caboose where the ride has got to.
 import ./models { Caboose }
 import ./rails { Span }
+import ./svg
 import ../rules/bridges { Bridge }
 import ../rules/caboose { State }
 import ../rules/vector { Vector, turn_between }
@@ -25,6 +26,16 @@ pub view Traveler(bridges: [Bridge]) {
     heading={heading(ride.now) + swing * ride.between}
   />
   for i, bridge in @overhead key i { <g class="overhead"><Span bridge={bridge}/></g> }
+}
+
+// Marks where an endless trip first repeated itself.
+pub view RepeatMark() {
+  state = ride.repeat else return
+
+  <g class="repeat" transform={svg.moved(Vector.at(state.at))}>
+    <circle r="14" fill="#214a3d" stroke="#fffbef" stroke-width="2"/>
+    <path d="M0 0C12-12 12 12 0 0C-12-12-12 12 0 0" fill="none" stroke="#fffbef" stroke-width="2"/>
+  </g>
 }
 
 fn heading(state: State) -> F64 { Vector.at(state.from).heading_to(Vector.at(state.at)) }

@@ -4,6 +4,7 @@ import ./game
 import ./pen
 import ../rules/tour { Postcard }
 import ../rules/trip { Trip }
+import ../rules/village { Stop }
 
 pub table Speed | label: Str | rails_a_second: F64 {
   amble         | "1×"       | 18.0
@@ -11,7 +12,7 @@ pub table Speed | label: Str | rails_a_second: F64 {
   bolt          | "8×"       | 144.0
 }
 
-data Outing { trip: Trip, postcards: List<Postcard> }
+data Outing { trip: Trip, postcards: List<Postcard>, missed: List<Stop>, is_full_tour: Bool }
 
 // This is none while the caboose waits in the yard.
 var outing: Outing? = none
@@ -32,6 +33,14 @@ pub live is_out = @outing is not none
 pub live ending = if @steps_rolled >= @last_step { @outing?.trip.ending } else { none }
 pub live is_underway = @is_out and @ending is none
 pub live strip = @outing?.postcards.first_items(@cards_sent).map(card => card.village) else []
+pub live missed = @outing?.missed else []
+pub live is_won = @ending is not none and @outing?.is_full_tour == true
+
+pub live repeat = if @ending is some(:endless(since)) {
+  @outing?.trip.state_after(since)
+} else {
+  none
+}
 
 // The caboose is `between` of the way from its state `now` to the `next` one.
 pub live now = @outing?.trip.state_after(@steps_rolled) else game.start
@@ -42,7 +51,12 @@ pub fn release() {
   trip = game.level.release(game.layout, game.plan)
   pen.cancel()
   recall()
-  @outing = Outing { trip, postcards: tour.postcards(trip.states, game.level.stops) }
+  @outing = Outing {
+    postcards: tour.postcards(trip.states, game.level.stops),
+    missed: tour.missed(trip.states, game.level.stops),
+    is_full_tour: tour.is_full_tour(trip, game.level.stops),
+    trip,
+  }
 }
 
 pub fn recall() {
