@@ -1,4 +1,11 @@
-.page { min-height: 100dvh; background: var(--paper); color: var(--ink) }
+.page {
+  --secondary: var(--cream);
+  --muted: #e4d7b9;
+  --muted-foreground: #5f5343;
+  min-height: 100dvh;
+  background: var(--paper);
+  color: var(--ink);
+}
 
 header {
   display: flex;

@@ -1,11 +1,21 @@
+import widgets/shortcuts
 import ./map/board { Board }
 import ./panels/controls { Controls }
 import ./panels/strip { Strip }
 import ./panels/supplies { Supplies }
+import ./panels/toolbar { Toolbar }
+import ./state/commands
 import ./state/game
 
 view Page() {
-  <div class="page light">
+  var listener = shortcuts.Listener()
+
+  <div
+    class="page light"
+    on.keydown={
+      if @listener.press(event, commands.with_keys) is some(command) { commands.run(command) }
+    }
+  >
     <header>
       <h1>"The Caboose " <em>"Takes a Tour"</em></h1>
     </header>
@@ -17,6 +27,7 @@ view Page() {
       <div class="frame"><Board/></div>
       <div class="desk">
         <Supplies/>
+        <Toolbar/>
         <Controls/>
       </div>
       <Strip/>

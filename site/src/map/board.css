@@ -10,3 +10,18 @@
 }
 
 #map.locked { cursor: default }
+
+.prompt {
+  position: absolute;
+  top: 0.5rem;
+  left: 50%;
+  margin: 0;
+  padding: 0.3rem 0.8rem;
+  border-radius: 1rem;
+  background: var(--pine);
+  color: var(--cream);
+  font-size: 0.85rem;
+  white-space: nowrap;
+  pointer-events: none;
+  translate: -50%;
+}

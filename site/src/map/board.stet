@@ -1,5 +1,6 @@
 // The whole map, layer by layer.
 import ./input
+import ./marks
 import ./models { Shed }
 import ./rails
 import ./refusal { Complaint, RefusedLine }
@@ -25,8 +26,13 @@ pub view Board() {
       on.pointercancel={input.pointer_cancel(event)}
     >
       <Layers/>
+      <marks.Hint/>
+      <marks.Erasable/>
       if pen.reject is some(reject) { <RefusedLine reject={reject}/> }
     </svg>
+    if pen.is_erasing {
+      <p class="prompt">"Click one of your lines to take it up."</p>
+    }
     if pen.reject is some(reject) { <Complaint refusal={reject.refusal}/> }
   </div>
 }

@@ -70,6 +70,12 @@ pub fn Level.drawn_lines(self, layout: Layout) -> List<List<Point>> {
   layout.lines[2 + @given.size..]
 }
 
+// The plan without any line that can't be laid, or any setting for a fork that has gone.
+pub fn Level.tidied(self, plan: Plan) -> Plan {
+  layout = @build(plan)
+  Plan { lines: @drawn_lines(layout), thrown: plan.thrown.filter(at => layout.track.forks.has(at)) }
+}
+
 // A map unit is a meter.
 pub fn Level.meters_drawn(self, layout: Layout) -> Int {
   lengths = @drawn_lines(layout).map(line => curve.length(line.map(point => Vector.at(point))))

@@ -89,7 +89,10 @@ fn Magnet.best_joint(self, near: Point, heading: F64) -> Point {
 
 fn Magnet.has_room(self, joint: Point) -> Bool {
   is_by_fork = @track.around(joint, 1).any(other => @track.forks.has(other))
-  not is_by_fork and not @land.is_blocked(joint) and not @layout.is_on_bridge(joint)
+
+  // A fork on the seam between two lines would lose its trunk if one of them were erased.
+  is_seam = @layout.lines.count(line => line.first() == joint or line.last() == joint) > 1
+  not is_by_fork and not is_seam and not @land.is_blocked(joint) and not @layout.is_on_bridge(joint)
 }
 
 // Of the headings on which a caboose can roll through the joint, the closest to the one wanted.

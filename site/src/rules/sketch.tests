@@ -59,6 +59,11 @@ test "a stroke that traces the line forks where it turns off" {
   expect parts(layout) == (1, 3, 0) and layout.track.forks[0].is_within(30, spot(410, 300))
 }
 
+test "a fork avoids the seam between two lines" {
+  layout = drawn(["100,300 400,300", "400,300 700,300", "400,300 500,400"])
+  expect parts(layout) == (1, 3, 0) and layout.track.forks != [spot(400, 300)]
+}
+
 test "one stroke can loop back into itself, or close a ring" {
   expect parts(drawn(["100,300 300,300 420,250 500,300 440,380 330,340 260,302"])) == (1, 1, 0)
   expect parts(drawn(["300,200 340,200 420,300 300,400 180,300 260,200 302,202"])) == (0, 0, 0)

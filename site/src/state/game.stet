@@ -1,24 +1,56 @@
 // The map that's open, and the player's plan for it.
+import extra/undo { History }
+import ./pen
 import ./ride
 import ../rules/atlas
 import ../rules/level { Plan }
 import ../rules/point { Point }
 
+pub var plan = Plan {}
+pub var history = History<Plan>.new(100)
+pub var shows_hint = false
+
 pub live level = atlas.levels[0]
 pub live land = @level.land()
-pub var plan = Plan {}
 pub live layout = @level.build(@plan)
+pub live drawn_lines = @level.drawn_lines(@layout)
 pub live start = @level.start(@layout, @plan)
 
-pub fn add_line(line: [Point]) { change(Plan { ..@plan, lines: @plan.lines + [line.list()] }) }
+pub fn add_line(line: [Point]) {
+  change(Plan { ..@plan, lines: @drawn_lines + [line.list()] })
+}
+
+pub fn remove_line(line: [Point]) {
+  change(@level.tidied(Plan { ..@plan, lines: @drawn_lines.filter(other => other != line) }))
+}
 
 pub fn flip_switch(fork: Point) {
   others = @plan.thrown.filter(thrown => thrown != fork)
   change(Plan { ..@plan, thrown: if @plan.thrown.has(fork) { others } else { others + [fork] } })
 }
 
-// A trip belongs to the plan that it was released on, so any change sends the caboose back.
+pub fn clear() { change(Plan {}) }
+
+pub fn step_back() {
+  var restored = copy @plan
+  if @history.undo(edit restored) { adopt(restored) }
+}
+
+pub fn step_forward() {
+  var restored = copy @plan
+  if @history.redo(edit restored) { adopt(restored) }
+}
+
+pub fn toggle_hint() { @shows_hint = not @shows_hint }
+
 fn change(changed: Plan) {
+  @history.record(@plan)
+  adopt(changed)
+}
+
+// A trip belongs to the plan that it was released on, so any change sends the caboose back.
+fn adopt(changed: Plan) {
   ride.recall()
+  pen.cancel()
   @plan = changed
 }

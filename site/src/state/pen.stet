@@ -8,6 +8,7 @@ import ../rules/vector { Vector }
 
 // A click this close to a fork is on its knob or its arrow.
 const switch_reach = 56
+const eraser_reach = 30
 
 pub data Reject { line: List<Point>, refusal: Refusal }
 
@@ -21,6 +22,12 @@ var reach = 20.0
 
 var last_reject: Reject? = none
 
+// Where the pen is, or was last seen.
+pub var position = Vector(480, 300)
+
+// The eraser takes up one line, and then turns back into the pen.
+pub var is_erasing = false
+
 live draft = drafted(sketch.fit(@stroke, game.layout, game.land, @reach))
 
 pub live is_down = not @stroke.is_empty()
@@ -29,6 +36,13 @@ pub live is_down = not @stroke.is_empty()
 pub live preview = if @draft is :fits(_, layout) { layout } else { game.layout }
 
 pub live reject = if @draft is :refused(current) { some(current) } else { @last_reject }
+
+pub live doomed_line = if @is_erasing { line_near(@position.point()) } else { none }
+
+fn line_near(at: Point) -> List<Point>? {
+  close = game.drawn_lines.filter(line => line.any(joint => joint.is_within(eraser_reach, at)))
+  close.min_by(line => line.map(joint => joint.squared_distance(at)).min() else 0)
+}
 
 fn drafted(line: [Point]) -> Draft {
   if line.is_empty() { return :nothing }
@@ -39,12 +53,19 @@ fn drafted(line: [Point]) -> Draft {
 
 pub fn press(at: Vector, snap_within: F64) {
   if ride.is_underway { return }
+  @position = at
+  if @is_erasing {
+    if @doomed_line is some(line) { game.remove_line(line) }
+    return
+  }
+
   @stroke = [at]
   @reach = snap_within
   @last_reject = none
 }
 
 pub fn move(to: Vector) {
+  @position = to
   if @is_down { @stroke.push(to) }
 }
 
@@ -64,7 +85,10 @@ fn tap(at: Point) {
   if fork.is_within(switch_reach, at) { game.flip_switch(fork) }
 }
 
+pub fn toggle_eraser() { @is_erasing = not @is_erasing }
+
 pub fn cancel() {
+  @is_erasing = false
   @stroke = []
   @last_reject = none
 }

@@ -1,0 +1,14 @@
+polyline { fill: none; stroke-linecap: round; stroke-linejoin: round }
+
+.hint {
+  stroke: var(--pine);
+  stroke-width: 4;
+  stroke-dasharray: 1 11;
+  opacity: 0.7;
+  animation: march 0.8s linear infinite;
+}
+
+@keyframes march { to { stroke-dashoffset: -12 } }
+
+.erasable { stroke: var(--red); stroke-width: 22; opacity: 0.2 }
+.doomed { opacity: 0.55 }

@@ -1,0 +1,68 @@
+import test_tabs { css, open_tab }
+import ../helpers { branch, click_at, draw, line_count, map, supplies, take_trip, trace_pegs }
+
+with test_tabs
+
+test "undo and redo go through lines and a clearing, one at a time" {
+  tab = open_tab("/")
+  expect ["Undo", "Redo", "Erase", "Clear"].all(tool => tab.is_disabled(tool))
+  draw(tab, "500,60 800,60")
+  draw(tab, "500,100 600,100")
+  tab.click("Clear")
+  expect supplies(tab)[2] == "0 m"
+  tab.click("Undo")
+  expect supplies(tab)[2] == "400 m"
+  tab.press("ctrl+z")
+  expect supplies(tab)[2] == "300 m"
+  tab.click("Redo")
+  expect supplies(tab)[2] == "400 m"
+}
+
+test "the eraser takes the nearest of the player's lines, and never the map's own" {
+  tab = open_tab("/")
+  draw(tab, "500,60 800,60")
+  draw(tab, "500,100 600,100")
+  tab.click("Erase")
+  click_at(tab, 180.0, 502.0)
+  expect line_count(tab) == 5
+  tab.point_at(map, 550.0, 84.0)
+  expect tab.count(css(".erasable + .doomed")) == 1
+  click_at(tab, 550.0, 84.0)
+  expect supplies(tab)[2] == "300 m" and tab.count(css(".erasable")) == 0
+}
+
+test "erasing a branch gives its fork back, and forgets how it was set" {
+  tab = open_tab("/")
+  draw(tab, branch)
+  click_at(tab, 395.0, 466.0)
+  tab.press("e")
+  click_at(tab, 590.0, 290.0)
+  expect supplies(tab) == ["1", "1", "0 m"] and tab.is_disabled("Clear")
+  draw(tab, branch)
+  expect take_trip(tab).size == 4
+}
+
+test "Escape or a release drops a stroke that's half drawn" {
+  tab = open_tab("/")
+  trace_pegs(tab, "500,60 800,60")
+  tab.press(each("escape", "r"))
+  tab.point_at(map, 850.0, 60.0)
+  tab.pointer_up()
+  expect line_count(tab) == 3
+}
+
+test "track can't be pulled from under a rolling caboose" {
+  tab = open_tab("/")
+  draw(tab, branch)
+  tab.press("r")
+  tab.press("ctrl+z")
+  expect line_count(tab) == 4 and ["Undo", "Erase", "Clear"].all(tool => tab.is_disabled(tool))
+}
+
+test "the hint comes and goes" {
+  tab = open_tab("/")
+  tab.click("Hint")
+  expect tab.count(css(".hint")) == 1
+  tab.press("h")
+  expect tab.count(css(".hint")) == 0
+}
