@@ -1,6 +1,8 @@
 import widgets/shortcuts
+import widgets/tabs
 import ./map/board { Board }
 import ./panels/controls { Controls }
+import ./panels/picker { Picker }
 import ./panels/strip { Strip }
 import ./panels/supplies { Supplies }
 import ./panels/toolbar { Toolbar }
@@ -18,19 +20,22 @@ view Page() {
   >
     <header>
       <h1>"The Caboose " <em>"Takes a Tour"</em></h1>
+      <Picker/>
     </header>
-    <main class="table">
-      <hgroup class="briefing">
-        <h2>{game.level.title}</h2>
-        <p>{game.level.brief}</p>
-      </hgroup>
-      <div class="frame"><Board/></div>
-      <div class="desk">
-        <Supplies/>
-        <Toolbar/>
-        <Controls/>
-      </div>
-      <Strip/>
+    <main>
+      <tabs.Panel id="maps" class="table">
+        <hgroup class="briefing">
+          <h2>{game.level.title}</h2>
+          <p>{game.level.brief}</p>
+        </hgroup>
+        <div class="frame"><Board/></div>
+        <div class="desk">
+          <Supplies/>
+          <Toolbar/>
+          <Controls/>
+        </div>
+        <Strip/>
+      </tabs.Panel>
     </main>
   </div>
 }

@@ -40,3 +40,5 @@ pub fn take_trip(tab: BrowserTab) -> List<Text> {
 }
 
 pub fn verdict(tab: BrowserTab) -> List<Text> { tab.texts(css(".verdict h3, .verdict p")) }
+
+pub fn open_map(tab: BrowserTab, number: Int) { tab.click(css("[role=tab]:nth-child({number})")) }

@@ -1,5 +1,8 @@
-import ./level { Plan }
+import random
+import ./level { Plan, stroke }
+import ./sketch
 import ./tour { is_full_tour, postcards }
+import ./village { village_radius }
 
 // Fails if any of the strokes is refused.
 fn planned(level: Level, strokes: [Text]) -> Plan {
@@ -16,6 +19,50 @@ fn planned(level: Level, strokes: [Text]) -> Plan {
 test "no map is won before anything is drawn" {
   level = levels[each(0..levels.size)]
   expect level.release(level.build(Plan {}), Plan {}).ending != :shed
+}
+
+// The plan with each of the ways that its switches can start.
+fn every_setting(level: Level, plan: Plan) -> List<Plan> {
+  var plans: List<Plan> = [plan]
+  for fork in level.build(plan).track.forks {
+    plans += plans.map(other => Plan { ..other, thrown: other.thrown + [fork] })
+  }
+
+  plans
+}
+
+test "each map's hint makes a full tour, with some setting of its switches" {
+  level = levels[each(0..levels.size)]
+  plans = every_setting(level, planned(level, level.hint))
+  expect plans.any(plan => is_full_tour(level.release(level.build(plan), plan), level.stops))
+}
+
+test "each hint can be traced by a hand that shakes, and is a little off" {
+  level = levels[each(0..levels.size)]
+  var layout = level.build(Plan {}), dice = random.new(each(0..15))
+  for pegs in level.hint {
+    off = wobble(edit dice, 8.0)
+    shaky = curve.evenly_spaced(stroke(pegs), 8.0).map(at => at + off + wobble(edit dice, 4.0))
+    layout.lay(sketch.fit(shaky, layout, level.land(), 20.0), level.land())
+  }
+
+  expect layout.forks_left() == level.build(planned(level, level.hint)).forks_left()
+}
+
+fn wobble(edit dice: random.Rng, size: F64) -> Vector {
+  Vector(dice.float() - 0.5, dice.float() - 0.5) * size
+}
+
+test "no village can be visited from a bridge over water, or from another village" {
+  level = levels[each(0..levels.size)]
+  for stop in level.stops {
+    rim = List.filled_by(
+      36,
+      i => Vector.at(stop.at) + Vector.facing(F64(i * 10)) * F64(village_radius),
+    )
+    expect rim.all(at => not level.land().is_wet(at.point()))
+    expect level.stops.count(other => other.at.is_within(village_radius * 2, stop.at)) == 1
+  }
 }
 
 test "the first map's hint goes once round the ring, and then takes the branch" {

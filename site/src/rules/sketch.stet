@@ -11,11 +11,14 @@ pub const rail_length = 12.0
 // Bends are widened to this many degrees at each joint, which is well inside the limit.
 const easy_bend = 19.0
 
+// A join is drawn out until it bends no more than this, if there's room.
+const graceful_bend = 15.0
+
 // A stroke that meets track more steeply than this isn't eased into it, and so is refused.
 const steepest_approach = 55.0
 
 // Easing a join reshapes at most this many rails.
-const longest_easing = 9
+const longest_easing = 11
 
 // What a stroke can snap to, and from how far away.
 data Magnet { track: Track, layout: read Layout, land: read Land, reach: F64 }
@@ -50,7 +53,8 @@ fn Magnet.attach(self, path: [Vector]) -> List<Vector> {
 
   // A branch veers off at once, so that it's plain to see which way the switch is set.
   aside = turn_between(along, Vector.at(joint).heading_to(rest[min(3, rest.size - 1)]))
-  veer = if @track.is_buffer(joint) { 0.0 } else { (9.0).copysign(aside) }
+  least_veer = if @track.is_buffer(joint) { 0.0 } else { 9.0 }
+  veer = (aside.abs() / 2.0).clamp(least_veer, graceful_bend).copysign(aside)
   eased(Vector.at(joint), along + veer, rest)
 }
 
@@ -109,7 +113,7 @@ fn eased(joint: Vector, heading: F64, path: [Vector]) -> List<Vector> {
     sweep = curve.sweep(lead, heading, path[i], curve.heading_at(path, i))
     head = [joint] + curve.evenly_spaced(sweep, rail_length)
     bend = curve.sharpest_bend(head + path[i + 1..].first_items(1))
-    choices.push((max(bend, easy_bend), head + path[i + 1..]))
+    choices.push((max(bend, graceful_bend), head + path[i + 1..]))
   }
 
   choices.min_by(choice => choice.0)?.1 else [joint, lead]

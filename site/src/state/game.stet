@@ -6,15 +6,26 @@ import ../rules/atlas
 import ../rules/level { Plan }
 import ../rules/point { Point }
 
-pub var plan = Plan {}
+pub var number = 0
+var plans = Map<Int, Plan>()
 pub var history = History<Plan>.new(100)
 pub var shows_hint = false
 
-pub live level = atlas.levels[0]
+pub live level = atlas.levels[@number]
+pub live plan = @plans.get(@number) else Plan {}
 pub live land = @level.land()
 pub live layout = @level.build(@plan)
 pub live drawn_lines = @level.drawn_lines(@layout)
 pub live start = @level.start(@layout, @plan)
+
+pub fn open(chosen: Int) {
+  if chosen == @number { return }
+  ride.recall()
+  pen.cancel()
+  @history.clear()
+  @shows_hint = false
+  @number = chosen
+}
 
 pub fn add_line(line: [Point]) {
   change(Plan { ..@plan, lines: @drawn_lines + [line.list()] })
@@ -52,5 +63,5 @@ fn change(changed: Plan) {
 fn adopt(changed: Plan) {
   ride.recall()
   pen.cancel()
-  @plan = changed
+  @plans[@number] = changed
 }

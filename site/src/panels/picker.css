@@ -1,0 +1,19 @@
+.picker { gap: 0.3rem; margin: 0; padding: 0; border: 0; background: none; box-shadow: none }
+
+.picker :global([role=tab]) {
+  flex-direction: column;
+  gap: 0.1rem;
+  width: 2.9rem;
+  height: 2.6rem;
+  padding: 0;
+  border: 0;
+  border-radius: 8px;
+  background: #ffffff14;
+  box-shadow: none;
+  color: var(--cream);
+}
+
+.picker :global([role=tab]:hover) { background: #ffffff30 }
+.picker :global([role=tab][aria-selected=true]) { background: var(--cream); color: var(--pine) }
+
+.number { font-weight: 700; line-height: 1.1 }
