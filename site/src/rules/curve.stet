@@ -37,6 +37,21 @@ pub fn sharpest_bend(path: [Vector]) -> F64 {
   sharpest
 }
 
+// Adds a position to a stroke. Going back along the stroke rubs out the part that's retraced.
+pub fn continue_stroke(edit stroke: List<Vector>, to: Vector) {
+  var way_back = 0.0, previous = to, kept = stroke.size
+  for i, position in reverse stroke {
+    way_back += position.distance(previous)
+    previous = position
+    if way_back > 120.0 { break }
+    gap = position.distance(to)
+    if gap < 14.0 and way_back > gap * 2.0 + 10.0 { kept = i + 1 }
+  }
+
+  stroke.truncate(kept)
+  stroke.push(to)
+}
+
 // Takes the tremble out of a path that was drawn by hand. Its ends stay where they are.
 pub fn steadied(take path: List<Vector>) -> List<Vector> {
   for _ in 0..5 {

@@ -10,6 +10,17 @@ test "a path that goes nowhere has no pieces" {
   expect evenly_spaced(positions("5,5 5,5"), 10.0) == positions("5,5")
 }
 
+fn by_hand(corners: Str) -> List<Vector> {
+  var stroke = List<Vector>()
+  for position in evenly_spaced(positions(corners), 4.0) { continue_stroke(edit stroke, position) }
+  stroke
+}
+
+test "backing up rubs a stroke out, but turning round doesn't" {
+  expect length(by_hand("0,0 300,0 100,8")).is_near(100.0, 15.0)
+  expect length(by_hand("0,0 300,0 300,40 100,40")).is_near(540.0, 1.0)
+}
+
 test "a tremble is taken out" {
   shaky = List.filled_by(20, i => Vector(F64(i) * 12.0, F64(i % 2) * 4.0))
   expect sharpest_bend(shaky) > 35.0 and sharpest_bend(steadied(shaky)) < 3.0

@@ -1,6 +1,7 @@
 // The stroke that's being drawn, and what would come of it.
 import ./game
 import ./ride
+import ../rules/curve
 import ../rules/layout { Layout, Refusal }
 import ../rules/point { Point }
 import ../rules/sketch
@@ -66,7 +67,10 @@ pub fn press(at: Vector, snap_within: F64) {
 
 pub fn move(to: Vector) {
   @position = to
-  if @is_down { @stroke.push(to) }
+  last = @stroke.last() else return
+
+  // The jitter of a resting hand mustn't count as backing up.
+  if last.distance(to) >= 3.0 { curve.continue_stroke(edit @stroke, to) }
 }
 
 pub fn lift() {

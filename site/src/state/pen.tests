@@ -43,6 +43,15 @@ test "a stroke shows as track before it's let go" {
   expect line_count(tab) == 4 and supplies(tab)[0] == "0"
 }
 
+test "a stroke that has run into a crag can be backed out of it" {
+  tab = open_tab("/")
+  trace_pegs(tab, "400,90 100,90")
+  expect tab.is_visible("Something's in the way here.")
+  for x in [120.0, 150.0, 180.0, 200.0] { tab.point_at(map, x, 90.0) }
+  tab.pointer_up()
+  expect supplies(tab)[2] == "200 m" and tab.count(css(".complaint")) == 0
+}
+
 test "a second finger doesn't disturb the first" {
   tab = open_tab("/")
   tab.finger_down(map, 500.0, 60.0)
