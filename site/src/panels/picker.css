@@ -17,3 +17,7 @@
 .picker :global([role=tab][aria-selected=true]) { background: var(--cream); color: var(--pine) }
 
 .number { font-weight: 700; line-height: 1.1 }
+
+.pips { display: flex; gap: 3px }
+.pips i { width: 7px; height: 8px; border-radius: 1px; background: currentColor; opacity: 0.22 }
+.pips .lit { background: #e9a91c; opacity: 1 }

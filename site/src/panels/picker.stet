@@ -1,6 +1,8 @@
 // The row of maps to choose from.
 import widgets/tabs
 import ../rules/atlas
+import ../rules/stamps { Stamp }
+import ../state/album
 import ../state/game
 
 pub view Picker() {
@@ -14,7 +16,13 @@ pub view Picker() {
   >
     view label(number) {
       <span class="number">{number + 1}</span>
-      <span class="sr-only">": {atlas.levels[number].title}"</span>
+      earned = album.stamps_for(atlas.levels[number])
+      <span class="pips">
+        for stamp in Stamp.all { <i class.lit={earned.has(stamp)}></i> }
+      </span>
+      <span class="sr-only">
+        ": {atlas.levels[number].title}, {earned.size.with_noun("stamp", "stamps")}"
+      </span>
     }
   </tabs.Tabs>
 }

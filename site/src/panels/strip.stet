@@ -1,4 +1,6 @@
-// The strip of postcards, which ends with how the trip turned out.
+// The strip of postcards, which ends with how the trip turned out. Until the release, the goals are
+// here.
+import ./goals { Goals }
 import ./postcard { Postcard }
 import ./verdict { Verdict }
 import ../state/ride
@@ -11,8 +13,10 @@ pub view Strip() {
     Window.scroll("postcards", ride.strip.size * 1000, 0)
   }
 
-  <section class="strip" aria-label="Postcards">
-    if not ride.strip.is_empty() {
+  <section class="strip" aria-label="Stamps and postcards">
+    if not ride.is_out {
+      <Goals/>
+    } else if not ride.strip.is_empty() {
       <ol id="postcards" tabindex="0" aria-label="Postcards, in visiting order">
         for i, village in ride.strip key i {
           <Postcard

@@ -8,8 +8,11 @@ test "a full tour's postcards are numbered in visiting order" {
   draw(tab, branch)
   expect take_trip(tab) == ["Millbrook", "St Agnes", "Pippin", "Merry End"]
   expect tab.texts(css(".postage")) == ["1", "2", "3", "4"]
-  expect verdict(tab)
-    == ["A grand tour!", "Every village seen, and safe in the shed with 4 postcards."]
+  expect verdict(tab) == [
+    "A grand tour!",
+    "Every village seen, and safe in the shed with 4 postcards.",
+    "Stamps: Grand tour.",
+  ]
 }
 
 test "with the switch set the other way, the caboose skips the ring" {

@@ -3,7 +3,7 @@
   align-content: center;
   justify-items: start;
   gap: 0.3rem;
-  width: 18rem;
+  width: 20rem;
   min-height: 8.4rem;
   margin: 0.5rem;
   padding: 0.6rem 0.9rem;
@@ -19,6 +19,7 @@
 h3 { margin: 0; font-size: 1.3rem; color: inherit }
 .won h3 { color: var(--brass) }
 p { margin: 0; font-size: 0.88rem; line-height: 1.3 }
+.stamps { color: var(--brass) }
 .missed { color: var(--red); font-weight: 600 }
 
 @media (width < 40rem) {

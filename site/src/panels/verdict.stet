@@ -1,5 +1,7 @@
 // The last card of the strip.
+import ../rules/atlas
 import ../rules/trip { Ending }
+import ../state/game
 import ../state/ride
 
 pub view Verdict(ending: Ending) {
@@ -9,6 +11,10 @@ pub view Verdict(ending: Ending) {
       <p>
         "Every village seen, and safe in the shed with {ride.strip.size.with_noun("postcard", "postcards")}."
       </p>
+      <p class="stamps">"Stamps: {ride.stamps_won.map(stamp => "{stamp.title}").join(", ")}."</p>
+      if game.number + 1 < atlas.levels.size {
+        <button class="small" on.click={game.open(game.number + 1)}>"Next map"</button>
+      }
     } else if ending == :shed {
       <h3>"In the shed too soon"</h3>
     } else {

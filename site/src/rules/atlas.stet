@@ -33,6 +33,8 @@ const once_around = Level {
   crags: [crag(90, 90, 46), crag(725, 335, 40)],
   given: ["120,500 300,500 430,440 478,290 390,165 250,185 175,320 205,440 275,490 330,496"],
   allowance: Allowance { forks: 2, bridges: 1 },
+  par_meters: 600,
+  wish: [:millbrook, :st_agnes, :merry_end, :pippin],
   hint: ["390,468 500,425 590,290 670,175 780,175 850,290 860,460"],
 }
 
@@ -50,6 +52,8 @@ const there_and_back = Level {
   ],
   crags: [crag(215, 300, 48)],
   allowance: Allowance { forks: 1, bridges: 1 },
+  par_meters: 1060,
+  wish: [:high_keep, :pippin, :gull_point, :pippin, :high_keep],
   hint: [
     "120,130 280,135 360,210 450,290 560,300 730,300",
     "470,294 390,340 330,440 240,480 130,480",
@@ -72,6 +76,11 @@ const far_shore = Level {
   ],
   crags: [crag(720, 300, 66), crag(895, 75, 38)],
   allowance: Allowance { forks: 2, bridges: 1 },
+  par_meters: 1330,
+  wish: [
+    :millbrook, :st_agnes, :high_keep, :merry_end, :millbrook, :merry_end, :high_keep, :st_agnes,
+    :millbrook,
+  ],
   hint: [
     "110,190 170,230 260,295 400,300 500,300 560,288 620,230 690,135 810,170 870,300 810,440 700,465 625,370 570,318 515,301",
     "265,297 190,345 160,395 120,420",
@@ -91,6 +100,8 @@ const stepping_stones = Level {
     oval(765, 485, 100, 72),
   ],
   allowance: Allowance { forks: 2, bridges: 3 },
+  par_meters: 1370,
+  wish: [:gull_point, :st_agnes, :merry_end],
   hint: [
     "90,110 115,200 190,280 300,300 470,300 590,255 770,115",
     "490,297 590,345 770,480",
@@ -112,6 +123,8 @@ const clockwork = Level {
   ],
   crags: [crag(330, 540, 42)],
   allowance: Allowance { forks: 3, bridges: 3 },
+  par_meters: 1650,
+  wish: [:gull_point, :millbrook, :gull_point, :high_keep, :gull_point, :millbrook, :gull_point],
   hint: [
     "100,450 400,450 700,470 840,500",
     "135,450 205,390 200,260 170,115",
@@ -141,6 +154,8 @@ const archipelago = Level {
     oval(630, 520, 75, 62),
   ],
   allowance: Allowance { forks: 4, bridges: 7 },
+  par_meters: 1620,
+  wish: [:gull_point, :st_agnes, :merry_end, :pippin],
   hint: [
     "130,300 855,300",
     "290,300 370,250 395,170 400,80",
@@ -162,6 +177,11 @@ const open_country = Level {
   shores: [oval(350, 190, 85, 42), oval(810, 110, 125, 68), oval(770, 500, 105, 58)],
   crags: [crag(360, 405, 42), crag(625, 205, 32)],
   allowance: Allowance { forks: 5, bridges: 4 },
+  par_meters: 1800,
+  wish: [
+    :millbrook, :high_keep, :millbrook, :pippin, :millbrook, :high_keep, :millbrook, :st_agnes,
+    :merry_end, :gull_point,
+  ],
   hint: [
     "105,300 150,260 130,170 190,95 350,70 520,95 520,230 400,290 260,305 170,400 195,500 350,535 520,500 640,370 760,302 845,300",
   ],

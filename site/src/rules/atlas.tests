@@ -1,34 +1,13 @@
 import random
 import ./level { Plan, stroke }
+import ./plans { every_setting, planned }
 import ./sketch
 import ./tour { is_full_tour, postcards }
 import ./village { village_radius }
 
-// Fails if any of the strokes is refused.
-fn planned(level: Level, strokes: [Text]) -> Plan {
-  var plan = Plan {}, layout = level.build(Plan {})
-  for pegs in strokes {
-    line = level.fit(pegs, layout)
-    layout.lay(line, level.land())
-    plan.lines.push(line)
-  }
-
-  plan
-}
-
 test "no map is won before anything is drawn" {
   level = levels[each(0..levels.size)]
   expect level.release(level.build(Plan {}), Plan {}).ending != :shed
-}
-
-// The plan with each of the ways that its switches can start.
-fn every_setting(level: Level, plan: Plan) -> List<Plan> {
-  var plans: List<Plan> = [plan]
-  for fork in level.build(plan).track.forks {
-    plans += plans.map(other => Plan { ..other, thrown: other.thrown + [fork] })
-  }
-
-  plans
 }
 
 test "each map's hint makes a full tour, with some setting of its switches" {

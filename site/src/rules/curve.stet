@@ -54,8 +54,8 @@ pub fn continue_stroke(edit stroke: List<Vector>, to: Vector) {
 
 // Takes the tremble out of a path that was drawn by hand. Its ends stay where they are.
 pub fn steadied(take path: List<Vector>) -> List<Vector> {
-  for _ in 0..5 {
-    for i in 1..path.size - 1 { straighten(edit path, i) }
+  for _ in 0..12 {
+    for i in 1..path.size - 1 { even_out(edit path, i) }
   }
 
   path
@@ -76,13 +76,17 @@ pub fn with_wide_bends(take path: List<Vector>, limit: F64, spacing: F64) -> Lis
 }
 
 fn widen(edit path: List<Vector>, bend: Int) {
-  for _ in 0..3 {
-    for i in max(bend - 4, 1)..min(bend + 5, path.size - 1) { straighten(edit path, i) }
+  for _ in 0..12 {
+    for i in max(bend - 5, 1)..min(bend + 6, path.size - 1) { even_out(edit path, i) }
   }
 }
 
-fn straighten(edit path: List<Vector>, i: Int) {
-  path[i] = path[i].toward(path[i - 1].toward(path[i + 1], 0.5), 0.5)
+// Makes the path bend as much at one position as it does on either side. Simply straightening it
+// would pull a U-turn tighter and tighter.
+fn even_out(edit path: List<Vector>, i: Int) {
+  near = path[i - 1].toward(path[i + 1], 0.5)
+  far = if 2 <= i < path.size - 2 { path[i - 2].toward(path[i + 2], 0.5) } else { near }
+  path[i] = near + (near - far) / 3.0
 }
 
 // A curve that leaves `from` on one heading, and reaches `to` on another.

@@ -7,7 +7,7 @@ import ./point { Point }
 import ./sketch { rail_length }
 import ./trip { Trip, travel }
 import ./vector { Vector, positions }
-import ./village { Stop }
+import ./village { Stop, Village }
 
 // The yard or the shed. Each has a stub of track, of which only the outer end can be joined.
 pub data Terminus { at: Point, heading: F64 }
@@ -30,6 +30,10 @@ pub data Level {
   crags: List<Circle> = [],
   given: List<Text> = [],
   allowance: Allowance,
+  // The most track that a thrifty tour may use.
+  par_meters: Int,
+  // The strip of postcards that the special delivery asks for.
+  wish: List<Village>,
   hint: List<Text>,
 }
 

@@ -8,8 +8,8 @@ import ./vector { Vector, turn_between }
 
 pub const rail_length = 12.0
 
-// Bends are widened to this many degrees at each joint, which is well inside the limit.
-const easy_bend = 19.0
+// Bends are widened to this many degrees at each joint, which is safely inside the limit.
+const easy_bend = 24.0
 
 // A join is drawn out until it bends no more than this, if there's room.
 const graceful_bend = 15.0

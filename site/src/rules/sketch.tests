@@ -34,6 +34,13 @@ test "a stroke that starts or ends near a buffer extends the line" {
   expect parts(drawn([main_line, pegs])) == (0, 2, 0)
 }
 
+test "a U-turn is laid where it's drawn, even with square corners" {
+  far_side = 300 + each(70, 90, 120)
+  var layout = drawn([])
+  draw(edit layout, positions("100,300 400,300 400,{far_side} 100,{far_side}"))
+  expect (layout.lines[0].map(joint => Vector.at(joint).x).max() else 0.0).is_near(400.0, 15.0)
+}
+
 test "a short stroke closes a gap" {
   expect parts(drawn([main_line, "740,305 900,305", "700,300 740,305"])) == (0, 2, 0)
 }

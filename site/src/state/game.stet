@@ -1,5 +1,6 @@
 // The map that's open, and the player's plan for it.
 import extra/undo { History }
+import ./album
 import ./pen
 import ./ride
 import ../rules/atlas
@@ -7,12 +8,11 @@ import ../rules/level { Plan }
 import ../rules/point { Point }
 
 pub var number = 0
-var plans = Map<Int, Plan>()
 pub var history = History<Plan>.new(100)
 pub var shows_hint = false
 
 pub live level = atlas.levels[@number]
-pub live plan = @plans.get(@number) else Plan {}
+pub live plan = album.plan_for(@level)
 pub live land = @level.land()
 pub live layout = @level.build(@plan)
 pub live drawn_lines = @level.drawn_lines(@layout)
@@ -63,5 +63,5 @@ fn change(changed: Plan) {
 fn adopt(changed: Plan) {
   ride.recall()
   pen.cancel()
-  @plans[@number] = changed
+  album.keep_plan(@level, changed)
 }

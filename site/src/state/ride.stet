@@ -1,7 +1,9 @@
 // Plays a trip back. The whole trip is worked out at the release, so the frame rate can't change
 // it.
+import ./album
 import ./game
 import ./pen
+import ../rules/stamps { Stamp, earned }
 import ../rules/tour { Postcard }
 import ../rules/trip { Trip }
 import ../rules/village { Stop }
@@ -12,7 +14,7 @@ pub table Speed | label: Str | rails_a_second: F64 {
   bolt          | "8×"       | 144.0
 }
 
-data Outing { trip: Trip, postcards: List<Postcard>, missed: List<Stop>, is_full_tour: Bool }
+data Outing { trip: Trip, postcards: List<Postcard>, missed: List<Stop>, stamps: List<Stamp> }
 
 // This is none while the caboose waits in the yard.
 var outing: Outing? = none
@@ -34,7 +36,8 @@ pub live ending = if @steps_rolled >= @last_step { @outing?.trip.ending } else {
 pub live is_underway = @is_out and @ending is none
 pub live strip = @outing?.postcards.first_items(@cards_sent).map(card => card.village) else []
 pub live missed = @outing?.missed else []
-pub live is_won = @ending is not none and @outing?.is_full_tour == true
+pub live stamps_won = if @ending is none { List<Stamp>() } else { @outing?.stamps else [] }
+pub live is_won = @stamps_won.has(:tour)
 
 pub live repeat = if @ending is some(:endless(since)) {
   @outing?.trip.state_after(since)
@@ -54,7 +57,7 @@ pub fn release() {
   @outing = Outing {
     postcards: tour.postcards(trip.states, game.level.stops),
     missed: tour.missed(trip.states, game.level.stops),
-    is_full_tour: tour.is_full_tour(trip, game.level.stops),
+    stamps: earned(game.level, game.layout, trip),
     trip,
   }
 }
@@ -72,6 +75,12 @@ pub fn set_speed(chosen: Speed) { @speed = chosen }
 pub fn skip_to_end() {
   @rolled = max(@rolled, F64(@last_step))
   @is_paused = false
+}
+
+task award_stamps {
+  run while @is_won
+
+  album.add_stamps(game.level, @stamps_won)
 }
 
 task roll_on {

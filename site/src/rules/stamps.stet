@@ -1,0 +1,25 @@
+// The three stamps that can be earned on each map. Every one of them takes a full tour.
+import ./layout { Layout }
+import ./level { Level }
+import ./tour { is_full_tour, postcards }
+import ./trip { Trip }
+
+pub table Stamp | title: Str {
+  tour          | "Grand tour"
+  thrift        | "Thrifty"
+  wish          | "Special delivery"
+}
+
+pub fn earned(level: Level, layout: Layout, trip: Trip) -> List<Stamp> {
+  claim result.has(:tour) == is_full_tour(trip, level.stops)
+  claim result.has(:tour) or result.is_empty()
+
+  if not is_full_tour(trip, level.stops) { return [] }
+  var stamps: List<Stamp> = [:tour]
+  if level.meters_drawn(layout) <= level.par_meters { stamps.push(:thrift) }
+  if postcards(trip.states, level.stops).map(card => card.village) == level.wish {
+    stamps.push(:wish)
+  }
+
+  stamps
+}
