@@ -63,6 +63,7 @@ pub fn Level.build(self, plan: Plan) -> Layout {
   var layout = @bare_layout() catch _ { panic("a level's own track keeps the rules") }
   land = @land()
   for line in plan.lines {
+    if line.size < 2 { continue }
     layout.lay(line, land) catch _ { continue }
   }
 

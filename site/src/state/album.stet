@@ -1,21 +1,31 @@
-// The plan and the stamps for each map.
+// The plan and the stamps for each map, which the browser keeps between visits.
+import json { Json }
+import storage
+import ./game
 import ../rules/level { Level, Plan }
 import ../rules/stamps { Stamp }
 
 data Leaf { plan: Plan = Plan {}, stamps: List<Stamp> = [] }
 
 // A map's leaf is found by its title.
-var leaves = Map<Text, Leaf>()
+data Album { leaves: Map<Text, Leaf> = Map() }
+Album is Json
 
-pub fn plan_for(level: Level) -> Plan { @leaves.get(level.title)?.plan else Plan {} }
+live saved = storage.slot("caboose.album", Album {}, on.outside_change: game.start_afresh())
 
-pub fn stamps_for(level: Level) -> List<Stamp> { @leaves.get(level.title)?.stamps else [] }
+pub fn plan_for(level: Level) -> Plan { @saved.value.leaves.get(level.title)?.plan else Plan {} }
+
+pub fn stamps_for(level: Level) -> List<Stamp> {
+  @saved.value.leaves.get(level.title)?.stamps else []
+}
 
 pub fn keep_plan(level: Level, changed: Plan) {
-  @leaves.get_or_insert(level.title, Leaf {}).plan = changed
+  @saved.change(it => it.leaves.get_or_insert(level.title, Leaf {}).plan = changed)
 }
 
 pub fn add_stamps(level: Level, earned: [Stamp]) {
-  edit leaf = @leaves.get_or_insert(level.title, Leaf {})
-  leaf.stamps = Stamp.all.filter(stamp => earned.has(stamp) or leaf.stamps.has(stamp))
+  @saved.change(it => {
+    edit leaf = it.leaves.get_or_insert(level.title, Leaf {})
+    leaf.stamps = Stamp.all.filter(stamp => earned.has(stamp) or leaf.stamps.has(stamp))
+  })
 }

@@ -7,7 +7,9 @@ import ../rules/atlas
 import ../rules/level { Plan }
 import ../rules/point { Point }
 
-pub var number = 0
+const last_opened_key = "caboose.map"
+
+pub var number = last_opened()
 pub var history = History<Plan>.new(100)
 pub var shows_hint = false
 
@@ -20,11 +22,22 @@ pub live start = @level.start(@layout, @plan)
 
 pub fn open(chosen: Int) {
   if chosen == @number { return }
+  start_afresh()
+  @shows_hint = false
+  @number = chosen
+  _ = Storage.set(:local, last_opened_key, @level.title)
+}
+
+fn last_opened() -> Int {
+  title = Storage.get(:local, last_opened_key)
+  atlas.levels.find_where(other => other.title == title) else 0
+}
+
+// Drops all that belonged to the last plan, when another map is opened or another tab has saved.
+pub fn start_afresh() {
   ride.recall()
   pen.cancel()
   @history.clear()
-  @shows_hint = false
-  @number = chosen
 }
 
 pub fn add_line(line: [Point]) {

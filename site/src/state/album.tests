@@ -1,0 +1,40 @@
+import test_tabs { css, open_tab }
+import ../helpers { branch, click_at, draw, line_count, open_map, take_trip }
+
+with test_tabs
+
+test "the open map, the track, the switches and the stamps all outlast a reload" {
+  tab = open_tab("/")
+  draw(tab, branch)
+  _ = take_trip(tab)
+  click_at(tab, 395.0, 466.0)
+  open_map(tab, 3)
+  tab.reload()
+  expect tab.texts(css("h2")) == ["The Far Shore"]
+  open_map(tab, 1)
+  expect tab.texts(css(".earned h3")) == ["Grand tour"]
+  expect take_trip(tab) == ["Pippin", "Merry End"]
+}
+
+test "another tab's change calls the caboose back, and can't be undone from here" {
+  first = open_tab("/")
+  draw(first, branch)
+  first.click("Release the caboose")
+  second = open_tab("/")
+  second.click("Clear")
+  expect line_count(first) == 3 and first.is_visible("Release the caboose")
+  expect first.is_disabled("Undo")
+}
+
+test "a save that's damaged or breaks the rules leaves a map that can be played" {
+  tab = open_tab("/")
+  corner = `[{"x":5000,"y":500},{"x":5120,"y":500},{"x":5120,"y":620}]`
+  lines = each("oops", "[]", `[{"x":5000,"y":500}]`, corner)
+  tab.store(
+    :local,
+    "caboose.album",
+    `{"leaves":{"Once Around":{"plan":{"lines":[` + lines + `]}}}}`,
+  )
+  tab.reload()
+  expect line_count(tab) == 3 and take_trip(tab) == ["Millbrook", "St Agnes"]
+}
