@@ -20,6 +20,9 @@ pub view Board() {
       viewBox="0 0 {map_width} {map_height}"
       role="application"
       aria-label="Map"
+      tabindex="0"
+      on.keydown={input.key_down(event)}
+      on.blur={input.lose_focus()}
       on.pointerdown={input.pointer_down(event)}
       on.pointermove={input.pointer_move(event)}
       on.pointerup={input.pointer_up(event)}
@@ -28,6 +31,7 @@ pub view Board() {
       <Layers/>
       <marks.Hint/>
       <marks.Erasable/>
+      if input.is_using_keys { <marks.Nib/> }
       if pen.reject is some(reject) { <RefusedLine reject={reject}/> }
     </svg>
     if pen.is_erasing {

@@ -1,4 +1,4 @@
-// Turns what the pointer does over the map into movements of the pen.
+// Turns what the pointer and the keys do on the map into movements of the pen.
 import ../rules/point { map_height, map_width }
 import ../rules/vector { Vector }
 import ../state/pen
@@ -6,8 +6,15 @@ import ../state/pen
 // The pen stays this far inside the map, so that track is never half off it.
 const margin = 10.0
 
-// The pointer that's drawing. A second finger is ignored.
+// How far an arrow key moves the pen, and from how far a stroke snaps to track, in map units.
+const key_step = 15.0
+const least_reach = 20.0
+const most_reach = 32.0
+
+// The pointer that's drawing, or none if the keys are. A second finger is ignored.
 var holder: Int? = none
+
+pub var is_using_keys = false
 
 fn on_map(at: Vector) -> Vector {
   Vector(at.x.clamp(margin, F64(map_width) - margin), at.y.clamp(margin, F64(map_height) - margin))
@@ -19,14 +26,17 @@ fn position(event: PointerEvent) -> Vector {
   on_map(Vector(event.x, event.y) * units_per_pixel(event))
 }
 
+fn is_held_by_pointer() -> Bool { pen.is_down and @holder is not none }
+
 fn is_intruder(event: PointerEvent) -> Bool { pen.is_down and @holder != event.id }
 
 pub fn pointer_down(event: PointerEvent) {
-  if event.button != 0 or is_intruder(event) { return }
+  if event.button != 0 or (is_held_by_pointer() and is_intruder(event)) { return }
   @holder = event.id
+  @is_using_keys = false
 
   // On a small screen, a fingertip covers more of the map.
-  pen.press(position(event), (16.0 * units_per_pixel(event)).clamp(20.0, 32.0))
+  pen.press(position(event), (16.0 * units_per_pixel(event)).clamp(least_reach, most_reach))
 }
 
 pub fn pointer_move(event: PointerEvent) {
@@ -39,4 +49,31 @@ pub fn pointer_up(event: PointerEvent) {
 
 pub fn pointer_cancel(event: PointerEvent) {
   if not is_intruder(event) { pen.cancel() }
+}
+
+pub fn key_down(event: KeyEvent) {
+  if event.ctrl or event.alt or event.meta or is_held_by_pointer() { return }
+  match event.key {
+    "ArrowLeft" => nudge(Vector(-1, 0))
+    "ArrowRight" => nudge(Vector(1, 0))
+    "ArrowUp" => nudge(Vector(0, -1))
+    "ArrowDown" => nudge(Vector(0, 1))
+    "Enter" | " " => if not event.repeat { lower_or_lift() }
+    else => return
+  }
+
+  @is_using_keys = true
+  event.prevent_default()
+}
+
+pub fn lose_focus() {
+  @is_using_keys = false
+  if pen.is_down and not is_held_by_pointer() { pen.cancel() }
+}
+
+fn nudge(direction: Vector) { pen.move(on_map(pen.position + direction * key_step)) }
+
+fn lower_or_lift() {
+  @holder = none
+  if pen.is_down { pen.lift() } else { pen.press(pen.position, least_reach) }
 }

@@ -10,5 +10,8 @@ polyline { fill: none; stroke-linecap: round; stroke-linejoin: round }
 
 @keyframes march { to { stroke-dashoffset: -12 } }
 
+.nib { fill: #ffffff90; stroke: var(--ink); stroke-width: 2 }
+.nib.down { fill: var(--red) }
+
 .erasable { stroke: var(--red); stroke-width: 22; opacity: 0.2 }
 .doomed { opacity: 0.55 }

@@ -12,6 +12,14 @@ pub view Hint() {
   }
 }
 
+// Stands in for the pointer while the arrow keys move the pen.
+pub view Nib() {
+  <g class="nib" class.down={pen.is_down} transform={svg.moved(pen.position)}>
+    <circle r="7"/>
+    <path d="M-15 0h8M7 0h8M0-15v8M0 7v8"/>
+  </g>
+}
+
 // Shows which lines can be erased, and more strongly the one that a click would take.
 pub view Erasable() {
   if pen.is_erasing {
