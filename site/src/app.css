@@ -7,20 +7,6 @@
   color: var(--ink);
 }
 
-header {
-  display: flex;
-  flex-wrap: wrap;
-  align-items: center;
-  justify-content: space-between;
-  gap: 0.4rem 2rem;
-  padding: 0.5rem max(1rem, (100% - var(--table-width)) / 2 + 1rem);
-  background: var(--pine);
-  color: var(--cream);
-}
-
-h1 { margin: 0; font-size: 1.45rem; color: inherit }
-h1 em { font-weight: 400; color: var(--brass) }
-
 .table {
   display: grid;
   grid-template: "map briefing" auto "map desk" 1fr "strip strip" auto / minmax(0, 1fr) 18.5rem;

@@ -2,7 +2,7 @@ import widgets/shortcuts
 import widgets/tabs
 import ./map/board { Board }
 import ./panels/controls { Controls }
-import ./panels/picker { Picker }
+import ./panels/masthead { Masthead }
 import ./panels/strip { Strip }
 import ./panels/supplies { Supplies }
 import ./panels/toolbar { Toolbar }
@@ -18,10 +18,7 @@ view Page() {
       if @listener.press(event, commands.with_keys) is some(command) { commands.run(command) }
     }
   >
-    <header>
-      <h1>"The Caboose " <em>"Takes a Tour"</em></h1>
-      <Picker/>
-    </header>
+    <Masthead/>
     <main>
       <tabs.Panel id="maps" class="table">
         <hgroup class="briefing">

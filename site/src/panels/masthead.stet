@@ -1,0 +1,14 @@
+// The bar along the top of the page.
+import icons { Icon }
+import ./picker { Picker }
+import ../state/sound
+
+pub view Masthead() {
+  <header>
+    <h1>"The Caboose " <em>"Takes a Tour"</em></h1>
+    <div class="maps"><Picker/></div>
+    <button class="icon" aria-label="Sound" aria-pressed={sound.is_on} on.click={sound.toggle()}>
+      <Icon name={if sound.is_on { icons.volume_2 } else { icons.volume_x }}/>
+    </button>
+  </header>
+}
