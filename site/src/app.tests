@@ -32,3 +32,11 @@ test "every map's hint can be traced by hand" {
     expect line_count(tab) == before + 1
   }
 }
+
+test "the rules open and close" {
+  tab = open_tab("/")
+  tab.click("How to play")
+  expect tab.is_visible("The rules of the line")
+  tab.click("All aboard")
+  expect not tab.is_visible("The rules of the line")
+}

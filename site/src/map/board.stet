@@ -29,16 +29,23 @@ pub view Board() {
       on.pointercancel={input.pointer_cancel(event)}
     >
       <Layers/>
-      <marks.Hint/>
       <marks.Erasable/>
       if input.is_using_keys { <marks.Nib/> }
       if pen.reject is some(reject) { <RefusedLine reject={reject}/> }
     </svg>
-    if pen.is_erasing {
-      <p class="prompt">"Click one of your lines to take it up."</p>
-    }
+    <Prompt/>
     if pen.reject is some(reject) { <Complaint refusal={reject.refusal}/> }
   </div>
+}
+
+view Prompt() {
+  live is_untouched = game.drawn_lines.is_empty() and not pen.is_down and pen.reject is none
+
+  if pen.is_erasing {
+    <p class="prompt">"Click one of your lines to take it up."</p>
+  } else if @is_untouched and not ride.is_out {
+    <p class="prompt">"Drag on the map to draw track."</p>
+  }
 }
 
 view Layers() {
@@ -49,6 +56,7 @@ view Layers() {
   for stop in @stops key stop.at {
     <scenery.Green stop={stop} is_visited={ride.strip.has(stop.village)}/>
   }
+  <marks.Hint/>
   <g class="railway"><rails.Lines lines={pen.preview.lines}/></g>
   <scenery.Woods level={game.level} track={@joints}/>
   for stop in @stops key stop.at { <scenery.Buildings stop={stop} track={@joints}/> }

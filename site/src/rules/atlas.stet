@@ -19,7 +19,7 @@ pub const levels: List<Level> = [
 
 const once_around = Level {
   title: "Once Around",
-  brief: "This ring goes nowhere. Draw a branch that slants off it, through the far villages and into the shed.",
+  brief: "The caboose has no brakes, and this ring goes nowhere. Draw a branch off it, through the far villages and into the shed.",
   yard: Terminus { at: spot(60, 500), heading: 0.0 },
   shed: Terminus { at: spot(860, 520), heading: -90.0 },
   stops: [

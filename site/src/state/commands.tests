@@ -1,5 +1,7 @@
 import test_tabs { css, open_tab }
-import ../helpers { branch, click_at, draw, line_count, map, supplies, take_trip, trace_pegs }
+import ../helpers {
+  branch, click_at, draw, line_count, map, open_map, supplies, take_trip, trace_pegs,
+}
 
 with test_tabs
 
@@ -59,10 +61,13 @@ test "track can't be pulled from under a rolling caboose" {
   expect line_count(tab) == 4 and ["Undo", "Erase", "Clear"].all(tool => tab.is_disabled(tool))
 }
 
-test "the hint comes and goes" {
+test "the hint comes and goes, and only the first map's shows unasked" {
   tab = open_tab("/")
-  tab.click("Hint")
   expect tab.count(css(".hint")) == 1
+  open_map(tab, 2)
+  expect tab.count(css(".hint")) == 0
+  tab.click("Hint")
+  expect tab.count(css(".hint")) == 2
   tab.press("h")
   expect tab.count(css(".hint")) == 0
 }

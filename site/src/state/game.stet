@@ -11,7 +11,9 @@ const last_opened_key = "caboose.map"
 
 pub var number = last_opened()
 pub var history = History<Plan>.new(100)
-pub var shows_hint = false
+
+// This is none until the player has asked to see the hint, or to hide it.
+var wants_hint: Bool? = none
 
 pub live level = atlas.levels[@number]
 pub live plan = album.plan_for(@level)
@@ -20,10 +22,13 @@ pub live layout = @level.build(@plan)
 pub live drawn_lines = @level.drawn_lines(@layout)
 pub live start = @level.start(@layout, @plan)
 
+// The first map is the tutorial, so its hint shows by itself until it has been won.
+pub live shows_hint = @wants_hint else (@number == 0 and album.stamps_for(@level).is_empty())
+
 pub fn open(chosen: Int) {
   if chosen == @number { return }
   start_afresh()
-  @shows_hint = false
+  @wants_hint = none
   @number = chosen
   _ = Storage.set(:local, last_opened_key, @level.title)
 }
@@ -65,7 +70,7 @@ pub fn step_forward() {
   if @history.redo(edit restored) { adopt(restored) }
 }
 
-pub fn toggle_hint() { @shows_hint = not @shows_hint }
+pub fn toggle_hint() { @wants_hint = not @shows_hint }
 
 fn change(changed: Plan) {
   @history.record(@plan)
