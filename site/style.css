@@ -15,7 +15,7 @@
   --lift: 0 1px 2px #3a312830, 0 5px 14px #3a312820;
 
   /* The table is as wide as it can be while the map and the postcards both fit in the window. */
-  --table-width: max(62rem, (100dvh - 19rem) * 1.6 + 22rem);
+  --table-width: max(62rem, (100dvh - 16.4rem) * 1.6 + 22rem);
 }
 
 h1, h2, h3 { font-family: var(--font-heading) }

@@ -33,5 +33,8 @@
 }
 
 @media (width < 56rem) {
-  .table { grid-template: "briefing" "map" "strip" "desk" / minmax(0, 1fr); padding-inline: 0.5rem }
+  .table { grid-template: "briefing" "map" "desk" "strip" / minmax(0, 1fr); padding-inline: 0.5rem }
+
+  /* A finger on the map draws, so a phone on its side needs room beside the map to scroll by. */
+  .frame { justify-self: center; width: min(100%, 152svh) }
 }

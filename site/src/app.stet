@@ -2,6 +2,7 @@ import widgets/shortcuts
 import widgets/tabs
 import ./map/board { Board }
 import ./panels/controls { Controls }
+import ./panels/legend { Legend }
 import ./panels/masthead { Masthead }
 import ./panels/strip { Strip }
 import ./panels/supplies { Supplies }
@@ -30,6 +31,7 @@ view Page() {
           <Supplies/>
           <Toolbar/>
           <Controls/>
+          <Legend/>
         </div>
         <Strip/>
       </tabs.Panel>

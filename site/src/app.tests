@@ -1,6 +1,7 @@
 import test_tabs { css, open_tab }
-import ./helpers { draw, line_count, open_map, supplies }
+import ./helpers { branch, draw, line_count, map, open_map, supplies, take_trip }
 import ./rules/atlas
+import ./rules/vector { positions }
 
 with test_tabs
 
@@ -39,4 +40,16 @@ test "the rules open and close" {
   expect tab.is_visible("The rules of the line")
   tab.click("All aboard")
   expect not tab.is_visible("The rules of the line")
+}
+
+test "on a phone, a finger can win the first map without scrolling" {
+  tab = open_tab("/")
+  tab.resize(390, 800)
+  release = tab.bounding_box("Release the caboose")
+  expect release.y + release.height < 800.0
+  tab.finger_down(map, 390.0, 468.0)
+  for peg in positions(branch)[1..] { tab.finger_move(map, peg.x, peg.y) }
+  tab.finger_up()
+  expect take_trip(tab).size == 4 and tab.is_visible("A grand tour!")
+  expect not tab.overflows_horizontally(css("html"))
 }

@@ -44,16 +44,33 @@ pub view Caboose(at: Vector, heading: F64) {
 
 pub view Shed(shed: Terminus) {
   <g transform={svg.moved(Vector.at(shed.at))}>
-    <Slices heading={shed.heading} bottom={-2} top={12}>
-      <path d="M-25-19h48v38h-48z" fill="#e9d3a4"/>
-      <path d="M20-11h3.5v22h-3.5z" fill="#2b2624"/>
-      <path d="M-17-19h7v38h-7zM-4-19h7v38h-7zM9-19h7v38h-7z" fill="#d3b57c"/>
+    <Slices heading={shed.heading} bottom={-3} top={-3}>
+      <rect x="-31" y="-26" width="62" height="52" rx="6" fill="#dccfae" fill-opacity="0.6"/>
     </Slices>
-    <Slices heading={shed.heading} bottom={13} top={13}>
-      <path d="M-27-20h51v20h-51z" fill="#37705d"/>
-      <path d="M-27 0h51v20h-51z" fill="#214a3d"/>
+    <Slices heading={shed.heading} bottom={-2} top={2}><Walls/></Slices>
+    <Slices heading={shed.heading} bottom={3} top={9}>
+      <Walls/>
+      <path d="M-19-20h8v40h-8zM-4-20h8v40h-8zM11-20h8v40h-8zM-26-5h9v10h-9z" fill="#fff0b8"/>
     </Slices>
-    <rect x="-18" y="-21" width="36" height="15" rx="3" fill="#fbf3dc"/>
-    <text y="-10" font-size="10" font-weight="700" text-anchor="middle" fill="#214a3d">"SHED"</text>
+    <Slices heading={shed.heading} bottom={10} top={14}><Walls/></Slices>
+    for rise in 0..10 {
+      half = 22 - rise * 2
+      <Slices heading={shed.heading} bottom={15 + rise} top={15 + rise}>
+        <rect
+          x="-28"
+          y={-half}
+          width="56"
+          height={half * 2}
+          fill={if rise % 2 == 0 { "#214a3d" } else { "#37705d" }}
+        />
+      </Slices>
+    }
+    <rect x="-19" y="-29" width="38" height="15" rx="3" fill="#fbf3dc"/>
+    <text y="-18" font-size="10" font-weight="700" text-anchor="middle" fill="#214a3d">"SHED"</text>
   </g>
+}
+
+view Walls() {
+  <path d="M-26-20h52v40h-52z" fill="#b5654a"/>
+  <path d="M23-11h3.5v22h-3.5z" fill="#2b2624"/>
 }

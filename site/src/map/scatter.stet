@@ -37,9 +37,21 @@ pub fn ripples(level: Level) -> List<Point> {
   sites(level, 70).filter(site => surroundings(site).all(point => land.is_wet(point)))
 }
 
-// The places for a village's buildings, with those that are clear of the track first.
+// The places for a village's landmark and then its houses, with the roomiest first.
 pub fn plots(middle: Point, track: [Point]) -> List<Vector> {
   headings = [-90.0, 165.0, 20.0, 115.0, 65.0, -150.0, -30.0]
   ring = headings.map(heading => Vector.at(middle) + Vector.facing(heading) * 29.0)
-  ring.sorted_by(plot => track.any(joint => joint.is_within(17, plot.point())))
+
+  // The landmark is tall, so it needs room above its plot as well.
+  above = Vector(0, -20)
+  landmark =
+    ring.sorted_by(plot => (is_built_over(plot, track), is_built_over(plot + above, track)))[0]
+  others = ring.filter(plot => plot != landmark)
+  [landmark]
+    + others.sorted_by(plot => (is_built_over(plot, track), plot.distance(landmark + above) < 18.0))
+}
+
+fn is_built_over(plot: Vector, track: [Point]) -> Bool {
+  site = plot.point()
+  track.any(joint => joint.is_within(17, site))
 }

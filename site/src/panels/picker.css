@@ -3,7 +3,9 @@
 .picker :global([role=tab]) {
   flex-direction: column;
   gap: 0.1rem;
+  flex: 1 1 auto;
   width: 2.9rem;
+  min-width: 0;
   height: 2.6rem;
   padding: 0;
   border: 0;
