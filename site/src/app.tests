@@ -53,3 +53,25 @@ test "on a phone, a finger can win the first map without scrolling" {
   expect take_trip(tab).size == 4 and tab.is_visible("A grand tour!")
   expect not tab.overflows_horizontally(css("html"))
 }
+
+test "five forks in a row send thirty-two laps' worth of postcards" {
+  set_time_limit(120s)
+  tab = open_tab("/")
+  open_map(tab, 7)
+  draw(tab, "105,300 800,300")
+  for x in [330, 400, 470, 540, 610] { draw(tab, "{x},300 {x + 60},345") }
+  draw(tab, "390,345 450,410 520,500")
+
+  // Every lap passes Millbrook. The first goes on to Gull Point, and every second to Merry End.
+  cards = take_trip(tab)
+  expect cards[..5] == ["Millbrook", "Gull Point", "Millbrook", "Merry End", "Millbrook"]
+  expect cards.count(card => card == "Merry End") == 16 and cards.size == 35
+  expect tab.is_visible("∞ An endless loop")
+}
+
+test "random clicks and keys break nothing" {
+  set_time_limit(120s)
+  tab = open_tab("/")
+  draw(tab, branch)
+  tab.run_random_steps(60)
+}

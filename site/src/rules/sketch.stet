@@ -17,6 +17,9 @@ const graceful_bend = 15.0
 // A stroke that meets track more steeply than this isn't eased into it, and so is refused.
 const steepest_approach = 55.0
 
+// A stroke that keeps this close to the joints of some track is tracing it.
+const tracing_gap = 9.0
+
 // Easing a join reshapes at most this many rails.
 const longest_easing = 11
 
@@ -62,18 +65,23 @@ fn Magnet.attach(self, path: [Vector]) -> List<Vector> {
 fn Magnet.departure(self, path: [Vector]) -> Departure? {
   var joint = try nearest(@track.joints.keys(), path[0])
   first_gap = Vector.at(joint).distance(path[0])
-  if first_gap > @reach { return none }
+  if first_gap > max(@reach, @building_size(joint)) { return none }
 
   var index = 0
   while index + 3 < path.size {
     next = try nearest(@track.around(joint, 2), path[index + 1])
     gap = Vector.at(next).distance(path[index + 1])
-    if gap > max(first_gap, 9.0) and not (@land.is_blocked(joint) and gap <= @reach) { break }
+    if gap > max(max(first_gap, tracing_gap), @building_size(joint)) { break }
     joint = next
     index += 1
   }
 
   Departure { joint, index }
+}
+
+// Anywhere on the shed, or on the caboose in its yard, counts as being on the track beneath.
+fn Magnet.building_size(self, joint: Point) -> F64 {
+  if @land.is_blocked(joint) { 32.0 } else { 0.0 }
 }
 
 fn nearest(joints: [Point], to: Vector) -> Point? {

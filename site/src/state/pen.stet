@@ -21,6 +21,9 @@ var stroke: List<Vector> = []
 // How far away the stroke snaps to track, in map units.
 var reach = 20.0
 
+// A press stops being a click once it has made a line, even if that's then backed up.
+var is_click = false
+
 var last_reject: Reject? = none
 
 // Where the pen is, or was last seen.
@@ -61,6 +64,7 @@ pub fn press(at: Vector, snap_within: F64) {
   }
 
   @stroke = [at]
+  @is_click = true
   @reach = snap_within
   @last_reject = none
 }
@@ -71,6 +75,7 @@ pub fn move(to: Vector) {
 
   // The jitter of a resting hand mustn't count as backing up.
   if last.distance(to) >= 3.0 { curve.continue_stroke(edit @stroke, to) }
+  if @draft is not :nothing { @is_click = false }
 }
 
 pub fn lift() {
@@ -80,7 +85,7 @@ pub fn lift() {
   match finished {
     :fits(line, _) => game.add_line(line)
     :refused(refused) => linger(refused)
-    :nothing => tap(at.point())
+    :nothing => if @is_click { tap(at.point()) }
   }
 }
 

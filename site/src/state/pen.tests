@@ -1,5 +1,5 @@
 import test_tabs { css, open_tab, wait }
-import ../helpers { branch, draw, line_count, map, supplies, trace_pegs }
+import ../helpers { branch, draw, line_count, map, open_map, supplies, take_trip, trace_pegs }
 import ../rules/vector { positions }
 
 with test_tabs
@@ -69,4 +69,26 @@ test "a touch that's interrupted lays nothing" {
   tab.finger_move(map, 800.0, 60.0)
   tab.cancel_touch()
   expect line_count(tab) == 3
+}
+
+test "a stroke that's backed all the way up isn't a click on the switch beside it" {
+  tab = open_tab("/")
+  trace_pegs(tab, "300,530 300,590")
+  for y in [570.0, 550.0, 532.0] { tab.point_at(map, 300.0, y) }
+  tab.pointer_up()
+  expect line_count(tab) == 3 and tab.is_disabled("Undo")
+}
+
+test "a stroke may start on the caboose and end on the shed's roof" {
+  tab = open_tab("/")
+  open_map(tab, 7)
+  draw(tab, "68,292 300,300 700,300 " + each("905,300", "905,278", "925,290"))
+  expect take_trip(tab) == ["Millbrook", "Gull Point"] and tab.is_visible("In the shed too soon")
+}
+
+test "a stroke may start on a buffer's red bar, or just beyond it" {
+  tab = open_tab("/")
+  open_map(tab, 7)
+  draw(tab, each("115,306", "122,296") + " 300,300")
+  expect take_trip(tab) == ["Millbrook"]
 }
