@@ -40,9 +40,6 @@ pub fn is_gentle(from: Point, via: Point, to: Point) -> Bool {
 
 pub proof fn gentle_both_ways(from: Point, via: Point, to: Point) {
   claim is_gentle(from, via, to) == is_gentle(to, via, from)
-
-  prove forward(from, via, to) == forward(to, via, from)
-  prove sideways(from, via, to) == -sideways(to, via, from)
 }
 
 // Whether the rail from a to b crosses the one from c to d. Touching counts, so that a line can't

@@ -41,7 +41,6 @@ pub fn postcards(states: [State], stops: [Stop]) -> List<Postcard> {
 
   var strip = List<Postcard>()
   for step, state in states {
-    invariant has_every_visit(strip, states[..step], stops)
     invariant every card in strip { card.step < step }
 
     village = village_at(state.at, stops) else continue

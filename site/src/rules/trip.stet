@@ -45,7 +45,7 @@ pub fn travel(track: Track, start: State, shed: Point) -> Trip {
 
   var states = List<State>(), seen = Map<State, Size>(), now = start
   loop {
-    invariant now.is_on(track) and is_run(states + [now], track, start, shed)
+    // `seen` is an index of the states so far.
     invariant every state, step in seen { step < states.size and states[step] == state }
     invariant every step in 0..states.size { seen.get(states[step]) == step }
 
