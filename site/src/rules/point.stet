@@ -38,6 +38,19 @@ pub fn is_gentle(from: Point, via: Point, to: Point) -> Bool {
   ahead > 0 and 3 * aside * aside <= ahead * ahead
 }
 
+// Every claim about angles rests on is_gentle, so this checks it against the law of cosines.
+pub proof fn gentle_is_30_degrees(from: Point, via: Point, to: Point) {
+  spec first = from.squared_distance(via)
+  spec second = via.squared_distance(to)
+  spec excess = from.squared_distance(to) - first - second
+  claim is_gentle(from, via, to) == (excess > 0 and excess * excess >= 3 * first * second)
+
+  spec ahead = forward(from, via, to)
+  spec aside = sideways(from, via, to)
+  prove excess == 2 * ahead
+  prove first * second == ahead * ahead + aside * aside
+}
+
 pub proof fn gentle_both_ways(from: Point, via: Point, to: Point) {
   claim is_gentle(from, via, to) == is_gentle(to, via, from)
 }
