@@ -3,12 +3,14 @@
 #map {
   display: block;
   width: 100%;
+  outline: none;
   cursor: crosshair;
   touch-action: none;
   user-select: none;
   -webkit-user-select: none;
 }
 
+#map:focus-visible { outline: 3px solid var(--pine); outline-offset: -3px }
 #map.locked { cursor: default }
 
 .prompt {

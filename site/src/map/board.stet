@@ -60,13 +60,15 @@ view Layers() {
   <g class="railway"><rails.Lines lines={pen.preview.lines}/></g>
   <scenery.Woods level={game.level} track={@joints}/>
   for stop in @stops key stop.at { <scenery.Buildings stop={stop} track={@joints}/> }
-  for i, bridge in pen.preview.bridges key i { <rails.Span bridge={bridge}/> }
+  for i, bridge in pen.preview.bridges key i {
+    <rails.Span bridge={bridge} track={pen.preview.track}/>
+  }
   <rails.Buffers track={pen.preview.track} shed={game.level.shed.at}/>
   for stop in @stops key stop.at {
     <scenery.Name stop={stop} is_visited={ride.strip.has(stop.village)}/>
   }
   <Switches track={pen.preview.track} settings={ride.now.switches}/>
   <RepeatMark/>
-  <Traveler bridges={pen.preview.bridges}/>
+  <Traveler bridges={pen.preview.bridges} track={pen.preview.track}/>
   <Shed shed={game.level.shed}/>
 }

@@ -20,14 +20,27 @@ pub view Lines(lines: [List<Point>]) {
 // The two rails are one wide stroke, whose middle is painted over.
 type Layer = ballast | sleepers | steel | gauge | inner_sleepers
 
-pub view Span(bridge: Bridge) {
+pub view Span(bridge: Bridge, track: Track) {
+  live deck = with_ramps(bridge.deck, track)
+
   <g class="bridge layer">
-    <polyline class="shadow" points={svg.points(bridge.deck)}/>
-    <polyline class="piers" points={svg.points(bridge.deck)}/>
-    <polyline class="parapet" points={svg.points(bridge.deck)}/>
-    <polyline class="deck" points={svg.points(bridge.deck)}/>
-    <Lines lines={[bridge.deck]}/>
+    <polyline class="shadow" points={svg.points(@deck)}/>
+    <polyline class="piers" points={svg.points(@deck)}/>
+    <polyline class="parapet" points={svg.points(@deck)}/>
+    <polyline class="deck" points={svg.points(@deck)}/>
+    <Lines lines={[@deck]}/>
   </g>
+}
+
+// A crossing takes just one rail, which would be too short to look like a bridge.
+fn with_ramps(take deck: List<Point>, track: Track) -> List<Point> {
+  for _ in 0..2 {
+    if deck.size > 4 { break }
+    if track.beyond(deck[1], deck[0]) is some(before) { deck.insert(0, before) }
+    if track.beyond(deck[deck.size - 2], deck[deck.size - 1]) is some(after) { deck.push(after) }
+  }
+
+  deck
 }
 
 pub view Buffers(track: Track, shed: Point) {

@@ -35,8 +35,9 @@ pub view Woods(level: Level, track: [Point]) {
   live trees = scatter.trees(level)
 
   for i, site in @trees key i {
+    crown = (Vector.at(site) + Vector(0, -10)).point()
     <g transform={svg.moved(Vector.at(site))}>
-      <g class="tree" class.felled={track.any(joint => joint.is_within(24, site))}>
+      <g class="tree" class.felled={track.any(joint => joint.is_within(22, crown))}>
         <Tree is_pine={site.x % 3 != 0}/>
       </g>
     </g>

@@ -34,8 +34,11 @@ fn route(track: Track, fork: Point, setting: Setting) -> List<Vector> {
   some(:fork(_, main, side)) = track.joints.get(fork) else return []
   var joints: List<Point> = [fork, if setting == :main { main } else { side }]
   for i in 1..arrow_rails {
-    some(:plain(a, b)) = track.joints.get(joints[i]) else break
-    joints.push(if a == joints[i - 1] { b } else { a })
+    next = track.beyond(joints[i - 1], joints[i]) else break
+
+    // The arrow is cut short where it would run into another fork's.
+    if i > 1 and track.forks.any(other => other != fork and other.is_within(40, next)) { break }
+    joints.push(next)
   }
 
   joints.map(joint => Vector.at(joint))

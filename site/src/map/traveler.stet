@@ -4,19 +4,19 @@ import ./rails { Span }
 import ./svg
 import ../rules/bridges { Bridge }
 import ../rules/caboose { State }
+import ../rules/track { Track }
 import ../rules/vector { Vector, turn_between }
 import ../state/game
 import ../state/ride
 
-pub view Traveler(bridges: [Bridge]) {
-  live rails_in_reach = game.layout.track.around(ride.now.at, 3)
-  live overhead = bridges.filter(bridge => is_overhead(bridge))
+pub view Traveler(bridges: [Bridge], track: Track) {
+  live rails_in_reach = track.around(ride.now.at, 3)
 
-  // The caboose passes under a bridge that's close by, but isn't on the track that it's following.
-  fn is_overhead(bridge: Bridge) -> Bool {
+  // A later bridge is built over an earlier one, so only those after its own can hide the caboose.
+  live own_bridge = bridges.find_last_where(it => it.deck.any(point => @rails_in_reach.has(point)))
+  live overhead = bridges[(@own_bridge else -1) + 1..].filter(bridge => {
     bridge.deck.any(point => point.is_within(30, ride.now.at))
-      and not bridge.deck.any(point => @rails_in_reach.has(point))
-  }
+  })
 
   // It looks the same from both ends, so it doesn't swing round when a buffer sends it back.
   swing = turn_between(heading(ride.now) * 2.0, heading(ride.next) * 2.0) / 2.0
@@ -25,7 +25,9 @@ pub view Traveler(bridges: [Bridge]) {
     at={middle(ride.now).toward(middle(ride.next), ride.between)}
     heading={heading(ride.now) + swing * ride.between}
   />
-  for i, bridge in @overhead key i { <g class="overhead"><Span bridge={bridge}/></g> }
+  for i, bridge in @overhead key i {
+    <g class="overhead"><Span bridge={bridge} track={track}/></g>
+  }
 }
 
 // Marks where an endless trip first repeated itself.

@@ -19,7 +19,9 @@ pub view Verdict(ending: Ending) {
       <h3>"In the shed too soon"</h3>
     } else {
       <h3>"∞ An endless loop"</h3>
-      <p>"At the ∞ on the map, its place, its direction and every switch were just as before."</p>
+      <p>
+        "At the ∞ on the map, its place, its direction and every switch were just as before. It will never reach the shed."
+      </p>
     }
     if not ride.missed.is_empty() {
       <p class="missed">"Missed: {ride.missed.map(stop => "{stop.village.title}").join(", ")}."</p>

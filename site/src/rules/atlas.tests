@@ -44,6 +44,12 @@ test "no village can be visited from a bridge over water, or from another villag
   }
 }
 
+test "the outer stepping stones are too far apart to bridge, as their map says" {
+  for north in stepping_stones.shores[2] {
+    expect stepping_stones.shores[3].all(south => north.distance(south) > 180.0)
+  }
+}
+
 test "the first map's hint goes once round the ring, and then takes the branch" {
   plan = planned(once_around, once_around.hint)
   trip = once_around.release(once_around.build(plan), plan)

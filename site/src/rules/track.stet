@@ -30,6 +30,12 @@ pub fn Track.is_buffer(self, at: Point) -> Bool { @joints.get(at) is some(:buffe
 
 pub fn Track.neighbors(self, at: Point) -> List<Point> { @joints.get(at)?.neighbors() else [] }
 
+// The joint that comes next, if the track simply carries on through `at`.
+pub fn Track.beyond(self, from: Point, at: Point) -> Point? {
+  some(:plain(a, b)) = @joints.get(at) else return none
+  if a == from { b } else { a }
+}
+
 // The joints that are at most so many rails from `at`, nearest first.
 pub fn Track.around(self, at: Point, rails: Int) -> List<Point> {
   var found: List<Point> = [at]

@@ -1,5 +1,5 @@
 import test_tabs { BrowserTab, css, open_tab, wait }
-import ../helpers { branch, click_at, draw, line_count, map }
+import ../helpers { branch, click_at, draw, line_count, open_map }
 import ../rules/vector { Vector, positions }
 
 with test_tabs
@@ -80,4 +80,17 @@ test "the caboose passes under a bridge that crosses its line" {
   tab.click("Release the caboose")
   wait(350ms)
   expect tab.count(css(".overhead")) == 1
+}
+
+test "on the upper of two bridges, the caboose isn't hidden by the lower" {
+  tab = open_tab("/")
+  open_map(tab, 7)
+  draw(tab, "300,245 300,400")
+  draw(tab, "230,230 345,345")
+  draw(tab, "105,300 500,300")
+  expect tab.count(css(".bridge")) == 2
+  tab.click("Release the caboose")
+  wait(1100ms)
+  expect place_of(tab, ".caboose").distance(Vector(300, 300)) < 15.0
+  expect tab.count(css(".overhead")) == 0
 }
