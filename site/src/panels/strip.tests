@@ -8,6 +8,7 @@ test "a full tour's postcards are numbered in visiting order" {
   draw(tab, branch)
   expect take_trip(tab) == ["Millbrook", "St Agnes", "Pippin", "Merry End"]
   expect tab.texts(css(".postage")) == ["1", "2", "3", "4"]
+  expect tab.texts(css(".postcard small"))[0] == "Couldn't stop. Literally."
   expect verdict(tab) == [
     "A grand tour!",
     "Every village seen, and safe in the shed with 4 postcards.",

@@ -80,4 +80,10 @@ test "the same postcards in another order aren't the special delivery" {
   expect best_stamps(levels[0], levels[0].hint) == [:tour]
 }
 
+test "a tour is thrifty at par, but not a meter over" {
+  meters = levels[0].meters_drawn(levels[0].build(planned(levels[0], thrifty[0])))
+  expect best_stamps(Level { ..levels[0], par_meters: meters }, thrifty[0]).has(:thrift)
+  expect best_stamps(Level { ..levels[0], par_meters: meters - 1 }, thrifty[0]) == [:tour]
+}
+
 test "laying nothing isn't thrifty" { expect best_stamps(levels[0], []).is_empty() }

@@ -18,6 +18,7 @@ test "a line is laid where it's drawn, and its length is counted" {
 test "a branch spends a fork and a crossing spends a bridge, until there are none" {
   tab = open_tab("/")
   draw(tab, branch)
+  expect supplies(tab)[..2] == ["0", "1"]
   draw(tab, "340,80 340,205")
   expect supplies(tab)[..2] == ["0", "0"] and tab.count(css(".bridge")) == 1
 

@@ -49,6 +49,16 @@ test "a switch's arrow flips as the caboose leaves it, and again on the next lap
   expect place_of(tab, tip) == on_ring and place_of(tab, ".caboose") == Vector(860, 520)
 }
 
+test "an endless trip is marked just past the ring's fork, and the caboose rolls on" {
+  tab = open_tab("/")
+  tab.click("Release the caboose")
+  tab.click("Skip")
+  wait(1s)
+  mark = place_of(tab, ".repeat")
+  expect mark.distance(place_of(tab, ".switch circle") + Vector(12, 0)) < 4.0
+  expect mark.distance(place_of(tab, ".caboose")) > 150.0
+}
+
 test "a click sets a switch, and a trip doesn't change how it starts" {
   tab = open_tab("/")
   draw(tab, branch)
