@@ -17,6 +17,33 @@ pub fn Land.is_blocked(self, point: Point) -> Bool {
   @obstacles.any(obstacle => obstacle.covers(point))
 }
 
+// Whether any part of a rail is in an obstacle.
+pub fn Land.blocks(self, from: Point, to: Point) -> Bool {
+  @obstacles.any(obstacle => obstacle.center.is_near_rail(obstacle.radius, from, to))
+}
+
+// Whether a rail passes over the water's edge, which it can do with both of its ends on dry land.
+pub fn Land.has_shore_between(self, from: Point, to: Point) -> Bool {
+  @shores.any(shore => cuts(shore, Vector.at(from), Vector.at(to)))
+}
+
+fn cuts(outline: [Vector], from: Vector, to: Vector) -> Bool {
+  last = outline.last() else return false
+  var a = last, was_left = is_left(from, to, last)
+  for b in outline {
+    is_now_left = is_left(from, to, b)
+    if was_left != is_now_left and is_left(a, b, from) != is_left(a, b, to) { return true }
+    a = b
+    was_left = is_now_left
+  }
+
+  false
+}
+
+fn is_left(from: Vector, to: Vector, other: Vector) -> Bool {
+  (to.x - from.x) * (other.y - from.y) < (to.y - from.y) * (other.x - from.x)
+}
+
 // From inside an outline, a walk due east crosses it an odd number of times.
 fn encloses(outline: [Vector], at: Vector) -> Bool {
   var is_inside = false

@@ -73,8 +73,18 @@ pub fn Layout.lay(edit self, line: [Point], land: Land) {
 fn Layout.check_ground(self, line: [Point], land: Land) {
   ends = line.first_items(1) + line.last_items(1)
   refuse_any(line.first_where(point => land.is_blocked(point)), :blocked)
+  refuse_any(first_rail_where(line, (from, to) => land.blocks(from, to)), :blocked)
   refuse_any(ends.first_where(end => @is_on_bridge(end)), :on_bridge)
   refuse_any(ends.first_where(end => land.is_wet(end)), :ends_in_water)
+}
+
+// The far end of the first rail that's at fault.
+fn first_rail_where(line: [Point], is_at_fault: fn(Point, Point) -> Bool) -> Point? {
+  for i in 1..line.size {
+    if is_at_fault(line[i - 1], line[i]) { return line[i] }
+  }
+
+  none
 }
 
 fn refuse_any(culprit: Point?, reason: Reason) {

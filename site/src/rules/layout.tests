@@ -61,3 +61,17 @@ test "a line is refused for what's wrong with it" {
   expect laid(["305,150 795,150"]) fails Refusal { reason: :too_wide, .. }
   expect laid(["305,250 555,250", "455,250 555,220"]) fails Refusal { reason: :on_bridge, .. }
 }
+
+test "a rail can't cut across a crag or a lake between two of its joints" {
+  var layout = laid([])
+  expect layout.lay([spot(175, 471), spot(225, 471)], country) fails Refusal {
+    reason: :blocked,
+    ..,
+  }
+
+  layout.lay([spot(175, 469), spot(225, 469)], country)
+  expect layout.bridges.is_empty()
+  corner: List<Point> = [spot(395, 115), spot(415, 95)]
+  layout.lay(corner, country)
+  expect layout.bridges == [Bridge { deck: corner }]
+}

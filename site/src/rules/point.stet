@@ -21,6 +21,17 @@ pub fn Point.is_within(self, distance: Int, other: Point) -> Bool {
   @squared_distance(other) <= distance * distance * fineness * fineness
 }
 
+// Whether any part of the rail from a to b is within a distance of here.
+pub fn Point.is_near_rail(self, distance: Int, a: Point, b: Point) -> Bool {
+  if @is_within(distance, a) or @is_within(distance, b) { return true }
+
+  // Otherwise this has to be abreast of the rail, and not too far to one side.
+  aside = sideways(a, b, self)
+  forward(a, b, self) < 0
+    and forward(b, a, self) < 0
+    and aside * aside <= distance * distance * fineness * fineness * a.squared_distance(b)
+}
+
 // The dot product of the two legs of a journey, which is positive if the second carries on forward.
 fn forward(from: Point, via: Point, to: Point) -> Int {
   (via.x - from.x) * (to.x - via.x) + (via.y - from.y) * (to.y - via.y)
