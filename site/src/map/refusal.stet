@@ -7,6 +7,7 @@ import ../state/pen { Reject }
 
 table explanation(reason: Reason) -> Str {
   :too_sharp     => "Too sharp! Bend and join at a gentle slant."
+  :too_long      => "That's too long a reach. Start and finish closer to the track."
   :crowded       => "That runs on top of other track."
   :blocked       => "Something's in the way here."
   :ends_in_water => "A line has to start and end on dry land."

@@ -63,3 +63,10 @@ test "a plan's bad line is left out, and its good one is kept" {
   good = planned(once_around, once_around.hint)
   expect once_around.build(Plan { lines: [bad] + good.lines }) == once_around.build(good)
 }
+
+test "a saved plan can't cross Archipelago without paying for its three channels" {
+  leap = Plan { lines: [[spot(130, 300), spot(855, 300)]] }
+  expect archipelago.build(leap) == archipelago.build(Plan {})
+  strides = Plan { lines: [List.filled_by(30, i => spot(130 + 25 * i, 300))] }
+  expect archipelago.build(strides).bridges.size == 3
+}

@@ -1,4 +1,5 @@
 // Finds the bridges that a new line needs.
+import ./curve
 import ./land { Land }
 import ./point { Point, rails_cross }
 import ./track { Track }
@@ -6,10 +7,19 @@ import ./track { Track }
 // A fork's two branches overlap for this many rails, which doesn't count as a crossing.
 const fork_length = 4
 
+// A bridge is limited in rails and in meters, so a wide lake has to be crossed from island to
+// island.
+const most_rails = 13
+const most_meters = 170.0
+
 // An unbroken stretch of raised rails. Its first and last points are on the ground.
 pub data Bridge { deck: List<Point> }
 
 pub fn Bridge.middle(self) -> Point { @deck[@deck.size / 2] }
+
+pub fn Bridge.is_too_wide(self) -> Bool {
+  @deck.size - 1 > most_rails or curve.meters(@deck) > most_meters
+}
 
 pub fn Bridge.holds_up(self, point: Point) -> Bool {
   @deck.has(point) and @deck.first() != point and @deck.last() != point

@@ -1,4 +1,5 @@
 // Ways to make a path of short straight pieces look like a curve.
+import ./point { Point }
 import ./vector { Vector, turn_between }
 
 pub fn length(path: [Vector]) -> F64 {
@@ -6,6 +7,9 @@ pub fn length(path: [Vector]) -> F64 {
   for i in 1..path.size { total += path[i - 1].distance(path[i]) }
   total
 }
+
+// A map unit is a meter.
+pub fn meters(line: [Point]) -> F64 { length(line.map(point => Vector.at(point))) }
 
 // The same path and ends, cut into equal pieces that are about `spacing` long.
 pub fn evenly_spaced(path: [Vector], spacing: F64) -> List<Vector> {

@@ -8,13 +8,16 @@ import ./track { Track }
 const track_width = 13
 const most_joints_alongside = 10
 
-// A bridge has at most this many rails, so a wide lake has to be crossed from island to island.
-const longest_bridge = 13
+// In meters. Crowding, visits and the caboose's speed all go by joints, so those can't be far
+// apart. The pen's rails are about 12 m, but one that reaches out to join other track can be
+// longer.
+pub const longest_rail = 70
 
 pub data Allowance { forks: Size, bridges: Size }
 
 pub type Reason =
   | too_sharp
+  | too_long
   | crowded
   | blocked
   | ends_in_water
@@ -59,11 +62,12 @@ pub fn Layout.lay(edit self, line: [Point], land: Land) {
     }
   }
 
+  refuse_any(first_rail_where(line, (from, to) => not to.is_within(longest_rail, from)), :too_long)
   refuse_any(crowded_point(line, @lines), :crowded)
   refuse_any(track.forks.get(@allowance.forks), :no_fork)
   bridges = @bridges + bridges_for(line, @lines, track, land)
   refuse_any(bridges.get(@allowance.bridges)?.middle(), :no_bridge)
-  refuse_any(bridges.first_where(it => it.deck.size - 1 > longest_bridge)?.middle(), :too_wide)
+  refuse_any(bridges.first_where(it => it.is_too_wide())?.middle(), :too_wide)
 
   @lines.push(line)
   @track = track

@@ -75,3 +75,34 @@ test "a rail can't cut across a crag or a lake between two of its joints" {
   layout.lay(corner, country)
   expect layout.bridges == [Bridge { deck: corner }]
 }
+
+// A line with a joint at each of these places and nowhere else, as a saved plan can have.
+fn jointed(places: Str) -> List<Point> { positions(places).map(position => position.point()) }
+
+test "a rail may be 70 m long, and no longer" {
+  var layout = laid([])
+  layout.lay(jointed("100,50 170,50"), country)
+  expect layout.lay(jointed("100,90 110,90 180.1,90"), country) fails Refusal {
+    reason: :too_long,
+    at: Point { x: 1801, y: 900 },
+  }
+}
+
+test "long rails don't make a long bridge" {
+  var layout = laid([])
+  layout.lay(jointed("340,250 395,250 450,250 505,250"), country)
+  layout.lay(jointed("350,220 420,220 490,220 520,220"), country)
+  expect layout.bridges.size == 2
+  expect layout.lay(jointed("350,280 420,280 490,280 521,280"), country) fails Refusal {
+    reason: :too_wide,
+    ..,
+  }
+}
+
+test "a bridge may have 13 rails, and no more" {
+  across = List.filled_by(14, i => Point { x: 3990 + 78 * i, y: 2500 })
+  var layout = laid([])
+  expect layout.lay(across, country) succeeds
+  finer = List.filled_by(15, i => Point { x: 3990 + 73 * i, y: 2200 })
+  expect layout.lay(finer, country) fails Refusal { reason: :too_wide, .. }
+}

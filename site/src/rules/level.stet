@@ -81,10 +81,8 @@ pub fn Level.tidied(self, plan: Plan) -> Plan {
   Plan { lines: @drawn_lines(layout), thrown: plan.thrown.filter(at => layout.track.forks.has(at)) }
 }
 
-// A map unit is a meter.
 pub fn Level.meters_drawn(self, layout: Layout) -> Int {
-  lengths = @drawn_lines(layout).map(line => curve.length(line.map(point => Vector.at(point))))
-  lengths.sum().round().to_int_clamped()
+  @drawn_lines(layout).sum(line => curve.meters(line)).round().to_int_clamped()
 }
 
 pub fn Level.start(self, layout: Layout, plan: Plan) -> State {
