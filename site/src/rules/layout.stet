@@ -66,6 +66,7 @@ pub fn Layout.lay(edit self, line: [Point], land: Land) {
   refuse_any(crowded_point(line, @lines), :crowded)
   refuse_any(track.forks.get(@allowance.forks), :no_fork)
   bridges = @bridges + bridges_for(line, @lines, track, land)
+  refuse_any(track.forks.first_where(fork => bridges.any(it => it.holds_up(fork))), :on_bridge)
   refuse_any(bridges.get(@allowance.bridges)?.middle(), :no_bridge)
   refuse_any(bridges.first_where(it => it.is_too_wide())?.middle(), :too_wide)
 

@@ -106,3 +106,13 @@ test "a bridge may have 13 rails, and no more" {
   finer = List.filled_by(15, i => Point { x: 3990 + 73 * i, y: 2200 })
   expect layout.lay(finer, country) fails Refusal { reason: :too_wide, .. }
 }
+
+test "a line can't loop back and join its own bridge" {
+  var layout = laid(["220,295 220,345"])
+  out = List.filled_by(21, i => spot(100 + 10 * i, 300))
+  back = line("300,300 340,280 340,220 280,190 180,200 150,250 180,285 220,300")
+  expect layout.lay(out + back[1..], country) fails Refusal {
+    reason: :on_bridge,
+    at: spot(220, 300),
+  }
+}
