@@ -2,7 +2,7 @@
 import ./bridges { Bridge, bridges_for }
 import ./land { Land }
 import ./point { Point }
-import ./track { Track }
+import ./track { Track, is_rail_of }
 
 // A line may come within a track's width of another to cross it or join it, but may not stay there.
 const track_width = 13
@@ -34,6 +34,10 @@ pub type Layout {
   pub readonly track: Track,
   pub readonly bridges: List<Bridge>,
 }
+  // The track that the caboose rides is just the lines that are drawn.
+  claim every a: Point, b: Point {
+    @track.has_rail(a, b) == any line in @lines { is_rail_of(line, a, b) }
+  }
   claim @track.forks.size <= @allowance.forks
   claim @bridges.size <= @allowance.bridges
 
@@ -51,7 +55,7 @@ pub fn Layout.is_on_bridge(self, point: Point) -> Bool {
 
 pub fn Layout.lay(edit self, line: [Point], land: Land) {
   // A line that's refused costs nothing, and leaves nothing behind.
-  claim if fails { identical(self, old self) }
+  claim if fails { identical(self, old self) } else { @lines == old @lines + [line] }
   claim @allowance == old @allowance
 
   @check_ground(line, land)

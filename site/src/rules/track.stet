@@ -61,6 +61,14 @@ pub fn Track.add_rail(edit self, a: Point, b: Point) {
   claim succeeds == (a != b and (old self).welcomes(a, b) and (old self).welcomes(b, a))
   claim if fails { identical(self, old self) } else { @has_rail(a, b) }
 
+  // The old rails stay, and no other appears.
+  claim if succeeds {
+    every from: Point, to: Point {
+      @has_rail(from, to)
+        == ((old self).has_rail(from, to) or (from == a and to == b) or (from == b and to == a))
+    }
+  }
+
   if a == b { fail BadJoin.taken(a) }
   at_a = joined(@joints.get(a), a, b)
   at_b = joined(@joints.get(b), b, a)
@@ -70,9 +78,29 @@ pub fn Track.add_rail(edit self, a: Point, b: Point) {
   @joints[b] = at_b
 }
 
+// Whether a and b come one after the other in the line, either way round.
+pub spec fn is_rail_of(line: [Point], a: Point, b: Point) -> Bool {
+  any i in 1..line.size {
+    (line[i - 1] == a and line[i] == b) or (line[i - 1] == b and line[i] == a)
+  }
+}
+
 // This track with a rail between each point of the line and the next.
 pub fn Track.with_line(self, line: [Point]) -> Track {
+  claim if succeeds {
+    every a: Point, b: Point {
+      result.has_rail(a, b) == (@has_rail(a, b) or is_rail_of(line, a, b))
+    }
+  }
+
   var track = self
-  for i in 1..line.size { track.add_rail(line[i - 1], line[i]) }
+  for i in 1..line.size {
+    invariant every a: Point, b: Point {
+      track.has_rail(a, b) == (@has_rail(a, b) or is_rail_of(line.first_items(i), a, b))
+    }
+
+    track.add_rail(line[i - 1], line[i])
+  }
+
   track
 }
