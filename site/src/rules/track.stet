@@ -85,8 +85,57 @@ pub spec fn is_rail_of(line: [Point], a: Point, b: Point) -> Bool {
   }
 }
 
+spec fn Track.has_rail_with(self, laid: [Point], a: Point, b: Point) -> Bool {
+  @has_rail(a, b) or is_rail_of(laid, a, b)
+}
+
+// What `welcomes` would say once a line was laid. It goes by the rails alone, and not by how the
+// joints are kept.
+spec fn Track.welcomes_after(self, laid: [Point], at: Point, to: Point) -> Bool {
+  is_new = every other: Point { not @has_rail_with(laid, at, other) }
+  is_full = any a: Point, b: Point, c: Point {
+    a != b
+      and b != c
+      and a != c
+      and @has_rail_with(laid, at, a)
+      and @has_rail_with(laid, at, b)
+      and @has_rail_with(laid, at, c)
+  }
+
+  is_new
+    or (not is_full
+      and not @has_rail_with(laid, at, to)
+      and any from: Point { @has_rail_with(laid, at, from) and is_gentle(from, at, to) })
+}
+
+// Whether each rail of the line, in its turn, is welcome at both of its ends.
+pub spec fn Track.accepts(self, line: [Point]) -> Bool {
+  every i in 1..line.size {
+    line[i - 1] != line[i]
+      and @welcomes_after(line[..i], line[i - 1], line[i])
+      and @welcomes_after(line[..i], line[i], line[i - 1])
+  }
+}
+
+proof fn welcome_goes_by_rails(before: Track, laid: [Point], track: Track, at: Point, to: Point) {
+  require every a: Point, b: Point { track.has_rail(a, b) == before.has_rail_with(laid, a, b) }
+  claim track.welcomes(at, to) == before.welcomes_after(laid, at, to)
+
+  match track.joints.get(at) {
+    some(:buffer(only)) => prove before.has_rail_with(laid, at, only)
+    some(:plain(a, b)) => prove before.has_rail_with(laid, at, a)
+    some(:fork(trunk, main, side)) => {
+      prove trunk != main and trunk != side
+      prove before.has_rail_with(laid, at, trunk)
+      prove before.has_rail_with(laid, at, main) and before.has_rail_with(laid, at, side)
+    }
+    none => {}
+  }
+}
+
 // This track with a rail between each point of the line and the next.
 pub fn Track.with_line(self, line: [Point]) -> Track {
+  claim succeeds == @accepts(line)
   claim if succeeds {
     every a: Point, b: Point {
       result.has_rail(a, b) == (@has_rail(a, b) or is_rail_of(line, a, b))
@@ -99,6 +148,8 @@ pub fn Track.with_line(self, line: [Point]) -> Track {
       track.has_rail(a, b) == (@has_rail(a, b) or is_rail_of(line.first_items(i), a, b))
     }
 
+    proof welcome_goes_by_rails(self, line[..i], track, line[i - 1], line[i])
+    proof welcome_goes_by_rails(self, line[..i], track, line[i], line[i - 1])
     track.add_rail(line[i - 1], line[i])
   }
 
