@@ -27,6 +27,10 @@ pub fn Land.has_shore_between(self, from: Point, to: Point) -> Bool {
   @shores.any(shore => cuts(shore, Vector.at(from), Vector.at(to)))
 }
 
+pub spec fn Land.has_water_under(self, from: Point, to: Point) -> Bool {
+  @is_wet(from) or @is_wet(to) or @has_shore_between(from, to)
+}
+
 fn cuts(outline: [Vector], from: Vector, to: Vector) -> Bool {
   last = outline.last() else return false
   var a = last, was_left = is_left(from, to, last)
