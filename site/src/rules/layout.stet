@@ -1,17 +1,14 @@
 // The lines that have been laid on a map, and the reasons for refusing another.
 import ./bridges { Bridge, bridges_for }
+import ./crowding { crowded_point, is_crowded }
 import ./land { Land }
 import ./point { Point }
 import ./track { Track, is_rail_of }
 
-// A line may come within a track's width of another to cross it or join it, but may not stay there.
-const track_width = 13
-const most_joints_alongside = 10
-
 // In meters. Crowding, visits and the caboose's speed all go by joints, so those can't be far
 // apart. The pen's rails are about 12 m, but one that reaches out to join other track can be
 // longer.
-pub const longest_rail = 70
+const longest_rail = 70
 
 pub data Allowance { forks: Size, bridges: Size }
 
@@ -40,6 +37,15 @@ pub type Layout {
   }
   claim @track.forks.size <= @allowance.forks
   claim @bridges.size <= @allowance.bridges
+  claim every line in @lines { has_short_rails(line) }
+  claim every bridge in @bridges { not bridge.is_too_wide() }
+  claim every bridge in @bridges {
+    every fork in @track.forks { not bridge.holds_up(fork) }
+  }
+
+spec fn has_short_rails(line: [Point]) -> Bool {
+  every i in 1..line.size { line[i].is_within(longest_rail, line[i - 1]) }
+}
 
 pub fn Layout.new(allowance: Allowance) -> Layout {
   Layout { allowance, lines: [], track: Track(), bridges: [] }
@@ -53,10 +59,60 @@ pub fn Layout.is_on_bridge(self, point: Point) -> Bool {
   @bridges.any(bridge => bridge.holds_up(point))
 }
 
+// Whether none of the line is in an obstacle, and all of it that's over water is on a bridge.
+pub spec fn Layout.respects_land(self, line: [Point], land: Land) -> Bool {
+  every i in 1..line.size {
+    not land.blocks(line[i - 1], line[i])
+      and if land.has_water_under(line[i - 1], line[i]) {
+        any bridge in @bridges { bridge.carries(line[i - 1], line[i]) }
+      }
+  }
+}
+
+spec fn Layout.can_end_at(self, end: Point, land: Land) -> Bool {
+  not land.is_wet(end) and every bridge in @bridges { not bridge.holds_up(end) }
+}
+
+spec fn Layout.has_ground_for(self, line: [Point], land: Land) -> Bool {
+  (every point in line { not land.is_blocked(point) })
+    and (every i in 1..line.size { not land.blocks(line[i - 1], line[i]) })
+    and (line.is_empty() or (@can_end_at(line[0], land) and @can_end_at(line[line.size - 1], land)))
+}
+
+// Whether the forks and bridges that there would be with the line are all allowed.
+spec fn Layout.can_build(self, line: [Point], land: Land) -> Bool {
+  track = @track.with_line(line) catch _ { return false }
+  bridges = @bridges + bridges_for(line, @lines, track, land)
+  track.forks.size <= @allowance.forks
+    and bridges.size <= @allowance.bridges
+    and every bridge in bridges {
+      not bridge.is_too_wide() and every fork in track.forks { not bridge.holds_up(fork) }
+    }
+}
+
+// All that's asked of a line.
+pub spec fn Layout.allows(self, line: [Point], land: Land) -> Bool {
+  @has_ground_for(line, land)
+    and @track.accepts(line)
+    and has_short_rails(line)
+    and not is_crowded(line, @lines)
+    and @can_build(line, land)
+}
+
 pub fn Layout.lay(edit self, line: [Point], land: Land) {
-  // A line that's refused costs nothing, and leaves nothing behind.
+  // No line is refused without cause, and none gets past a rule.
+  claim succeeds == (old self).allows(line, land)
+
+  // A line that's refused leaves nothing behind, and one that's accepted is laid as it was drawn.
   claim if fails { identical(self, old self) } else { @lines == old @lines + [line] }
   claim @allowance == old @allowance
+
+  // One that's laid pays for the bridges that it needs.
+  claim if succeeds {
+    @bridges == old @bridges + bridges_for(line, old @lines, @track, land)
+  }
+
+  claim if succeeds { @respects_land(line, land) }
 
   @check_ground(line, land)
   track = @track.with_line(line) catch error {
@@ -80,6 +136,8 @@ pub fn Layout.lay(edit self, line: [Point], land: Land) {
 }
 
 fn Layout.check_ground(self, line: [Point], land: Land) {
+  claim succeeds == @has_ground_for(line, land)
+
   ends = line.first_items(1) + line.last_items(1)
   refuse_any(line.first_where(point => land.is_blocked(point)), :blocked)
   refuse_any(first_rail_where(line, (from, to) => land.blocks(from, to)), :blocked)
@@ -98,20 +156,4 @@ fn first_rail_where(line: [Point], is_at_fault: fn(Point, Point) -> Bool) -> Poi
 
 fn refuse_any(culprit: Point?, reason: Reason) {
   if culprit is some(at) { fail Refusal { reason, at } }
-}
-
-// Where the line has run on top of other track, or of itself, for too long.
-fn crowded_point(line: [Point], earlier: [List<Point>]) -> Point? {
-  var alongside = 0
-  for i, point in line {
-    is_close = touches(line[..max(i - 3, 0)], point) or earlier.any(other => touches(other, point))
-    alongside = if is_close { alongside + 1 } else { 0 }
-    if alongside > most_joints_alongside { return point }
-  }
-
-  none
-}
-
-fn touches(line: [Point], point: Point) -> Bool {
-  line.any(other => other.is_within(track_width, point))
 }
