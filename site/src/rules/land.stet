@@ -1,8 +1,8 @@
 // The ground that track is laid on.
-import ./point { Point }
+import ./point { Distance, Point }
 import ./vector { Vector }
 
-pub data Circle { center: Point, radius: Int }
+pub data Circle { center: Point, radius: Distance }
 
 pub fn Circle.covers(self, point: Point) -> Bool { point.is_within(@radius, @center) }
 

@@ -1,4 +1,5 @@
 // The geometry that the rules use. It's all in whole numbers, so no verdict depends on rounding.
+part proofs/point
 
 // A Point counts in tenths of the units that the map is drawn in.
 pub const fineness = 10
@@ -9,6 +10,9 @@ pub type Across = Int where 0 <= it <= map_width * fineness
 pub type Down = Int where 0 <= it <= map_height * fineness
 pub data Point { x: Across, y: Down }
 
+// This is in map units.
+pub type Distance = Int where 0 <= it <= map_width
+
 // The point at a position that's given in map units.
 pub fn spot(x: Int, y: Int) -> Point { Point { x: x * fineness, y: y * fineness } }
 
@@ -16,13 +20,12 @@ pub fn Point.squared_distance(self, other: Point) -> Int {
   (@x - other.x) * (@x - other.x) + (@y - other.y) * (@y - other.y)
 }
 
-// The distance is in map units.
-pub fn Point.is_within(self, distance: Int, other: Point) -> Bool {
+pub fn Point.is_within(self, distance: Distance, other: Point) -> Bool {
   @squared_distance(other) <= distance * distance * fineness * fineness
 }
 
 // Whether any part of the rail from a to b is within a distance of here.
-pub fn Point.is_near_rail(self, distance: Int, a: Point, b: Point) -> Bool {
+pub fn Point.is_near_rail(self, distance: Distance, a: Point, b: Point) -> Bool {
   if @is_within(distance, a) or @is_within(distance, b) { return true }
 
   // Otherwise this has to be abreast of the rail, and not too far to one side.
