@@ -1,7 +1,9 @@
 // A whole trip, from the release until the shed or the first repeat.
-import ./caboose { State, roll }
-import ./point { Point }
+import ./caboose { Setting, State, roll }
+import ./point { Point, fineness, map_height, map_width }
 import ./track { Track }
+
+part proofs/trip
 
 // An endless trip's last state is the same as the one at step `since`.
 pub type Ending = shed | endless(since: Size)
@@ -30,6 +32,10 @@ spec fn is_run(states: [State], track: Track, start: State, shed: Point) -> Bool
 pub fn travel(track: Track, start: State, shed: Point) -> Trip {
   require start.is_on(track)
 
+  // Every trip gets its verdict.
+  claim terminates
+  claim never panics
+
   claim is_run(result.states, track, start, shed)
   claim (result.ending == :shed) == (result.states[result.last_step()].at == shed)
 
@@ -45,10 +51,13 @@ pub fn travel(track: Track, start: State, shed: Point) -> Trip {
 
   var states = List<State>(), seen = Map<State, Size>(), now = start
   loop {
+    decreases possible_states(track.forks.size) - states.size
+
     // `seen` is an index of the states so far.
     invariant every state, step in seen { step < states.size and states[step] == state }
     invariant every step in 0..states.size { seen.get(states[step]) == step }
 
+    proof states_run_out(states, track.forks.size)
     states.push(now)
     if now.at == shed { return Trip { states, ending: :shed } }
     if seen.get(now) is some(since) { return Trip { states, ending: :endless(since) } }
