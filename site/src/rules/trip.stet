@@ -8,12 +8,16 @@ part proofs/trip
 // An endless trip's last state is the same as the one at step `since`.
 pub type Ending = shed | endless(since: Size)
 
-pub data Trip { states: List<State>, ending: Ending } where states.size > 0
+pub data Trip { states: List<State>, ending: Ending }
+  where states.size > 0 and (ending is not :endless(since) or since < states.size - 1)
 
 pub fn Trip.last_step(self) -> Int { @states.size - 1 }
 
 // The caboose stays in the shed once it's there, and goes round an endless loop for ever.
-pub fn Trip.state_after(self, steps: Int) -> State {
+pub fn Trip.state_after(self, steps: Size) -> State {
+  claim never panics
+  claim @states.has(result)
+
   match @ending {
     :endless(since) if steps > since => @states[since + (steps - since) % (@last_step() - since)]
     else => @states[min(steps, @last_step())]
@@ -27,6 +31,25 @@ spec fn is_run(states: [State], track: Track, start: State, shed: Point) -> Bool
       and states[step].is_on(track)
       and states[step + 1] == roll(track, states[step])
   }
+}
+
+// Where the caboose is after so many rails, if nothing but the shed stops it.
+pub spec fn rolled(steps: Int, track: Track, start: State, shed: Point) -> State {
+  require start.is_on(track)
+  claim result.is_on(track)
+
+  if steps <= 0 { return start }
+  before = rolled(steps - 1, track, start, shed)
+  if before.at == shed { before } else { roll(track, before) }
+}
+
+// Whether playing the trip back shows just what rolling would, however long it's left to run, and
+// its ending says whether the caboose ever gets to the shed.
+pub spec fn Trip.is_true_to(self, track: Track, start: State, shed: Point) -> Bool {
+  start.is_on(track)
+    and (every step, state in @states { state == @state_after(step) })
+    and (every steps: Size { @state_after(steps) == rolled(steps, track, start, shed) })
+    and (@ending == :shed) == any steps: Size { rolled(steps, track, start, shed).at == shed }
 }
 
 pub fn travel(track: Track, start: State, shed: Point) -> Trip {
@@ -48,6 +71,8 @@ pub fn travel(track: Track, start: State, shed: Point) -> Trip {
   claim every later in 0..result.last_step() {
     every earlier in 0..later { result.states[earlier] != result.states[later] }
   }
+
+  claim result.is_true_to(track, start, shed) by { run_is_true(result, track, start, shed) }
 
   var states = List<State>(), seen = Map<State, Size>(), now = start
   loop {

@@ -1,7 +1,46 @@
-// A trip can't go on for ever without a repeat, since each state can be given a number of its own,
-// and there are only so many of those.
+// Why a trip's playback is true, and why working it out comes to an end.
 part of trip
 
+spec fn Trip.ends_rightly(self, shed: Point) -> Bool {
+  last = @states[@last_step()]
+  match @ending {
+    :shed => last.at == shed
+    :endless(since) => last.at != shed and last == @states[since]
+  }
+}
+
+proof fn run_is_true(trip: Trip, track: Track, start: State, shed: Point) {
+  require start.is_on(track), is_run(trip.states, track, start, shed)
+  require trip.ends_rightly(shed)
+  claim trip.is_true_to(track, start, shed)
+
+  prove every steps: Size { trip.state_after(steps) == rolled(steps, track, start, shed) } by {
+    playback_is_rolling(trip, track, start, shed, steps)
+  }
+
+  prove trip.state_after(trip.last_step()) == trip.states[trip.last_step()]
+}
+
+proof fn playback_is_rolling(trip: Trip, track: Track, start: State, shed: Point, steps: Size) {
+  require start.is_on(track), is_run(trip.states, track, start, shed)
+  require trip.ends_rightly(shed)
+  claim trip.state_after(steps) == rolled(steps, track, start, shed)
+
+  if steps > 0 {
+    playback_is_rolling(trip, track, start, shed, steps - 1)
+    if trip.ending is :endless(since) and steps > since {
+      next_remainder(steps - 1 - since, trip.last_step() - since)
+    }
+  }
+}
+
+proof fn next_remainder(n: Int, period: Int) {
+  require n >= 0, period > 0
+  claim (n + 1) % period == if n % period + 1 == period { 0 } else { n % period + 1 }
+}
+
+// A trip can't go on for ever without a repeat, since each state can be given a number of its own,
+// and there are only so many of those.
 const columns = map_width * fineness + 1
 const places = columns * (map_height * fineness + 1)
 
