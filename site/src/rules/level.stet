@@ -5,6 +5,7 @@ import ./land { Circle, Land }
 import ./layout { Allowance, Layout }
 import ./point { Point }
 import ./sketch { rail_length }
+import ./track { Track }
 import ./trip { Trip, travel }
 import ./vector { Vector, positions }
 import ./village { Stop, Village }
@@ -50,7 +51,17 @@ pub fn Level.fit(self, pegs: Str, layout: Layout) -> List<Point> {
   sketch.fit(stroke(pegs), layout, @land(), 20.0)
 }
 
+// Whether the layout has this map's allowance, and begins with its yard, shed and given track.
+pub spec fn Level.owns(self, layout: Layout) -> Bool {
+  layout.allowance == @allowance
+    and layout.lines.size >= 2 + @given.size
+    and layout.lines[0] == @yard.stub()
+    and layout.lines[1] == @shed.stub()
+}
+
 fn Level.bare_layout(self) -> Layout {
+  claim if succeeds { @owns(result) and result.lines.size == 2 + @given.size }
+
   var layout = Layout(@allowance)
   layout.lay(@yard.stub(), Land {})
   layout.lay(@shed.stub(), Land {})
@@ -60,6 +71,14 @@ fn Level.bare_layout(self) -> Layout {
 
 // A line that's refused is left out, so not even a plan that was edited by hand can break a rule.
 pub fn Level.build(self, plan: Plan) -> Layout {
+  claim @owns(result)
+  claim every line in result.lines[2 + @given.size..] {
+    plan.lines.has(line) and result.respects_land(line, @land())
+  }
+
+  // No line is left out without being tried.
+  claim every line in plan.lines { line.size < 2 or Layout.lay(line: line) called }
+
   var layout = @bare_layout() catch _ { panic("a level's own track keeps the rules") }
   land = @land()
   for line in plan.lines {
@@ -85,7 +104,18 @@ pub fn Level.meters_drawn(self, layout: Layout) -> Int {
   @drawn_lines(layout).sum(line => curve.meters(line)).round().to_int_clamped()
 }
 
+// Whether the caboose is on the yard's stub, heading out, with each fork as the player set it.
+pub spec fn Level.is_start(self, state: State, track: Track, plan: Plan) -> Bool {
+  state.from == @yard.stub()[1]
+    and state.at == @yard.stub()[2]
+    and state.switches.size == track.forks.size
+    and every i, fork in track.forks { (state.switches[i] == :side) == plan.thrown.has(fork) }
+}
+
 pub fn Level.start(self, layout: Layout, plan: Plan) -> State {
+  claim @is_start(result, layout.track, plan)
+  claim if @owns(layout) { result.is_on(layout.track) }
+
   stub = @yard.stub()
   State {
     from: stub[1],
@@ -95,5 +125,8 @@ pub fn Level.start(self, layout: Layout, plan: Plan) -> State {
 }
 
 pub fn Level.release(self, layout: Layout, plan: Plan) -> Trip {
+  claim @is_start(result.states[0], layout.track, plan)
+  claim result.is_true_to(layout.track, result.states[0], @shed.at)
+
   travel(layout.track, @start(layout, plan), @shed.at)
 }

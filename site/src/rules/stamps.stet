@@ -13,6 +13,16 @@ pub table Stamp | title: Str {
 pub fn earned(level: Level, layout: Layout, trip: Trip) -> List<Stamp> {
   claim result.has(:tour) == is_full_tour(trip, level.stops)
   claim result.has(:tour) or result.is_empty()
+  claim result.has(:thrift)
+    == (result.has(:tour) and level.meters_drawn(layout) <= level.par_meters)
+
+  spec strip = postcards(trip.states, level.stops)
+  claim result.has(:wish)
+    == (result.has(:tour)
+      and strip.size == level.wish.size
+      and every i, card in strip { card.village == level.wish[i] })
+
+  claim result == Stamp.all.filter(stamp => result.has(stamp))
 
   if not is_full_tour(trip, level.stops) { return [] }
   var stamps: List<Stamp> = [:tour]
@@ -22,4 +32,11 @@ pub fn earned(level: Level, layout: Layout, trip: Trip) -> List<Stamp> {
   }
 
   stamps
+}
+
+// What the album holds after a trip. A stamp that has been earned is never lost.
+pub fn collected(had: [Stamp], won: [Stamp]) -> List<Stamp> {
+  claim every stamp: Stamp { result.has(stamp) == (had.has(stamp) or won.has(stamp)) }
+
+  Stamp.all.filter(stamp => had.has(stamp) or won.has(stamp))
 }

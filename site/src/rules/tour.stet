@@ -51,6 +51,13 @@ pub fn postcards(states: [State], stops: [Stop]) -> List<Postcard> {
 }
 
 pub fn missed(states: [State], stops: [Stop]) -> List<Stop> {
+  claim every stop: Stop {
+    result.has(stop) == (stops.has(stop) and every state in states { not stop.covers(state.at) })
+  }
+
+  // They're in the map's order, and none is named more often than it's there.
+  claim result == stops.filter(stop => result.has(stop))
+
   stops.filter(stop => not states.any(state => stop.covers(state.at)))
 }
 

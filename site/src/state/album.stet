@@ -3,7 +3,7 @@ import json { Json }
 import storage
 import ./game
 import ../rules/level { Level, Plan }
-import ../rules/stamps { Stamp }
+import ../rules/stamps { Stamp, collected }
 
 data Leaf { plan: Plan = Plan {}, stamps: List<Stamp> = [] }
 
@@ -26,6 +26,6 @@ pub fn keep_plan(level: Level, changed: Plan) {
 pub fn add_stamps(level: Level, earned: [Stamp]) {
   @saved.change(it => {
     edit leaf = it.leaves.get_or_insert(level.title, Leaf {})
-    leaf.stamps = Stamp.all.filter(stamp => earned.has(stamp) or leaf.stamps.has(stamp))
+    leaf.stamps = collected(leaf.stamps, earned)
   })
 }

@@ -1,0 +1,67 @@
+import random
+import ./atlas { levels }
+import ./plans { planned }
+import ./point { spot }
+
+test "the caboose starts in the yard, facing out, and the shed is the end of its line" {
+  level = levels[each(0..levels.size)]
+  layout = level.build(Plan {})
+  start = level.start(layout, Plan {})
+  expect level.yard.grounds().covers(start.at)
+  expect Vector.at(start.from).heading_to(Vector.at(start.at)).is_near(level.yard.heading, 0.1)
+  expect layout.track.is_buffer(level.shed.at)
+}
+
+test "only the player's own lines are counted, to the nearest meter" {
+  lines: List<List<Point>> = [
+    [spot(500, 50), spot(530, 90), spot(560, 130)],
+    [spot(600, 50), Point { x: 6106, y: 500 }],
+  ]
+  expect levels[0].meters_drawn(levels[0].build(Plan { lines })) == 111
+  expect levels[0].meters_drawn(levels[0].build(Plan {})) == 0
+}
+
+test "tidying a plan forgets the setting of a fork that has gone, and keeps the others" {
+  branched = planned(levels[0], levels[0].hint)
+  forks = levels[0].build(branched).track.forks
+  expect forks.size == 2
+  expect levels[0].tidied(Plan { ..branched, thrown: forks }) == Plan { ..branched, thrown: forks }
+  expect levels[0].tidied(Plan { thrown: forks }) == Plan { thrown: [forks[0]] }
+}
+
+// A curling stroke. Most start near some track, but that can get boxed in, so some start anywhere.
+fn doodle(edit dice: random.Rng, track: Track) -> List<Vector> {
+  joints = track.joints.keys().filter(joint => track.is_buffer(joint) or dice.below(8) == 0)
+  anywhere = spot(dice.below(960), dice.below(600))
+  near = Vector.at(if dice.below(4) == 0 { anywhere } else { joints[dice.below(joints.size)] })
+  var pegs: List<Vector> = [near + Vector.facing(dice.float() * 360.0) * (dice.float() * 32.0)]
+  heading = dice.float() * 360.0
+  curl = dice.float() * 140.0 - 70.0
+  for i in 0..=dice.below(7) {
+    stride = Vector.facing(heading + curl * F64(i)) * (30.0 + dice.float() * 70.0)
+    pegs.push(Vector.at((pegs[i] + stride).point()))
+  }
+
+  curve.through(pegs)
+}
+
+// The page previews a line by laying it, but keeps only the plan, and builds from that again.
+test "whatever is drawn, the saved plan builds just what was previewed" {
+  level = levels[each(0..levels.size)]
+  var dice = random.new(each(0..5)), plan = Plan {}, preview = level.build(plan)
+  for _ in 0..500 {
+    if level.drawn_lines(preview).size == 4 { break }
+    line = sketch.fit(doodle(edit dice, preview.track), preview, level.land(), 32.0)
+    if line.is_empty() { continue }
+
+    // Refused lines stay in this plan, as they might in one that was edited by hand.
+    plan.lines.push(line)
+    preview.lay(line, level.land()) catch refusal {
+      expect refusal.reason != :too_long
+      continue
+    }
+  }
+
+  expect level.drawn_lines(preview).size == 4
+  expect level.build(plan) == preview and level.build(level.tidied(plan)) == preview
+}
