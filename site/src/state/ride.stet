@@ -3,18 +3,13 @@
 import ./album
 import ./game
 import ./pen
-import ../rules/stamps { Stamp, earned }
-import ../rules/tour { Postcard }
-import ../rules/trip { Trip }
-import ../rules/village { Stop }
+import ../rules/outing { Outing }
 
 pub table Speed | label: Str | rails_a_second: F64 {
   amble         | "1×"       | 18.0
   hurry         | "3×"       | 54.0
   bolt          | "8×"       | 144.0
 }
-
-data Outing { trip: Trip, postcards: List<Postcard>, missed: List<Stop>, stamps: List<Stamp> }
 
 // This is none while the caboose waits in the yard.
 var outing: Outing? = none
@@ -27,16 +22,14 @@ pub var is_paused = false
 
 live last_step = @outing?.trip.last_step() else 0
 live steps_rolled = @rolled.floor().to_int_clamped()
-live cards_sent = @outing?.postcards.count(card => card.step <= @steps_rolled) else 0
+live cards_sent = @outing?.cards_sent(@steps_rolled) else 0
 
 pub live is_out = @outing is not none
-
-// The ending is kept secret until the caboose gets there.
-pub live ending = if @steps_rolled >= @last_step { @outing?.trip.ending } else { none }
+pub live ending = @outing?.ending_after(@steps_rolled)
 pub live is_underway = @is_out and @ending is none
 pub live strip = @outing?.postcards.first_items(@cards_sent).map(card => card.village) else []
 pub live missed = @outing?.missed else []
-pub live stamps_won = if @ending is none { List<Stamp>() } else { @outing?.stamps else [] }
+pub live stamps_won = @outing?.stamps_after(@steps_rolled) else []
 pub live is_won = @stamps_won.has(:tour)
 
 pub live repeat = if @ending is some(:endless(since)) {
@@ -51,15 +44,9 @@ pub live next = @outing?.trip.state_after(@steps_rolled + 1) else game.start
 pub live between = @rolled - @rolled.floor()
 
 pub fn release() {
-  trip = game.level.release(game.layout, game.plan)
   pen.cancel()
   recall()
-  @outing = Outing {
-    postcards: tour.postcards(trip.states, game.level.stops),
-    missed: tour.missed(trip.states, game.level.stops),
-    stamps: earned(game.level, game.layout, trip),
-    trip,
-  }
+  @outing = Outing(game.level, game.plan)
 }
 
 pub fn recall() {
