@@ -7,8 +7,13 @@ import ./panels/masthead { Masthead }
 import ./panels/strip { Strip }
 import ./panels/supplies { Supplies }
 import ./panels/toolbar { Toolbar }
+import ./state/album
 import ./state/commands
 import ./state/game
+import ./state/ride
+
+// A trip belongs to one plan, so no handler may change the plan without calling the caboose back.
+claim before album.keep_plan(_, _) { ride.recall called }
 
 view Page() {
   var listener = shortcuts.Listener()

@@ -1,5 +1,5 @@
 import test_tabs { css, open_tab }
-import ../helpers { branch, click_at, draw, line_count, open_map, take_trip }
+import ../helpers { branch, click_at, draw, line_count, open_map, supplies, take_trip }
 
 with test_tabs
 
@@ -37,4 +37,13 @@ test "a save that's damaged or breaks the rules leaves a map that can be played"
   )
   tab.reload()
   expect line_count(tab) == 3 and take_trip(tab) == ["Millbrook", "St Agnes"]
+}
+
+test "a saved rail that leaps across Archipelago isn't laid, and can't be ridden" {
+  tab = open_tab("/")
+  leap = `[{"x":1300,"y":3000},{"x":8550,"y":3000}]`
+  tab.store(:local, "caboose.album", `{"leaves":{"Archipelago":{"plan":{"lines":[` + leap + `]}}}}`)
+  open_map(tab, 6)
+  expect line_count(tab) == 2 and supplies(tab) == ["4", "7", "0 m"]
+  expect take_trip(tab).is_empty() and tab.is_visible("∞ An endless loop")
 }

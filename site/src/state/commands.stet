@@ -15,8 +15,8 @@ pub table Command | label: Str                             | keys: Str {
   drop_stroke     | "Drop the line that's being drawn"     | "escape"
 }
 
-pub const with_keys =
-  Command.all.map(id => shortcuts.Command { id, label: id.label, keys: id.keys })
+// As a constant, this would stop the proof of the claim in app.stet.
+pub live with_keys = Command.all.map(id => shortcuts.Command { id, label: id.label, keys: id.keys })
 
 live can_edit = not ride.is_underway and not pen.is_down
 

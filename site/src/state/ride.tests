@@ -104,3 +104,25 @@ test "on the upper of two bridges, the caboose isn't hidden by the lower" {
   expect place_of(tab, ".caboose").distance(Vector(300, 300)) < 15.0
   expect tab.count(css(".overhead")) == 0
 }
+
+test "long after its first repeat, the caboose is still going round the ring that's drawn" {
+  tab = open_tab("/")
+  tab.set_frame_rate(10)
+  ring = positions(tab.attribute(css(".railway .steel polyline:last-child"), "points") else "")
+  tab.click("Release the caboose")
+  tab.click("Skip")
+  var seen = List<Vector>()
+  for _ in 0..60 {
+    wait(200ms)
+    at = place_of(tab, ".caboose")
+    expect ring.any(joint => joint.distance(at) < 7.0)
+    if seen.last() is some(before) { expect 20.0 < before.distance(at) < 70.0 }
+    seen.push(at)
+  }
+
+  for village in positions("478,270 215,215") {
+    expect seen[30..].any(at => at.distance(village) < 42.0)
+  }
+
+  expect tab.texts(css(".postcard strong")) == ["Millbrook", "St Agnes"]
+}
