@@ -116,3 +116,21 @@ test "a line can't loop back and join its own bridge" {
     at: spot(220, 300),
   }
 }
+
+test "a fork's branches may cross within four rails of it, but farther on they need a bridge" {
+  rails = each(4, 5)
+  var layout = laid(["100,100 300,100"])
+  beside = List.filled_by(rails, i => spot(210 + 10 * i, 101))
+  layout.lay([spot(200, 100)] + beside + [spot(210 + 10 * rails, 99)], country)
+  expect layout.bridges.size == if rails == 4 { 0 } else { 1 }
+}
+
+test "track may be joined at either foot of a bridge" {
+  var layout = laid(["395,250 505,250"])
+  layout.lay(jointed(each("395,250 385,250", "505,250 515,250")), country)
+  expect layout.lines.size == 2 and layout.bridges.size == 1
+}
+
+test "a line that's laid twice is on top of other track" {
+  expect laid(["100,100 150,100", "100,100 150,100"]) fails Refusal { reason: :crowded, .. }
+}

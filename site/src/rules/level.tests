@@ -1,5 +1,6 @@
 import random
 import ./atlas { levels }
+import ./layout { Refusal }
 import ./plans { planned }
 import ./point { spot }
 
@@ -64,4 +65,14 @@ test "whatever is drawn, the saved plan builds just what was previewed" {
 
   expect level.drawn_lines(preview).size == 4
   expect level.build(plan) == preview and level.build(level.tidied(plan)) == preview
+}
+
+test "no track can run through a map's crags, its yard or its shed" {
+  level = levels[each(0..levels.size)]
+  for center in level.crags.map(crag => crag.center) + [level.yard.at, level.shed.at] {
+    across = [Vector(-20, -20), Vector(20, 20)].map(off => (Vector.at(center) + off).point())
+    var layout = level.build(Plan {})
+    expect layout.lay(across, level.land()) fails Refusal { reason: :blocked, .. }
+    expect level.land().is_blocked(center)
+  }
 }
