@@ -61,7 +61,11 @@ pub proof fn gentle_is_30_degrees(from: Point, via: Point, to: Point) {
 
   spec ahead = forward(from, via, to)
   spec aside = sideways(from, via, to)
+
+  // The excess is twice the dot product.
   prove excess == 2 * ahead
+
+  // The two products are the cosine and the sine, each scaled by both lengths.
   prove first * second == ahead * ahead + aside * aside
 }
 

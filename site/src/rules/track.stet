@@ -144,10 +144,6 @@ pub fn Track.with_line(self, line: [Point]) -> Track {
 
   var track = self
   for i in 1..line.size {
-    invariant every a: Point, b: Point {
-      track.has_rail(a, b) == (@has_rail(a, b) or is_rail_of(line.first_items(i), a, b))
-    }
-
     proof welcome_goes_by_rails(self, line[..i], track, line[i - 1], line[i])
     proof welcome_goes_by_rails(self, line[..i], track, line[i], line[i - 1])
     track.add_rail(line[i - 1], line[i])

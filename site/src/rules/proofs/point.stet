@@ -63,7 +63,6 @@ pub proof fn near_rail_has_a_place(center: Point, distance: Distance, a: Point, 
     spec part = -forward(b, a, center)
     spec whole = a.squared_distance(b)
     spec limit = distance * distance * fineness * fineness
-    prove whole == part - forward(a, b, center)
     foot_is_near(a.x - center.x, a.y - center.y, b.x - a.x, b.y - a.y, part, whole, limit)
     prove center.is_near_place(distance, a, b, part, whole)
   }
@@ -74,14 +73,6 @@ proof fn start_is_nearest(x: Int, y: Int, p: Int, q: Int, part: Int, whole: Int,
   require whole > 0, part >= 0, x * p + y * q >= 0
   require squared_length(whole * x + part * p, whole * y + part * q) <= whole * whole * limit
   claim squared_length(x, y) <= limit
-
-  prove squared_length(whole * x + part * p, whole * y + part * q)
-    == whole * whole * squared_length(x, y)
-      + 2 * whole * part * (x * p + y * q)
-      + squared_length(part * p, part * q)
-  prove whole * part * (x * p + y * q) >= 0
-
-  scales(whole * whole, squared_length(x, y), limit)
 }
 
 proof fn foot_is_nearest(x: Int, y: Int, p: Int, q: Int, part: Int, whole: Int, limit: Int) {
@@ -94,8 +85,6 @@ proof fn foot_is_nearest(x: Int, y: Int, p: Int, q: Int, part: Int, whole: Int, 
   spec aside = x * q - y * p
   cross_product_is_small(east, south, p, q, whole * aside)
   scales(squared_length(p, q), squared_length(east, south), whole * whole * limit)
-  prove whole * whole * (aside * aside) <= whole * whole * (limit * squared_length(p, q))
-  scales(whole * whole, aside * aside, limit * squared_length(p, q))
 }
 
 proof fn foot_is_near(x: Int, y: Int, p: Int, q: Int, part: Int, whole: Int, limit: Int) {
@@ -107,7 +96,6 @@ proof fn foot_is_near(x: Int, y: Int, p: Int, q: Int, part: Int, whole: Int, lim
   prove whole * x + part * p == q * aside
   prove whole * y + part * q == -p * aside
   prove squared_length(q * aside, -p * aside) == whole * (aside * aside)
-  scales(whole, aside * aside, limit * whole)
 }
 
 // Whether the place that's `first` / whole of the way from a to b is also the one that's `second` /
@@ -135,8 +123,6 @@ pub proof fn crossing_is_meeting(a: Point, b: Point, c: Point, d: Point) {
     == (skew != 0
       and any first: Int, second: Int, whole: Int { meet_at(a, b, c, d, first, second, whole) })
 
-  prove skew == sideways(a, b, d) - sideways(a, b, c)
-  prove skew == sideways(c, d, a) - sideways(c, d, b)
   if rails_cross(a, b, c, d) {
     if skew > 0 {
       prove meet_at(a, b, c, d, sideways(c, d, a), -sideways(a, b, c), skew)
@@ -148,8 +134,6 @@ pub proof fn crossing_is_meeting(a: Point, b: Point, c: Point, d: Point) {
   prove every first: Int, second: Int, whole: Int {
     if skew != 0 and meet_at(a, b, c, d, first, second, whole) { rails_cross(a, b, c, d) }
   } by {
-    prove whole * sideways(c, d, a) == first * skew
-    prove whole * sideways(a, b, c) == -second * skew
     share_is_between(sideways(c, d, a), skew, first, whole)
     share_is_between(-sideways(a, b, c), skew, second, whole)
   }
@@ -160,6 +144,8 @@ proof fn cross_product_is_small(x: Int, y: Int, p: Int, q: Int, cross: Int) {
   claim cross * cross <= squared_length(x, y) * squared_length(p, q)
 
   spec dot = x * p + y * q
+
+  // This is Lagrange's identity.
   prove squared_length(x, y) * squared_length(p, q) == squared_length(dot, cross)
   square_is_not_negative(dot)
 }
