@@ -32,16 +32,21 @@ pub spec fn Land.has_water_under(self, from: Point, to: Point) -> Bool {
 }
 
 fn cuts(outline: [Vector], from: Vector, to: Vector) -> Bool {
-  last = outline.last() else return false
-  var a = last, was_left = is_left(from, to, last)
+  (top, bottom) = (min(from.y, to.y), max(from.y, to.y))
+  var a = outline.last() else return false
   for b in outline {
-    is_now_left = is_left(from, to, b)
-    if was_left != is_now_left and is_left(a, b, from) != is_left(a, b, to) { return true }
+    // Nearly every side is wholly above or below the rail, which is quicker to see.
+    is_clear = (a.y < top and b.y < top) or (a.y > bottom and b.y > bottom)
+    if not is_clear and separates(from, to, a, b) and separates(a, b, from, to) { return true }
     a = b
-    was_left = is_now_left
   }
 
   false
+}
+
+// Whether a and b are on opposite sides of the endless line through the other two.
+fn separates(from: Vector, to: Vector, a: Vector, b: Vector) -> Bool {
+  is_left(from, to, a) != is_left(from, to, b)
 }
 
 fn is_left(from: Vector, to: Vector, other: Vector) -> Bool {
@@ -51,11 +56,13 @@ fn is_left(from: Vector, to: Vector, other: Vector) -> Bool {
 // From inside an outline, a walk due east crosses it an odd number of times.
 fn encloses(outline: [Vector], at: Vector) -> Bool {
   var is_inside = false
-  for i, a in outline {
-    b = outline[(i + 1) % outline.size]
+  var a = outline.last() else return false
+  for b in outline {
     if (a.y > at.y) != (b.y > at.y) and at.x < a.x + (b.x - a.x) * (at.y - a.y) / (b.y - a.y) {
       is_inside = not is_inside
     }
+
+    a = b
   }
 
   is_inside
