@@ -20,27 +20,51 @@ It's written in Stet, whose pages are experimental. It has only been tried in Ch
 
 ## The rules
 
-These are **proved**, for any track:
+These are **proved** of the track, for any lines and any saved plan:
 
+- The track that the caboose rides is just the layout's lines, with no rail missing and none added.
+- No way through any joint turns by more than 30°.
+- A line is laid just when it keeps every rule: it bends and joins gently, at joints that have room, and
+  keeps to the limits on ground, crowding, length and allowance. It's laid as it was given, and one
+  that's refused changes nothing.
+- No part of a player's line is in an obstacle. Each of its rails that's over water or crosses track is
+  on a bridge, no other is, and each unbroken stretch takes one. Finding the water, and the track that's
+  near enough to a fork to cross for free, is only tested.
+- A layout never has more forks or bridges than its map allows, a rail or a bridge that's too long, or
+  a fork on a bridge.
+
+These are **proved** of a trip:
+
+- It starts on the yard's stub, with each fork as the player set it.
 - A switch flips once each time the caboose leaves by one of its branches, and at no other time. The
   caboose takes the branch that the switch was set to, and never leaves the rails.
-- A trip is called endless only when position, direction and every switch setting repeat, and at the
-  first such repeat. Such a trip would never reach the shed, however long it ran.
-- No way through any joint turns by more than 30°. A rail that would is refused, and one that joins
-  gently, where the joint has room, is accepted.
-- A layout never has more forks than its allowance, or more of the bridges that were found. Finding
-  where a line needs a bridge is only tested. A line that's refused changes nothing.
-- The postcards are in visiting order, and each is from a real visit. Every visit sends one, unless
-  that village sent the one before.
-- The Grand tour stamp goes to just those trips that visit every village and end in the shed, and no
-  trip earns another stamp without it.
+- Working out a trip always ends. It's said to end in the shed just if the caboose would ever reach this
+  map's shed.
+- It's called endless only when position, direction and every switch setting repeat, and at the first
+  such repeat.
+- The state that's played back after any number of rails is the one that rolling them would give, past
+  the first repeat too.
+- The postcards are in visiting order, and each is from a real visit. Every visit up to the trip's end
+  sends one, unless that village sent the one before.
+- The villages that are listed as missed are just those that the caboose would never visit.
+- Grand tour goes to just those trips that visit every village and end in the shed. Of those, Thrifty
+  goes to just the ones whose track measures no more than par, and Special delivery to just the ones
+  whose postcards are the wish. Measuring the track is only tested.
+- No postcard, ending or stamp is given out before its step, and adding stamps never drops an old one.
+- No handler saves a change of plan without calling the caboose back first.
+
+The proofs are about calls that return. A map whose own track broke a rule would panic as it was built,
+and the tests build all seven.
 
 These are **only tested**:
 
-- Working out a trip comes to an end. It has finitely many states, but that argument isn't in a proof.
-- How a stroke is smoothed, snapped and laid, and the refusals for water, crags, crowding and long bridges.
-- The other two stamps, and that all three can be earned on every map.
-- All that the page shows and saves, including its playback of the trip. Nothing checks how it sounds.
+- How a stroke is smoothed and snapped, and that a saved plan builds just what the pen previewed.
+- What the claims take as given: where each map's water, obstacles, yard and shed are, a bridge's length
+  and where its feet are, and the figures in the limits, such as a village's reach.
+- Which reason a refusal gives, and where it points.
+- That all three stamps can be earned on every map.
+- All that the page shows and saves: that it draws the layout's lines, counts the rails as it plays a
+  trip, and follows another tab's change. Nothing checks how it sounds.
 
 ## Where the brief was silent
 
@@ -50,14 +74,19 @@ These are **only tested**:
   only endings. An endless trip sends no more postcards after its first repeat.
 - A stroke that meets track at up to about 55° is eased into a curve that keeps the 30° rule. A steeper
   one isn't eased, and so is refused. So is a hairpin.
-- One bridge is an unbroken stretch over water or track, of up to about 150 m. There are no level
-  crossings, and no joins on a bridge.
+- One bridge is an unbroken stretch over water or track, of up to 13 rails, which is about 150 m, and
+  never over 170 m. There are no joins on a bridge, and no level crossings, except that track within four
+  rails of one fork may overlap.
+- The pen's rails are about 12 m long, and none may be over 70 m. Water, obstacles and crossings count
+  along the whole of a rail. Visits and crowding count at its joints.
+- A line in a saved plan that breaks a rule is left out, without a message.
 - The track can't be changed during a trip. A change after it, or from another tab, calls the caboose back.
 
 ## The code
 
-In site/src, rules/ has no vars or views, and holds every claim. Start with track.stet, caboose.stet and
-trip.stet. state/ has the plan, the pen and the ride, map/ draws the map, and panels/ draws the rest.
+In site/src, rules/ has no vars or views, and holds every claim but the one in app.stet. Start with
+track.stet, caboose.stet, trip.stet and outing.stet. The longer proofs are in rules/proofs/. state/ has
+the plan, the pen and the ride, map/ draws the map, and panels/ draws the rest.
 
 The page uses Stet's look, icons, tabs, dialog, shortcuts and undo. It leaves out extra/zoomable, since a
 drag has to draw and not pan; toasts, since a refusal belongs beside the place that caused it; and
