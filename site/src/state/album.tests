@@ -47,3 +47,18 @@ test "a saved rail that leaps across Archipelago isn't laid, and can't be ridden
   expect line_count(tab) == 2 and supplies(tab) == ["4", "7", "0 m"]
   expect take_trip(tab).is_empty() and tab.is_visible("∞ An endless loop")
 }
+
+// An older version of the page let this line graze the crag at 90,90.
+const grazing = `[{"x":800,"y":1359},{"x":1000,"y":1359}]`
+
+test "a saved line that breaks a rule is still saved after the next one is drawn" {
+  tab = open_tab("/")
+  tab.store(
+    :local,
+    "caboose.album",
+    `{"leaves":{"Once Around":{"plan":{"lines":[` + grazing + `]}}}}`,
+  )
+  draw(tab, "500,60 800,60")
+  expect supplies(tab)[2] == "300 m"
+  expect (tab.stored(:local, "caboose.album") else "").contains(grazing)
+}

@@ -44,6 +44,23 @@ test "erasing a branch gives its fork back, and forgets how it was set" {
   expect take_trip(tab).size == 4
 }
 
+test "erasing one line loses no other, even one that then needs a bridge too many" {
+  tab = open_tab("/")
+
+  // One bridge spans all three of these. Without the middle one, it would take two.
+  for pegs in ["600,48 700,48", "600,76 700,76", "540,62 760,62"] { draw(tab, pegs) }
+  draw(tab, "650,10 650,130")
+  expect supplies(tab) == ["1", "0", "540 m"]
+  tab.click("Erase")
+  click_at(tab, 550.0, 62.0)
+  expect supplies(tab) == ["1", "1", "200 m"]
+
+  tab.reload()
+  tab.click("Erase")
+  click_at(tab, 690.0, 76.0)
+  expect supplies(tab) == ["1", "0", "220 m"]
+}
+
 test "Escape or a release drops a stroke that's half drawn" {
   tab = open_tab("/")
   trace_pegs(tab, "500,60 800,60")
