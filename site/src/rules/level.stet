@@ -41,6 +41,8 @@ pub data Level {
 // All that a player decides: the lines to lay, and which forks start out set to their side branch.
 pub data Plan { lines: List<List<Point>> = [], thrown: List<Point> = [] }
 
+pub type Edit = draw(line: List<Point>) | erase(line: List<Point>) | flip(fork: Point) | clear
+
 pub fn stroke(pegs: Str) -> List<Vector> { curve.through(positions(pegs)) }
 
 pub fn Level.land(self) -> Land {
@@ -98,6 +100,29 @@ pub fn Level.drawn_lines(self, layout: Layout) -> List<List<Point>> {
 pub fn Level.tidied(self, plan: Plan) -> Plan {
   layout = @build(plan)
   Plan { lines: @drawn_lines(layout), thrown: plan.thrown.filter(at => layout.track.forks.has(at)) }
+}
+
+pub fn Level.edited(self, plan: Plan, change: Edit) -> Plan {
+  // No line is lost unless the player takes it up, and none appears unless it's drawn.
+  claim every line: List<Point> {
+    result.lines.has(line)
+      == (change == :draw(line)
+        or (plan.lines.has(line) and change != :erase(line) and change != :clear))
+  }
+
+  // A new line comes last, so it can't take a fork or a bridge from an older one.
+  claim if change is :draw(line) { result.lines == plan.lines + [line] }
+
+  drawn = @drawn_lines(@build(plan))
+  match change {
+    :draw(line) => Plan { ..plan, lines: drawn + [line] }
+    :erase(line) => @tidied(Plan { ..plan, lines: drawn.filter(other => other != line) })
+    :flip(fork) => {
+      others = plan.thrown.filter(thrown => thrown != fork)
+      Plan { ..plan, thrown: if plan.thrown.has(fork) { others } else { others + [fork] } }
+    }
+    :clear => Plan {}
+  }
 }
 
 pub fn Level.meters_drawn(self, layout: Layout) -> Int {

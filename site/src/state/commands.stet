@@ -37,7 +37,7 @@ pub fn run(command: Command) {
     :erase => pen.toggle_eraser()
     :undo => game.step_back()
     :redo => game.step_forward()
-    :clear => game.clear()
+    :clear => game.make(:clear)
     :hint => game.toggle_hint()
     :drop_stroke => pen.cancel()
   }

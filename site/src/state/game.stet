@@ -4,8 +4,7 @@ import ./album
 import ./pen
 import ./ride
 import ../rules/atlas
-import ../rules/level { Plan }
-import ../rules/point { Point }
+import ../rules/level { Edit, Plan }
 
 const last_opened_key = "caboose.map"
 
@@ -45,20 +44,10 @@ pub fn start_afresh() {
   @history.clear()
 }
 
-pub fn add_line(line: [Point]) {
-  change(Plan { ..@plan, lines: @drawn_lines + [line.list()] })
+pub fn make(change: Edit) {
+  @history.record(@plan)
+  adopt(@level.edited(@plan, change))
 }
-
-pub fn remove_line(line: [Point]) {
-  change(@level.tidied(Plan { ..@plan, lines: @drawn_lines.filter(other => other != line) }))
-}
-
-pub fn flip_switch(fork: Point) {
-  others = @plan.thrown.filter(thrown => thrown != fork)
-  change(Plan { ..@plan, thrown: if @plan.thrown.has(fork) { others } else { others + [fork] } })
-}
-
-pub fn clear() { change(Plan {}) }
 
 pub fn step_back() {
   var restored = copy @plan
@@ -71,11 +60,6 @@ pub fn step_forward() {
 }
 
 pub fn toggle_hint() { @wants_hint = not @shows_hint }
-
-fn change(changed: Plan) {
-  @history.record(@plan)
-  adopt(changed)
-}
 
 // A trip belongs to the plan that it was released on, so any change sends the caboose back.
 fn adopt(changed: Plan) {

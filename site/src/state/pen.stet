@@ -59,7 +59,7 @@ pub fn press(at: Vector, snap_within: F64) {
   if ride.is_underway { return }
   @position = at
   if @is_erasing {
-    if @doomed_line is some(line) { game.remove_line(line) }
+    if @doomed_line is some(line) { game.make(:erase(line)) }
     return
   }
 
@@ -83,7 +83,7 @@ pub fn lift() {
   finished = @draft
   @stroke = []
   match finished {
-    :fits(line, _) => game.add_line(line)
+    :fits(line, _) => game.make(:draw(line))
     :refused(refused) => linger(refused)
     :nothing => if @is_click { tap(at.point()) }
   }
@@ -91,7 +91,7 @@ pub fn lift() {
 
 fn tap(at: Point) {
   fork = game.layout.track.forks.min_by(fork => fork.squared_distance(at)) else return
-  if fork.is_within(switch_reach, at) { game.flip_switch(fork) }
+  if fork.is_within(switch_reach, at) { game.make(:flip(fork)) }
 }
 
 pub fn toggle_eraser() { @is_erasing = not @is_erasing }
