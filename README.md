@@ -32,6 +32,8 @@ These are **proved** of the track, for any lines and any saved plan:
   near enough to a fork to cross for free, is only tested.
 - A layout never has more forks or bridges than its map allows, a rail or a bridge that's too long, or
   a fork on a bridge.
+- Drawing a line, erasing one or setting a fork never takes any other line out of the plan. Each of the
+  plan's lines is either laid, or listed as one that couldn't be.
 
 These are **proved** of a trip:
 
@@ -79,7 +81,8 @@ These are **only tested**:
   rails of one fork may overlap.
 - The pen's rails are about 12 m long, and none may be over 70 m. Water, obstacles and crossings count
   along the whole of a rail. Visits and crowding count at its joints.
-- A line in a saved plan that breaks a rule is left out, without a message.
+- A line that breaks a rule after another is erased, or that was saved under older rules, is kept and
+  shown dashed, with a message. It isn't track until erasing some other line lets it be laid.
 - The track can't be changed during a trip. A change after it, or from another tab, calls the caboose back.
 
 ## The code

@@ -29,6 +29,7 @@ pub view Board() {
       on.pointercancel={input.pointer_cancel(event)}
     >
       <Layers/>
+      <marks.Unlaid/>
       <marks.Erasable/>
       if input.is_using_keys { <marks.Nib/> }
       if pen.reject is some(reject) { <RefusedLine reject={reject}/> }
@@ -39,7 +40,7 @@ pub view Board() {
 }
 
 view Prompt() {
-  live is_untouched = game.drawn_lines.is_empty() and not pen.is_down and pen.reject is none
+  live is_untouched = game.own_lines.is_empty() and not pen.is_down and pen.reject is none
 
   if pen.is_erasing {
     <p class="prompt">"Click one of your lines to take it up."</p>

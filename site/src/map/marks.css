@@ -13,5 +13,7 @@ polyline { fill: none; stroke-linecap: round; stroke-linejoin: round }
 .nib { fill: #ffffff90; stroke: var(--ink); stroke-width: 2 }
 .nib.down { fill: var(--red) }
 
+.unlaid { stroke: var(--red); stroke-width: 5; stroke-dasharray: 5 9; opacity: 0.75 }
+
 .erasable { stroke: var(--red); stroke-width: 22; opacity: 0.2 }
 .doomed { opacity: 0.55 }

@@ -12,6 +12,10 @@ pub view Hint() {
   }
 }
 
+pub view Unlaid() {
+  for i, line in game.unlaid_lines key i { <polyline class="unlaid" points={svg.points(line)}/> }
+}
+
 // Stands in for the pointer while the arrow keys move the pen.
 pub view Nib() {
   <g class="nib" class.down={pen.is_down} transform={svg.moved(pen.position)}>
@@ -23,7 +27,7 @@ pub view Nib() {
 // Shows which lines can be erased, and more strongly the one that a click would take.
 pub view Erasable() {
   if pen.is_erasing {
-    for i, line in game.drawn_lines key i {
+    for i, line in game.own_lines key i {
       <polyline class="erasable" class.doomed={pen.doomed_line == line} points={svg.points(line)}/>
     }
   }

@@ -1,4 +1,5 @@
-// What's left of the allowance. It follows the stroke that's being drawn.
+// What's left of the allowance, which follows the stroke that's being drawn, and whether any line
+// couldn't be laid.
 import ../state/game
 import ../state/pen
 
@@ -10,4 +11,9 @@ pub view Supplies() {
       <dt>"Track laid"</dt><dd>"{game.level.meters_drawn(pen.preview).with_commas()} m"</dd>
     </div>
   </dl>
+  if not game.unlaid_lines.is_empty() {
+    <p class="caution" role="alert">
+      "A dashed red line breaks a rule, such as the limit on bridges, so the caboose can't ride it. It's kept until you erase it."
+    </p>
+  }
 }

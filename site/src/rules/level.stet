@@ -96,10 +96,17 @@ pub fn Level.drawn_lines(self, layout: Layout) -> List<List<Point>> {
   layout.lines[2 + @given.size..]
 }
 
-// The plan without any line that can't be laid, or any setting for a fork that has gone.
-pub fn Level.tidied(self, plan: Plan) -> Plan {
-  layout = @build(plan)
-  Plan { lines: @drawn_lines(layout), thrown: plan.thrown.filter(at => layout.track.forks.has(at)) }
+// The plan's lines that break a rule. One can come to need a bridge too many when another is
+// erased, or have been saved under older rules. It stays in the plan, and is laid again once it can
+// be.
+pub fn Level.unlaid_lines(self, layout: Layout, plan: Plan) -> List<List<Point>> {
+  claim every line: List<Point> {
+    result.has(line)
+      == (plan.lines.has(line) and line.size >= 2 and not @drawn_lines(layout).has(line))
+  }
+
+  drawn = @drawn_lines(layout)
+  plan.lines.filter(line => line.size >= 2 and not drawn.has(line))
 }
 
 pub fn Level.edited(self, plan: Plan, change: Edit) -> Plan {
@@ -113,10 +120,13 @@ pub fn Level.edited(self, plan: Plan, change: Edit) -> Plan {
   // A new line comes last, so it can't take a fork or a bridge from an older one.
   claim if change is :draw(line) { result.lines == plan.lines + [line] }
 
-  drawn = @drawn_lines(@build(plan))
   match change {
-    :draw(line) => Plan { ..plan, lines: drawn + [line] }
-    :erase(line) => @tidied(Plan { ..plan, lines: drawn.filter(other => other != line) })
+    :draw(line) => Plan { ..plan, lines: plan.lines + [line] }
+    :erase(line) => {
+      lines = plan.lines.filter(other => other != line)
+      forks = @build(Plan { lines }).track.forks
+      Plan { lines, thrown: plan.thrown.filter(fork => forks.has(fork)) }
+    }
     :flip(fork) => {
       others = plan.thrown.filter(thrown => thrown != fork)
       Plan { ..plan, thrown: if plan.thrown.has(fork) { others } else { others + [fork] } }

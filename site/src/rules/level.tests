@@ -22,12 +22,15 @@ test "only the player's own lines are counted, to the nearest meter" {
   expect levels[0].meters_drawn(levels[0].build(Plan {})) == 0
 }
 
-test "tidying a plan forgets the setting of a fork that has gone, and keeps the others" {
+test "erasing a line forgets the setting of a fork that has gone, and keeps the others" {
   branched = planned(levels[0], levels[0].hint)
   forks = levels[0].build(branched).track.forks
   expect forks.size == 2
-  expect levels[0].tidied(Plan { ..branched, thrown: forks }) == Plan { ..branched, thrown: forks }
-  expect levels[0].tidied(Plan { thrown: forks }) == Plan { thrown: [forks[0]] }
+  apart: List<Point> = [spot(500, 50), spot(530, 50)]
+  plan = Plan { lines: branched.lines + [apart], thrown: forks }
+  expect levels[0].edited(plan, :erase(apart)) == Plan { ..branched, thrown: forks }
+  expect levels[0].edited(plan, :erase(plan.lines[0]))
+    == Plan { lines: [apart], thrown: [forks[0]] }
 }
 
 // A curling stroke. Most start near some track, but that can get boxed in, so some start anywhere.
@@ -55,8 +58,8 @@ test "whatever is drawn, the saved plan builds just what was previewed" {
     line = sketch.fit(doodle(edit dice, preview.track), preview, level.land(), 32.0)
     if line.is_empty() { continue }
 
-    // Refused lines stay in this plan, as they might in one that was edited by hand.
-    plan.lines.push(line)
+    // Refused lines stay in this plan, as they might in one that was saved under older rules.
+    plan = level.edited(plan, :draw(line))
     preview.lay(line, level.land()) catch refusal {
       expect refusal.reason != :too_long
       continue
@@ -64,7 +67,8 @@ test "whatever is drawn, the saved plan builds just what was previewed" {
   }
 
   expect level.drawn_lines(preview).size == 4
-  expect level.build(plan) == preview and level.build(level.tidied(plan)) == preview
+  expect level.build(plan) == preview
+    and level.build(Plan { lines: level.drawn_lines(preview) }) == preview
 }
 
 test "no track can run through a map's crags, its yard or its shed" {

@@ -1,4 +1,4 @@
-import test_tabs { css, open_tab }
+import test_tabs { BrowserTab, css, open_tab }
 import ../helpers { branch, click_at, draw, line_count, open_map, supplies, take_trip }
 
 with test_tabs
@@ -51,14 +51,28 @@ test "a saved rail that leaps across Archipelago isn't laid, and can't be ridden
 // An older version of the page let this line graze the crag at 90,90.
 const grazing = `[{"x":800,"y":1359},{"x":1000,"y":1359}]`
 
-test "a saved line that breaks a rule is still saved after the next one is drawn" {
+fn open_with_grazing_line() -> BrowserTab {
   tab = open_tab("/")
   tab.store(
     :local,
     "caboose.album",
     `{"leaves":{"Once Around":{"plan":{"lines":[` + grazing + `]}}}}`,
   )
+  tab
+}
+
+test "a saved line that breaks a rule is still saved after the next one is drawn" {
+  tab = open_with_grazing_line()
   draw(tab, "500,60 800,60")
   expect supplies(tab)[2] == "300 m"
   expect (tab.stored(:local, "caboose.album") else "").contains(grazing)
+}
+
+test "a saved line that breaks a rule is shown and explained, and can be erased" {
+  tab = open_with_grazing_line()
+  expect tab.attribute(css(".unlaid"), "points") == "80.0,135.9 100.0,135.9"
+  expect tab.has_text(css(".caution"), "breaks a rule") and line_count(tab) == 3
+  tab.click("Erase")
+  click_at(tab, 90.0, 140.0)
+  expect tab.count(css(".unlaid, .caution")) == 0 and tab.is_disabled("Clear")
 }

@@ -23,7 +23,7 @@ live can_edit = not ride.is_underway and not pen.is_down
 pub fn is_available(command: Command) -> Bool {
   match command {
     :release | :hint | :drop_stroke => true
-    :erase => @can_edit and not game.drawn_lines.is_empty()
+    :erase => @can_edit and not game.own_lines.is_empty()
     :undo => @can_edit and game.history.can_undo()
     :redo => @can_edit and game.history.can_redo()
     :clear => @can_edit and game.plan != Plan {}

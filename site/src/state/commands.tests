@@ -53,12 +53,12 @@ test "erasing one line loses no other, even one that then needs a bridge too man
   expect supplies(tab) == ["1", "0", "540 m"]
   tab.click("Erase")
   click_at(tab, 550.0, 62.0)
-  expect supplies(tab) == ["1", "1", "200 m"]
+  expect supplies(tab) == ["1", "1", "200 m"] and tab.count(css(".unlaid, .caution")) == 2
 
   tab.reload()
   tab.click("Erase")
   click_at(tab, 690.0, 76.0)
-  expect supplies(tab) == ["1", "0", "220 m"]
+  expect supplies(tab) == ["1", "0", "220 m"] and tab.count(css(".unlaid, .caution")) == 0
 }
 
 test "Escape or a release drops a stroke that's half drawn" {

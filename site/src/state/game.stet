@@ -18,7 +18,8 @@ pub live level = atlas.levels[@number]
 pub live plan = album.plan_for(@level)
 pub live land = @level.land()
 pub live layout = @level.build(@plan)
-pub live drawn_lines = @level.drawn_lines(@layout)
+pub live unlaid_lines = @level.unlaid_lines(@layout, @plan)
+pub live own_lines = @level.drawn_lines(@layout) + @unlaid_lines
 pub live start = @level.start(@layout, @plan)
 
 // The first map is the tutorial, so its hint shows by itself until it has been won.

@@ -44,7 +44,7 @@ pub live reject = if @draft is :refused(current) { some(current) } else { @last_
 pub live doomed_line = if @is_erasing { line_near(@position.point()) } else { none }
 
 fn line_near(at: Point) -> List<Point>? {
-  close = game.drawn_lines.filter(line => line.any(joint => joint.is_within(eraser_reach, at)))
+  close = game.own_lines.filter(line => line.any(joint => joint.is_within(eraser_reach, at)))
   close.min_by(line => line.map(joint => joint.squared_distance(at)).min() else 0)
 }
 
