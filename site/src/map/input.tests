@@ -1,5 +1,5 @@
 import test_tabs { BrowserTab, css, open_tab }
-import ../helpers { draw, line_count, map, supplies }
+import ../helpers { draw, line_count, map, open_map, supplies }
 
 with test_tabs
 
@@ -37,4 +37,13 @@ test "the pointer takes the pen from the keys" {
   press_keys(tab, [("up", 13), ("enter", 1), ("right", 10)])
   draw(tab, "500,60 800,60")
   expect supplies(tab)[2] == "300 m"
+}
+
+test "the keys can bridge a channel on a slant, as the pointer can" {
+  tab = open_tab("/")
+  open_map(tab, 4)
+  press_keys(tab, [("right", 6), ("up", 2), ("enter", 1)])
+  for _ in 0..11 { press_keys(tab, [("right", 1), ("up", 1)]) }
+  tab.press("enter")
+  expect tab.texts(css(".complaint")).is_empty() and tab.count(css(".bridge")) == 1
 }
