@@ -1,6 +1,6 @@
 import random
 import ./level { Plan, stroke }
-import ./plans { every_setting, planned }
+import ./plans { every_setting, planned, typed }
 import ./sketch
 import ./tour { is_full_tour, postcards }
 import ./village { village_radius }
@@ -26,6 +26,17 @@ test "each hint can be traced by a hand that shakes, and is a little off" {
   }
 
   expect layout.forks_left() == level.build(planned(level, level.hint)).forks_left()
+}
+
+test "each map can be won by tracing its hint with the arrow keys" {
+  level = levels[each(0..levels.size)]
+  var layout = level.build(Plan {})
+  for pegs in level.hint {
+    layout.lay(sketch.fit(typed(stroke(pegs)), layout, level.land(), 20.0), level.land())
+  }
+
+  plans = every_setting(level, Plan { lines: level.drawn_lines(layout) })
+  expect plans.any(plan => is_full_tour(level.release(layout, plan), level.stops))
 }
 
 fn wobble(edit dice: random.Rng, size: F64) -> Vector {

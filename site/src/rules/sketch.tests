@@ -1,5 +1,6 @@
 import random
 import ./layout { Allowance, Refusal }
+import ./plans { typed }
 import ./point { spot }
 import ./vector { positions }
 
@@ -86,6 +87,19 @@ test "a shaky hand can fork off either side of a curve" {
   steady = curve.evenly_spaced(curve.through(positions(pegs)), 9.0)
   draw(edit layout, steady.map(at => at + Vector(rng.float() - 0.5, rng.float() - 0.5) * 6.0))
   expect parts(layout) == (1, 3, 0)
+}
+
+// Bridges and crowding are limited in rails, so a rail has to mean the same to every player.
+test "rails are about 12 m long on any heading, whether it's drawn steadily, shakily or by keys" {
+  heading = each(0..72) * 5
+  var rng = random.new(heading)
+  steady = curve.evenly_spaced(ray(Vector(480, 300), heading), 4.0)
+  shaky = steady.map(at => at + Vector(rng.float() - 0.5, rng.float() - 0.5) * 6.0)
+  for stroke in [steady, shaky, typed(steady)] {
+    line = fit(stroke, drawn([]), Land {}, 20.0)
+    expect line.size > 15
+    for i in 1..line.size { expect curve.meters(line[i - 1..=i]).is_near(12.0, 0.6) }
+  }
 }
 
 test "any scribble is fitted with rails that are short enough to follow" (scribble: List<Point>) {
