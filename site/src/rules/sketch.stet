@@ -33,7 +33,10 @@ data Departure { joint: Point, index: Int }
 pub fn fit(stroke: [Vector], layout: Layout, land: Land, reach: F64) -> List<Point> {
   spaced = curve.evenly_spaced(stroke, rail_length)
   if spaced.size < 3 { return [] }
-  smooth = curve.with_wide_bends(curve.steadied(spaced), easy_bend, rail_length)
+
+  // Steadying shortens a stroke that wavers, as the keys' staircases do, so it's cut up afresh.
+  steady = curve.evenly_spaced(curve.steadied(spaced), rail_length)
+  smooth = curve.with_wide_bends(steady, easy_bend, rail_length)
   started = Magnet { track: layout.track, layout, land, reach }.attach(smooth)
 
   // The end can also join the stroke's own earlier part, which makes a loop.
