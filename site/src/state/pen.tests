@@ -80,6 +80,17 @@ test "a stroke that's backed all the way up isn't a click on the switch beside i
   expect line_count(tab) == 3 and tab.is_disabled("Undo")
 }
 
+test "a flick out and back lays nothing, and leaves an undone line to be redone" {
+  tab = open_tab("/")
+  draw(tab, "500,60 800,60")
+  tab.click("Undo")
+  tab.point_at(map, 600.0, 100.0)
+  tab.pointer_down()
+  for (x, y) in [(each(670.0, 680.0), 100.0), (602.0, 102.0)] { tab.point_at(map, x, y) }
+  tab.pointer_up()
+  expect line_count(tab) == 3 and not tab.is_disabled("Redo")
+}
+
 test "a stroke may start on the caboose and end on the shed's roof" {
   tab = open_tab("/")
   open_map(tab, 7)
