@@ -107,3 +107,16 @@ test "any scribble is fitted with rails that are short enough to follow" (scribb
     fit(scribble.first_items(8).map(point => Vector.at(point)), drawn([main_line]), Land {}, 20.0)
   for i in 1..line.size { expect line[i].is_within(70, line[i - 1]) }
 }
+
+test "a small scribble makes either no line, or one that's longer than a rail" {
+  var rng = random.new(each(0..20))
+  for _ in 0..200 {
+    size = rng.float() * 100.0
+    scribble = List.filled_by(2 + rng.below(5), _ => {
+      Vector(400.0 + rng.float() * size, 100.0 + rng.float() * size)
+    })
+
+    line = fit(scribble, drawn([]), Land {}, 20.0)
+    expect line.is_empty() or curve.meters(line) > 12.0
+  }
+}
