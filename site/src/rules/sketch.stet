@@ -29,14 +29,14 @@ data Magnet { track: Track, layout: read Layout, land: read Land, reach: F64 }
 // The stroke leaves the track near `joint`, at this index among its positions.
 data Departure { joint: Point, index: Int }
 
-// The line is empty if the stroke is too short to be more than a click.
+// The line is empty if the stroke, once it's smoothed, is too short to be more than a click.
 pub fn fit(stroke: [Vector], layout: Layout, land: Land, reach: F64) -> List<Point> {
   spaced = curve.evenly_spaced(stroke, rail_length)
-  if spaced.size < 3 { return [] }
 
   // Steadying shortens a stroke that wavers, as the keys' staircases do, so it's cut up afresh.
   steady = curve.evenly_spaced(curve.steadied(spaced), rail_length)
   smooth = curve.with_wide_bends(steady, easy_bend, rail_length)
+  if smooth.size < 3 { return [] }
   started = Magnet { track: layout.track, layout, land, reach }.attach(smooth)
 
   // The end can also join the stroke's own earlier part, which makes a loop.
