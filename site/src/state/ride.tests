@@ -1,5 +1,6 @@
 import test_tabs { BrowserTab, css, open_tab, wait }
 import ../helpers { branch, click_at, draw, line_count, open_map }
+import ../rules/atlas
 import ../rules/vector { Vector, positions }
 
 with test_tabs
@@ -69,6 +70,17 @@ test "a click sets a switch, and a trip doesn't change how it starts" {
   expect tab.count(css("[data-setting=side]")) == 0
   tab.click("Back to the yard")
   expect tab.count(css("[data-setting=side]")) == 1
+}
+
+test "a click on an arrow's head sets its own fork, though another is nearer" {
+  tab = open_tab("/")
+  open_map(tab, 6)
+  for pegs in atlas.levels[5].hint[..3] { draw(tab, pegs) }
+  click_at(tab, 300.0, 300.0)
+  expect tab.count(css("[data-setting=side]")) == 1
+  head = place_of(tab, "[data-setting=side] path") + Vector(5, -4)
+  click_at(tab, head.x, head.y)
+  expect tab.count(css("[data-setting=side]")) == 0
 }
 
 test "the caboose can't be steered, but drawing after its trip sends it back to the yard" {
