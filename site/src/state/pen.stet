@@ -1,14 +1,13 @@
 // The stroke that's being drawn, and what would come of it.
 import ./game
 import ./ride
+import ../rules/arrows
 import ../rules/curve
 import ../rules/layout { Layout, Refusal }
 import ../rules/point { Point }
 import ../rules/sketch
 import ../rules/vector { Vector }
 
-// A click this close to a fork is on its knob or its arrow.
-const switch_reach = 56
 const eraser_reach = 30
 
 pub data Reject { line: List<Point>, refusal: Refusal }
@@ -90,8 +89,8 @@ pub fn lift() {
 }
 
 fn tap(at: Point) {
-  fork = game.layout.track.forks.min_by(fork => fork.squared_distance(at)) else return
-  if fork.is_within(switch_reach, at) { game.make(:flip(fork)) }
+  fork = arrows.clicked_fork(game.layout.track, ride.now.switches, at) else return
+  game.make(:flip(fork))
 }
 
 pub fn toggle_eraser() { @is_erasing = not @is_erasing }
