@@ -26,6 +26,18 @@ test "another tab's change calls the caboose back, and can't be undone from here
   expect first.is_disabled("Undo")
 }
 
+test "track that was cleared can be brought back, though another tab has drawn on another map" {
+  first = open_tab("/")
+  draw(first, "500,60 800,60")
+  first.click("Clear")
+  second = open_tab("/")
+  open_map(second, 7)
+  draw(second, "300,30 400,30")
+  expect not first.is_disabled("Undo")
+  first.click("Undo")
+  expect supplies(first)[2] == "300 m" and supplies(second)[2] == "100 m"
+}
+
 test "a save that's damaged or breaks the rules leaves a map that can be played" {
   tab = open_tab("/")
   corner = `[{"x":5000,"y":500},{"x":5120,"y":500},{"x":5120,"y":620}]`
