@@ -1,5 +1,5 @@
 import test_tabs { BrowserTab, css, open_tab }
-import ../helpers { branch, click_at, draw, line_count, open_map, supplies, take_trip }
+import ../helpers { branch, click_at, draw, line_count, map, open_map, supplies, take_trip }
 
 with test_tabs
 
@@ -36,6 +36,43 @@ test "track that was cleared can be brought back, though another tab has drawn o
   expect not first.is_disabled("Undo")
   first.click("Undo")
   expect supplies(first)[2] == "300 m" and supplies(second)[2] == "100 m"
+}
+
+type Save = own_stamp | other_stamp | other_plan | own_plan
+type Work = undo | stroke | trip
+
+fn album_after(save: Save?) -> Text {
+  plan = `"plan":{"lines":[[{"x":5000,"y":600},{"x":5120,"y":600}]]}`
+  (own, other) = match save {
+    none => (plan, "")
+    some(:own_stamp) => (plan + `,"stamps":["tour"]`, "")
+    some(:other_stamp) => (plan, `"stamps":["tour"]`)
+    some(:other_plan) => (plan, plan)
+    some(:own_plan) => ("", "")
+  }
+
+  `{"leaves":{"Once Around":{` + own + `},"Open Country":{` + other + "}}}"
+}
+
+test "a save from elsewhere drops this tab's work just when it changes the open map's plan" {
+  (save, work) = (each(Save.all), each(Work.all))
+  tab = open_tab("/")
+  tab.store(:local, "caboose.album", album_after(none))
+  tab.click("Clear")
+  tab.click("Undo")
+  if work == :trip { tab.click("Release the caboose") }
+  if work == :stroke {
+    for key in ["enter", "right", "right", "right"] { tab.press_in(map, key) }
+  }
+
+  tab.store(:local, "caboose.album", album_after(save))
+  is_kept = match work {
+    :undo => not tab.is_disabled("Redo")
+    :stroke => tab.count(css(".nib.down")) == 1
+    :trip => tab.is_visible("Back to the yard")
+  }
+
+  expect is_kept == (save != :own_plan)
 }
 
 test "a save that's damaged or breaks the rules leaves a map that can be played" {
