@@ -83,7 +83,8 @@ These are **only tested**:
   along the whole of a rail. Visits and crowding count at its joints.
 - A line that breaks a rule after another is erased, or that was saved under older rules, is kept and
   shown dashed, with a message. It isn't track until erasing some other line lets it be laid.
-- The track can't be changed during a trip. A change after it, or from another tab, calls the caboose back.
+- The track can't be changed during a trip. A change after it calls the caboose back. So does another
+  tab's change to the open map's track or forks, which also clears Undo.
 
 ## The code
 

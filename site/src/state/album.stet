@@ -11,7 +11,7 @@ data Leaf { plan: Plan = Plan {}, stamps: List<Stamp> = [] }
 data Album { leaves: Map<Text, Leaf> = Map() }
 Album is Json
 
-live saved = storage.slot("caboose.album", Album {}, on.outside_change: game.start_afresh())
+live saved = storage.slot("caboose.album", Album {}, on.outside_change: game.follow_other_tab())
 
 pub fn plan_for(level: Level) -> Plan { @saved.value.leaves.get(level.title)?.plan else Plan {} }
 

@@ -38,6 +38,20 @@ test "track that was cleared can be brought back, though another tab has drawn o
   expect supplies(first)[2] == "300 m" and supplies(second)[2] == "100 m"
 }
 
+test "another tab's stamp leaves a trip alone, on a map that was saved earlier or just opened" {
+  tab = open_tab("/")
+  tab.store(:local, "caboose.album", album_after(:other_plan))
+  if each(true, false) {
+    tab.reload()
+  } else {
+    for number in [2, 1] { open_map(tab, number) }
+  }
+
+  tab.click("Release the caboose")
+  tab.store(:local, "caboose.album", album_after(:other_stamp))
+  expect tab.is_visible("Back to the yard")
+}
+
 type Save = own_stamp | other_stamp | other_plan | own_plan
 type Work = undo | stroke | trip
 

@@ -11,6 +11,9 @@ const last_opened_key = "caboose.map"
 pub var number = last_opened()
 pub var history = History<Plan>.new(100)
 
+// The plan that the history, the stroke and the trip belong to.
+var known_plan = album.plan_for(atlas.levels[@number])
+
 // This is none until the player has asked to see the hint, or to hide it.
 var wants_hint: Bool? = none
 
@@ -27,9 +30,9 @@ pub live shows_hint = @wants_hint else (@number == 0 and album.stamps_for(@level
 
 pub fn open(chosen: Int) {
   if chosen == @number { return }
-  start_afresh()
-  @wants_hint = none
   @number = chosen
+  @wants_hint = none
+  start_afresh()
   _ = Storage.set(:local, last_opened_key, @level.title)
 }
 
@@ -38,11 +41,17 @@ fn last_opened() -> Int {
   atlas.levels.find_where(other => other.title == title) else 0
 }
 
-// Drops all that belonged to the last plan, when another map is opened or another tab has saved.
-pub fn start_afresh() {
+// All of the maps are saved together, so another tab's save may have nothing to do with this plan.
+pub fn follow_other_tab() {
+  if @plan != @known_plan { start_afresh() }
+}
+
+// Drops all that belonged to the last plan.
+fn start_afresh() {
   ride.recall()
   pen.cancel()
   @history.clear()
+  @known_plan = @plan
 }
 
 pub fn make(change: Edit) {
@@ -66,5 +75,6 @@ pub fn toggle_hint() { @wants_hint = not @shows_hint }
 fn adopt(changed: Plan) {
   ride.recall()
   pen.cancel()
+  @known_plan = changed
   album.keep_plan(@level, changed)
 }
