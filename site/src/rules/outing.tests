@@ -1,5 +1,6 @@
 import ./atlas { levels }
 import ./plans { planned }
+import ./point { Point, spot }
 
 test "a tour's cards arrive one by one, and its ending and stamps come with the last rail" {
   outing = Outing(levels[0], planned(levels[0], levels[0].hint))
@@ -16,4 +17,15 @@ test "an endless trip names the villages that it misses, and never earns a stamp
   outing = Outing(levels[0], Plan {})
   expect outing.missed.map(stop => stop.village) == [:pippin, :merry_end]
   expect outing.ending_after(9999) is some(:endless(_)) and outing.stamps_after(9999).is_empty()
+}
+
+// Millbrook's green is round 260,300. Each line crosses it between two joints that are outside.
+test "a village is visited if the caboose crosses its green, even between two joints" {
+  long_rails: List<Point> = [spot(105, 300), spot(165, 312), spot(225, 324), spot(295, 324)]
+  by_pen = planned(levels[6], ["105,300 170,325 260,342 345,342"]).lines[0]
+  line = each(by_pen, long_rails)
+  expect line.all(joint => not joint.is_within(42, spot(260, 300)))
+  outing = Outing(levels[6], Plan { lines: [line] })
+  expect outing.postcards.map(card => card.village) == [:millbrook]
+  expect outing.missed.all(stop => stop.village != :millbrook)
 }
