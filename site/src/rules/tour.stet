@@ -1,7 +1,7 @@
 // What a trip comes to: its strip of postcards, and whether it was a full tour.
 import ./caboose { State }
 import ./trip { Trip }
-import ./village { Stop, Village }
+import ./village { Stop, Village, village_radius }
 import ./point { Point }
 
 pub data Postcard { village: Village, step: Size }
@@ -53,6 +53,13 @@ pub fn postcards(states: [State], stops: [Stop]) -> List<Postcard> {
 pub fn missed(states: [State], stops: [Stop]) -> List<Stop> {
   claim every stop: Stop {
     result.has(stop) == (stops.has(stop) and every state in states { not stop.covers(state.at) })
+  }
+
+  // No village is called missed if any part of a rail that was ridden is on its green.
+  claim every stop in result {
+    every state in states {
+      not stop.at.is_near_rail(village_radius, state.from, state.at)
+    }
   }
 
   // They're in the map's order, and none is named more often than it's there.
