@@ -79,8 +79,8 @@ These are **only tested**:
 - One bridge is an unbroken stretch over water or track, of up to 13 rails, which is about 150 m, and
   never over 170 m. There are no joins on a bridge, and no level crossings, except that track within four
   rails of one fork may overlap.
-- The pen's rails are about 12 m long, and none may be over 70 m. Water, obstacles and crossings count
-  along the whole of a rail. Visits and crowding count at its joints.
+- The pen's rails are about 12 m long, and none may be over 70 m. Water, obstacles, crossings and visits
+  count along the whole of a rail. Crowding counts at its joints.
 - A line that breaks a rule after another is erased, or that was saved under older rules, is kept and
   shown dashed, with a message. It isn't track until erasing some other line lets it be laid.
 - The track can't be changed during a trip. A change after it calls the caboose back. So does another

@@ -1,4 +1,5 @@
 import random
+import ./layout { longest_rail }
 import ./level { Plan, stroke }
 import ./plans { every_setting, planned, typed }
 import ./sketch
@@ -43,7 +44,7 @@ fn wobble(edit dice: random.Rng, size: F64) -> Vector {
   Vector(dice.float() - 0.5, dice.float() - 0.5) * size
 }
 
-test "no village can be visited from a bridge over water, or from another village" {
+test "no village can be visited from a bridge over water, or on the same rail as another" {
   level = levels[each(0..levels.size)]
   for stop in level.stops {
     rim = List.filled_by(
@@ -51,7 +52,9 @@ test "no village can be visited from a bridge over water, or from another villag
       i => Vector.at(stop.at) + Vector.facing(F64(i * 10)) * F64(village_radius),
     )
     expect rim.all(at => not level.land().is_wet(at.point()))
-    expect level.stops.count(other => other.at.is_within(village_radius * 2, stop.at)) == 1
+    expect level.stops.count(
+      other => other.at.is_within(village_radius * 2 + longest_rail, stop.at)
+    ) == 1
   }
 }
 

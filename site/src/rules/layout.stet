@@ -5,10 +5,9 @@ import ./land { Land }
 import ./point { Point }
 import ./track { Track, is_rail_of }
 
-// In meters. Crowding, visits and the caboose's speed all go by joints, so those can't be far
-// apart. The pen's rails are about 12 m, but one that reaches out to join other track can be
-// longer.
-const longest_rail = 70
+// In meters. Crowding and the caboose's speed both go by joints, so those can't be far apart. The
+// pen's rails are about 12 m, but one that reaches out to join other track can be longer.
+pub const longest_rail = 70
 
 pub data Allowance { forks: Size, bridges: Size }
 

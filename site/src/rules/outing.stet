@@ -30,7 +30,7 @@ pub fn Outing.new(level: Level, plan: Plan) -> Outing {
   claim every stop: Stop {
     result.missed.has(stop)
       == (level.stops.has(stop) and every steps: Size {
-        not stop.covers(rolled(steps, built.track, start, level.shed.at).at)
+        not stop.covers(rolled(steps, built.track, start, level.shed.at))
       })
   }
 

@@ -5,8 +5,9 @@ const stops: List<Stop> = [
   Stop { village: :pippin, at: spot(300, 100) },
 ]
 
+// The rails have no length, so the caboose is seen at these places and nowhere between.
 fn passing(xs: [Int]) -> List<State> {
-  xs.map(x => State { at: spot(x, 100), from: spot(0, 0), switches: [] })
+  xs.map(x => State { at: spot(x, 100), from: spot(x, 100), switches: [] })
 }
 
 test "postcards come in visiting order, and never two in a row from one village" {

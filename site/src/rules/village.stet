@@ -1,3 +1,4 @@
+import ./caboose { State }
 import ./point { Point }
 
 // The caboose visits a village when it comes this close to the middle.
@@ -15,4 +16,7 @@ pub table Village | title: Str   | color: Literal {
 // A village's place on one map.
 pub data Stop { village: Village, at: Point }
 
-pub fn Stop.covers(self, point: Point) -> Bool { point.is_within(village_radius, @at) }
+// Whether the caboose was on the village's green anywhere along the rail that it has just rolled.
+pub fn Stop.covers(self, state: State) -> Bool {
+  @at.is_near_rail(village_radius, state.from, state.at)
+}
