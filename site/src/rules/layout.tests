@@ -125,6 +125,11 @@ test "a fork's branches may cross within four rails of it, but farther on they n
   expect layout.bridges.size == if rails == 4 { 0 } else { 1 }
 }
 
+test "a branch that crosses for free when it's drawn out of its fork is free when it's drawn in" {
+  var layout = laid(["100,100 300,100"], bridges: 0)
+  expect layout.lay(jointed("250,99 240,101 230,101 220,101 210,101 200,100"), country) succeeds
+}
+
 test "track may be joined at either foot of a bridge" {
   var layout = laid(["395,250 505,250"])
   layout.lay(jointed(each("395,250 385,250", "505,250 515,250")), country)
