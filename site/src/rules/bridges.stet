@@ -44,6 +44,18 @@ spec fn passes_over(from: Point, to: Point, line: [Point], forks: [List<Point>])
   }
 }
 
+// Nobody pays for a bridge because of which end they drew from, whether of this rail or the other.
+pub proof fn crossing_has_no_direction(
+  a: Point,
+  b: Point,
+  c: Point,
+  d: Point,
+  forks: [List<Point>],
+) {
+  claim passes_over(a, b, [c, d], forks) == passes_over(b, a, [c, d], forks)
+  claim passes_over(a, b, [c, d], forks) == passes_over(a, b, [d, c], forks)
+}
+
 // Whether the rail that ends at line[i] is over water or over track.
 spec fn needs_bridge(
   line: [Point],
