@@ -77,8 +77,8 @@ These are **only tested**:
 - A stroke that meets track at up to about 55° is eased into a curve that keeps the 30° rule. A steeper
   one isn't eased, and so is refused. So is a hairpin.
 - One bridge is an unbroken stretch over water or track, of up to 13 rails, which is about 150 m, and
-  never over 170 m. There are no joins on a bridge, and no level crossings, except that track within four
-  rails of one fork may overlap.
+  never over 170 m. There are no joins on a bridge, and no level crossings, except between rails that
+  each have an end within four rails of one fork.
 - The pen's rails are about 12 m long, and none may be over 70 m. Water, obstacles, crossings and visits
   count along the whole of a rail. Crowding counts at its joints.
 - A line that breaks a rule after another is erased, or that was saved under older rules, is kept and
