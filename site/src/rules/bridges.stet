@@ -4,7 +4,7 @@ import ./land { Land }
 import ./point { Point, rails_cross }
 import ./track { Track }
 
-// A fork's two branches overlap, so rails that come within this many of one fork may cross for free.
+// A fork's branches overlap, so two rails that come within this many rails of it cross for free.
 const fork_length = 4
 
 // A bridge is limited in rails and in meters, so a wide lake has to be crossed from island to
@@ -40,7 +40,9 @@ spec fn passes_over(from: Point, to: Point, line: [Point], forks: [List<Point>])
     rails_cross(from, to, line[i - 1], line[i])
       and not [line[i - 1], line[i]].has(from)
       and not [line[i - 1], line[i]].has(to)
-      and every fork in forks { not ((fork.has(from) or fork.has(to)) and (fork.has(line[i - 1]) or fork.has(line[i]))) }
+      and every fork in forks {
+        not ((fork.has(from) or fork.has(to)) and (fork.has(line[i - 1]) or fork.has(line[i])))
+      }
   }
 }
 
@@ -133,7 +135,8 @@ fn crosses(from: Point, to: Point, line: [Point], forks: [List<Point>]) -> Bool 
     (a, b) = (line[i - 1], line[i])
     if not rails_cross(from, to, a, b) { continue }
     is_joined = from == a or from == b or to == a or to == b
-    is_by_fork = forks.any(fork => (fork.has(from) or fork.has(to)) and (fork.has(a) or fork.has(b)))
+    is_by_fork =
+      forks.any(fork => (fork.has(from) or fork.has(to)) and (fork.has(a) or fork.has(b)))
     if not is_joined and not is_by_fork { return true }
   }
 

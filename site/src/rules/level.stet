@@ -96,9 +96,8 @@ pub fn Level.drawn_lines(self, layout: Layout) -> List<List<Point>> {
   layout.lines[2 + @given.size..]
 }
 
-// The plan's lines that break a rule. One can come to need a bridge too many when another is
-// erased, or have been saved under older rules. It stays in the plan, and is laid again once it can
-// be.
+// The plan's lines that break a rule. One may need a bridge too many since another was erased, or
+// have been saved under older rules. It stays in the plan, and is laid again once it can be.
 pub fn Level.unlaid_lines(self, layout: Layout, plan: Plan) -> List<List<Point>> {
   claim every line: List<Point> {
     result.has(line)
