@@ -24,6 +24,8 @@ pub fn draw(tab: BrowserTab, pegs: Str) {
 // The forks left, the bridges left and the length of the track.
 pub fn supplies(tab: BrowserTab) -> List<Text> { tab.texts(css(".supplies dd")) }
 
+pub fn track_laid(tab: BrowserTab) -> Text { supplies(tab)[2] }
+
 pub fn line_count(tab: BrowserTab) -> Int { tab.count(css(".railway .ballast polyline")) }
 
 pub fn click_at(tab: BrowserTab, x: F64, y: F64) {
