@@ -1,3 +1,4 @@
+import random
 import test_tabs { open_tab }
 import ../helpers { branch, click_at, draw, line_count, open_map, supplies, take_trip, track_laid }
 
@@ -27,5 +28,89 @@ test "a Clear, or a Redo of one, can be undone after a reload, with each fork as
     expect take_trip(tab) == ["Pippin", "Merry End"]
     tab.click("Redo")
     expect line_count(tab) == 3 and supplies(tab) == ["1", "1", "0 m"]
+  }
+}
+
+// A slow model of Undo and Redo on one map. A track is the lengths of its lines.
+data Change { before: List<Int>, after: List<Int>, is_clear: Bool = false }
+data Memory { done: List<Change> = [], undone: List<Change> = [] }
+
+// Each of two tabs has its own memory. `last_clear` is the map's last change, if that was a Clear.
+data Model {
+  track: List<Int> = [],
+  last_clear: Change? = none,
+  tabs: List<Memory> = [Memory {}, Memory {}],
+}
+
+fn Model.forget(edit self, who: Int) {
+  @tabs[who] = Memory { done: if @last_clear is some(clear) { [clear] } else { [] } }
+}
+
+fn Model.make(edit self, who: Int, change: Change) {
+  @tabs[who].undone = [change]
+  @redo(who)
+}
+
+fn Model.redo(edit self, who: Int) {
+  change = @tabs[who].undone.pop() else return
+  @tabs[who].done.push(change)
+  @track = change.after
+  @last_clear = if change.is_clear { change } else { none }
+  @forget(1 - who)
+}
+
+fn Model.undo(edit self, who: Int) {
+  change = @tabs[who].done.pop() else return
+  @tabs[who].undone.push(change)
+  @track = change.before
+  @last_clear = none
+  @forget(1 - who)
+}
+
+type Step = draw | clear | undo | redo | other_map | other_tab | reload
+
+const steps: List<Step> = Step.all + [Step.draw, :clear, :undo, :undo, :redo, :redo]
+
+test "Undo and Redo agree with a model, through changes of map, reloads and a second tab" {
+  set_time_limit(120s)
+  var rng = random.new(each(0..4))
+  tabs = [open_tab("/"), open_tab("/")]
+  var models = [Model {}, Model {}], who = 0, side = 0
+  for _ in 0..70 {
+    edit model = models[side]
+    tab = tabs[who]
+    step = rng.choice(steps) else panic("there are steps")
+    match step {
+      :draw => if model.track.size < 3 {
+        // Both maps have room for three rows here.
+        (meters, y) = (40 + rng.below(60), 20 + 25 * model.track.size)
+        draw(tab, "300,{y} {300 + meters},{y}")
+        model.make(who, Change { before: model.track, after: model.track + [meters] })
+      }
+      :clear => if not model.track.is_empty() {
+        tab.click("Clear")
+        model.make(who, Change { before: model.track, after: [], is_clear: true })
+      }
+      :undo => {
+        tab.press("ctrl+z")
+        model.undo(who)
+      }
+      :redo => {
+        tab.press("ctrl+shift+z")
+        model.redo(who)
+      }
+      :other_map => side = 1 - side
+      :other_tab => who = 1 - who
+      :reload => {
+        tab.reload()
+        for edit each_model in models { each_model.forget(who) }
+      }
+    }
+
+    (shown, expected) = (tabs[who], models[side])
+    open_map(shown, [1, 7][side])
+    expect track_laid(shown) == "{expected.track.sum()} m"
+    expect shown.is_disabled("Undo") == expected.tabs[who].done.is_empty()
+    expect shown.is_disabled("Redo") == expected.tabs[who].undone.is_empty()
   }
 }
