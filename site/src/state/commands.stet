@@ -24,8 +24,8 @@ pub fn is_available(command: Command) -> Bool {
   match command {
     :release | :hint | :drop_stroke => true
     :erase => @can_edit and not game.own_lines.is_empty()
-    :undo => @can_edit and game.history.can_undo()
-    :redo => @can_edit and game.history.can_redo()
+    :undo => @can_edit and game.can_undo
+    :redo => @can_edit and game.can_redo
     :clear => @can_edit and game.plan != Plan {}
   }
 }

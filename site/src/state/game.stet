@@ -1,18 +1,17 @@
 // The map that's open, and the player's plan for it.
-import extra/undo { History }
 import ./album
 import ./pen
 import ./ride
 import ../rules/atlas
-import ../rules/level { Edit, Plan }
+import ../rules/journal { Journal }
+import ../rules/level { Edit }
 
 const last_opened_key = "caboose.map"
 
 pub var number = last_opened()
-pub var history = History<Plan>.new(100)
 
-// The plan that the history, the stroke and the trip belong to.
-var known_plan = album.plan_for(atlas.levels[@number])
+// Each map has its own Undo and Redo.
+var journals = atlas.levels.map(each_level => Journal(album.plan_for(each_level)))
 
 // This is none until the player has asked to see the hint, or to hide it.
 var wants_hint: Bool? = none
@@ -24,6 +23,8 @@ pub live layout = @level.build(@plan)
 pub live unlaid_lines = @level.unlaid_lines(@layout, @plan)
 pub live own_lines = @level.drawn_lines(@layout) + @unlaid_lines
 pub live start = @level.start(@layout, @plan)
+pub live can_undo = @journals[@number].can_undo()
+pub live can_redo = @journals[@number].can_redo()
 
 // The first map is the tutorial, so its hint shows by itself until it has been won.
 pub live shows_hint = @wants_hint else (@number == 0 and album.stamps_for(@level).is_empty())
@@ -32,7 +33,7 @@ pub fn open(chosen: Int) {
   if chosen == @number { return }
   @number = chosen
   @wants_hint = none
-  start_afresh()
+  interrupt()
   _ = Storage.set(:local, last_opened_key, @level.title)
 }
 
@@ -41,40 +42,39 @@ fn last_opened() -> Int {
   atlas.levels.find_where(other => other.title == title) else 0
 }
 
-// All of the maps are saved together, so another tab's save may have nothing to do with this plan.
+// All of the maps are saved together, so another tab's save may have changed any of them, or none.
 pub fn follow_other_tab() {
-  if @plan != @known_plan { start_afresh() }
+  if @plan != @journals[@number].plan { interrupt() }
+  for i, each_level in atlas.levels {
+    saved = album.plan_for(each_level)
+    if saved != @journals[i].plan { @journals[i] = Journal(saved) }
+  }
 }
 
-// Drops all that belonged to the last plan.
-fn start_afresh() {
+// A trip and a stroke belong to the plan that they began on.
+fn interrupt() {
   ride.recall()
   pen.cancel()
-  @history.clear()
-  @known_plan = @plan
 }
 
 pub fn make(change: Edit) {
-  @history.record(@plan)
-  adopt(@level.edited(@plan, change))
+  @journals[@number].make(@level, change)
+  keep_plan()
 }
 
 pub fn step_back() {
-  var restored = copy @plan
-  if @history.undo(edit restored) { adopt(restored) }
+  @journals[@number].step_back()
+  keep_plan()
 }
 
 pub fn step_forward() {
-  var restored = copy @plan
-  if @history.redo(edit restored) { adopt(restored) }
+  @journals[@number].step_forward()
+  keep_plan()
 }
 
 pub fn toggle_hint() { @wants_hint = not @shows_hint }
 
-// A trip belongs to the plan that it was released on, so any change sends the caboose back.
-fn adopt(changed: Plan) {
-  ride.recall()
-  pen.cancel()
-  @known_plan = changed
-  album.keep_plan(@level, changed)
+fn keep_plan() {
+  interrupt()
+  album.keep_plan(@level, @journals[@number].plan)
 }

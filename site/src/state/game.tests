@@ -1,5 +1,5 @@
 import random
-import test_tabs { open_tab }
+import test_tabs { BrowserTab, open_tab }
 import ../helpers { branch, click_at, draw, line_count, open_map, supplies, take_trip, track_laid }
 
 with test_tabs
@@ -14,6 +14,40 @@ test "a Clear can be undone after a look at another map" {
     tab.click(tool)
     expect track_laid(tab) == left
   }
+}
+
+fn draw_on_two_maps(tab: BrowserTab) {
+  draw(tab, "500,60 800,60")
+  open_map(tab, 7)
+  draw(tab, "300,30 400,30")
+}
+
+test "each map has its own Undo and Redo" {
+  tab = open_tab("/")
+  draw_on_two_maps(tab)
+  open_map(tab, 1)
+  tab.click("Undo")
+  expect track_laid(tab) == "0 m"
+  open_map(tab, 7)
+  expect track_laid(tab) == "100 m"
+  tab.click("Undo")
+  expect track_laid(tab) == "0 m"
+  open_map(tab, 1)
+  tab.click("Redo")
+  expect track_laid(tab) == "300 m"
+  open_map(tab, 7)
+  expect track_laid(tab) == "0 m"
+}
+
+test "another tab's change drops Undo for that map alone, even if it isn't open" {
+  first = open_tab("/")
+  draw_on_two_maps(first)
+  second = open_tab("/")
+  open_map(second, 1)
+  draw(second, "500,30 600,30")
+  expect first.is_enabled("Undo")
+  open_map(first, 1)
+  expect track_laid(first) == "400 m" and first.is_disabled("Undo")
 }
 
 test "a Clear, or a Redo of one, can be undone after a reload, with each fork as it was set" {
