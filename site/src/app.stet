@@ -13,7 +13,7 @@ import ./state/game
 import ./state/ride
 
 // A trip belongs to one plan, so no handler may change the plan without calling the caboose back.
-claim before album.keep_plan(_, _) { ride.recall called }
+claim before album.keep_work(_, _) { ride.recall called }
 
 view Page() {
   var listener = shortcuts.Listener()

@@ -16,14 +16,16 @@ test "the open map, the track, the switches and the stamps all outlast a reload"
   expect take_trip(tab) == ["Pippin", "Merry End"]
 }
 
-test "another tab's change calls the caboose back, and can't be undone from here" {
+test "another tab's change calls the caboose back, and can be undone from here only if it's Clear" {
+  tool = each("Clear", "Erase")
   first = open_tab("/")
   draw(first, branch)
   first.click("Release the caboose")
   second = open_tab("/")
-  second.click("Clear")
+  second.click(tool)
+  if tool == "Erase" { click_at(second, 590.0, 290.0) }
   expect line_count(first) == 3 and first.is_visible("Release the caboose")
-  expect first.is_disabled("Undo")
+  expect first.is_disabled("Undo") == (tool != "Clear")
 }
 
 test "track that was cleared can be brought back, though another tab has drawn on another map" {
@@ -53,11 +55,11 @@ test "another tab's stamp leaves a trip alone, on a map that was saved earlier o
 }
 
 type Save = own_stamp | other_stamp | other_plan | own_plan
-type Work = undo | stroke | trip
+type Activity = undo | stroke | trip
 
-fn album_after(save: Save?) -> Text {
+fn album_after(outside: Save?) -> Text {
   plan = `"plan":{"lines":[[{"x":5000,"y":600},{"x":5120,"y":600}]]}`
-  (own, other) = match save {
+  (own, other) = match outside {
     none => (plan, "")
     some(:own_stamp) => (plan + `,"stamps":["tour"]`, "")
     some(:other_stamp) => (plan, `"stamps":["tour"]`)
@@ -69,24 +71,24 @@ fn album_after(save: Save?) -> Text {
 }
 
 test "a save from elsewhere drops this tab's work just when it changes the open map's plan" {
-  (save, work) = (each(Save.all), each(Work.all))
+  (outside, activity) = (each(Save.all), each(Activity.all))
   tab = open_tab("/")
   tab.store(:local, "caboose.album", album_after(none))
   tab.click("Clear")
   tab.click("Undo")
-  if work == :trip { tab.click("Release the caboose") }
-  if work == :stroke {
+  if activity == :trip { tab.click("Release the caboose") }
+  if activity == :stroke {
     for key in ["enter", "right", "right", "right"] { tab.press_in(map, key) }
   }
 
-  tab.store(:local, "caboose.album", album_after(save))
-  is_kept = match work {
+  tab.store(:local, "caboose.album", album_after(outside))
+  is_kept = match activity {
     :undo => not tab.is_disabled("Redo")
     :stroke => tab.count(css(".nib.down")) == 1
     :trip => tab.is_visible("Back to the yard")
   }
 
-  expect is_kept == (save != :own_plan)
+  expect is_kept == (outside != :own_plan)
 }
 
 test "a save that's damaged or breaks the rules leaves a map that can be played" {

@@ -11,13 +11,13 @@ const last_opened_key = "caboose.map"
 pub var number = last_opened()
 
 // Each map has its own Undo and Redo.
-var journals = atlas.levels.map(each_level => Journal(album.plan_for(each_level)))
+var journals = atlas.levels.map(each_level => Journal(album.work_for(each_level)))
 
 // This is none until the player has asked to see the hint, or to hide it.
 var wants_hint: Bool? = none
 
 pub live level = atlas.levels[@number]
-pub live plan = album.plan_for(@level)
+pub live plan = album.work_for(@level).plan
 pub live land = @level.land()
 pub live layout = @level.build(@plan)
 pub live unlaid_lines = @level.unlaid_lines(@layout, @plan)
@@ -44,10 +44,10 @@ fn last_opened() -> Int {
 
 // All of the maps are saved together, so another tab's save may have changed any of them, or none.
 pub fn follow_other_tab() {
-  if @plan != @journals[@number].plan { interrupt() }
+  if @plan != @journals[@number].work().plan { interrupt() }
   for i, each_level in atlas.levels {
-    saved = album.plan_for(each_level)
-    if saved != @journals[i].plan { @journals[i] = Journal(saved) }
+    saved = album.work_for(each_level)
+    if saved != @journals[i].work() { @journals[i] = Journal(saved) }
   }
 }
 
@@ -58,23 +58,28 @@ fn interrupt() {
 }
 
 pub fn make(change: Edit) {
-  @journals[@number].make(@level, change)
-  keep_plan()
+  var changed = @journals[@number]
+  changed.make(@level, change)
+  adopt(changed)
 }
 
 pub fn step_back() {
-  @journals[@number].step_back()
-  keep_plan()
+  var changed = @journals[@number]
+  changed.step_back()
+  adopt(changed)
 }
 
 pub fn step_forward() {
-  @journals[@number].step_forward()
-  keep_plan()
+  var changed = @journals[@number]
+  changed.step_forward()
+  adopt(changed)
 }
 
 pub fn toggle_hint() { @wants_hint = not @shows_hint }
 
-fn keep_plan() {
+// The journal is replaced last, since a save first follows any of another tab's that it finds.
+fn adopt(take changed: Journal) {
   interrupt()
-  album.keep_plan(@level, @journals[@number].plan)
+  album.keep_work(@level, changed.work())
+  @journals[@number] = changed
 }

@@ -1,5 +1,5 @@
 import random
-import test_tabs { BrowserTab, open_tab }
+import test_tabs { BrowserTab, css, open_tab }
 import ../helpers { branch, click_at, draw, line_count, open_map, supplies, take_trip, track_laid }
 
 with test_tabs
@@ -48,6 +48,9 @@ test "another tab's change drops Undo for that map alone, even if it isn't open"
   expect first.is_enabled("Undo")
   open_map(first, 1)
   expect track_laid(first) == "400 m" and first.is_disabled("Undo")
+  second.click("Clear")
+  first.click("Undo")
+  expect track_laid(first) == "400 m" and first.is_disabled("Undo")
 }
 
 test "a Clear, or a Redo of one, can be undone after a reload, with each fork as it was set" {
@@ -63,6 +66,51 @@ test "a Clear, or a Redo of one, can be undone after a reload, with each fork as
     tab.click("Redo")
     expect line_count(tab) == 3 and supplies(tab) == ["1", "1", "0 m"]
   }
+}
+
+test "the Undo of a Clear brings back the lines in their order, dashed ones too" {
+  tab = open_tab("/")
+  open_map(tab, 2)
+  for pegs in ["330,226 450,226", "330,254 450,254", "290,240 490,240", "400,170 400,326"] {
+    draw(tab, pegs)
+  }
+
+  tab.click("Erase")
+  click_at(tab, 295.0, 240.0)
+  before = tab.stored(:local, "caboose.album")
+  tab.click("Clear")
+  tab.reload()
+  tab.click("Undo")
+  expect track_laid(tab) == "240 m" and tab.count(css(".unlaid")) == 1
+  expect tab.stored(:local, "caboose.album") == before
+}
+
+test "after a later change, even one that's undone, a Clear doesn't outlast a reload" {
+  is_undone = each(false, true)
+  tab = open_tab("/")
+  draw(tab, "500,60 800,60")
+  tab.click("Clear")
+  draw(tab, "500,60 600,60")
+  if is_undone { tab.click("Undo") }
+  tab.reload()
+  expect track_laid(tab) == (if is_undone { "0 m" } else { "100 m" }) and tab.is_disabled("Undo")
+}
+
+test "a Clear can be undone though another tab saved another map a moment before it" {
+  tab = open_tab("/")
+  draw(tab, "500,60 800,60")
+  other = `"leaves":{"Open Country":{"plan":{"lines":[[{"x":4500,"y":3600},{"x":5000,"y":3600}]]}},`
+  saved = tab.stored(:local, "caboose.album") else panic("the line was saved")
+  tab.store(:local, "caboose.album", saved.replace(`"leaves":{`, other), is_heard: false)
+  tab.click("Clear")
+  for (tool, left) in [("Undo", "300 m"), ("Undo", "0 m")] {
+    tab.click(tool)
+    expect track_laid(tab) == left
+  }
+
+  open_map(tab, 7)
+  draw(tab, "300,30 400,30")
+  expect track_laid(tab) == "150 m"
 }
 
 // A slow model of Undo and Redo on one map. A track is the lengths of its lines.
@@ -142,7 +190,7 @@ test "Undo and Redo agree with a model, through changes of map, reloads and a se
     }
 
     (shown, expected) = (tabs[who], models[side])
-    open_map(shown, [1, 7][side])
+    if step is :other_map | :other_tab | :reload { open_map(shown, [1, 7][side]) }
     expect track_laid(shown) == "{expected.track.sum()} m"
     expect shown.is_disabled("Undo") == expected.tabs[who].done.is_empty()
     expect shown.is_disabled("Redo") == expected.tabs[who].undone.is_empty()
