@@ -1,5 +1,7 @@
 import test_tabs { BrowserTab, css, open_tab }
-import ../helpers { branch, click_at, draw, line_count, map, open_map, supplies, take_trip }
+import ../helpers {
+  branch, click_at, draw, line_count, map, open_map, supplies, take_trip, track_laid,
+}
 
 with test_tabs
 
@@ -140,4 +142,51 @@ test "a saved line that breaks a rule is shown and explained, and can be erased"
   tab.click("Erase")
   click_at(tab, 90.0, 140.0)
   expect tab.count(css(".unlaid, .caution")) == 0 and tab.is_disabled("Clear")
+}
+
+const damaged = `{"leaves":{"Once Around":{"plan":{"lines":[[{"x":5000,"y":600},{"x":5120,"y":600}]]},"stamps":["tour"]},"Open Country":{"plan":{"lines":[[{"x":"oops","y":3600},{"x":5000,"y":3600}]]},"stamps":["tour"]}}}`
+
+const open_country_notice = "Your save is damaged. Something was lost from Open Country."
+
+fn open_with(text: Str) -> BrowserTab {
+  tab = open_tab("/")
+  tab.store(:local, "caboose.album", text, is_heard: false)
+  tab.reload()
+  tab
+}
+
+fn notices(tab: BrowserTab) -> List<Text> { tab.texts(css("[data-kind=warning]")) }
+
+// Opens a map, and gives the length of its track and then its stamps.
+fn holdings(tab: BrowserTab, number: Int) -> List<Text> {
+  open_map(tab, number)
+  [track_laid(tab)] + tab.texts(css(".earned h3"))
+}
+
+test "one bad number costs just its map's track, and is reported until the page saves afresh" {
+  tab = open_with(damaged)
+  expect holdings(tab, 1) == ["12 m", "Grand tour"] and holdings(tab, 7) == ["0 m", "Grand tour"]
+  draw(tab, "300,30 400,30")
+  expect notices(tab) == [open_country_notice]
+  tab.reload()
+  expect holdings(tab, 1) == ["12 m", "Grand tour"] and holdings(tab, 7) == ["100 m", "Grand tour"]
+  expect notices(tab).is_empty() and tab.stored(:local, "caboose.album.unread") == damaged
+}
+
+test "a sound save gets no notice, and an unknown stamp is dropped alone" {
+  sound = damaged.replace(`"oops"`, "4500")
+  tab = open_with(sound)
+  expect holdings(tab, 7) == ["50 m", "Grand tour"] and notices(tab).is_empty()
+  tab.store(:local, "caboose.album", sound.replace(`["tour"]}}}`, `["gold","tour"]}}}`))
+  if each(true, false) { tab.reload() }
+  expect holdings(tab, 7) == ["50 m", "Grand tour"] and notices(tab) == [open_country_notice]
+}
+
+test "a save that's cut short leaves every map empty, and says so" {
+  tab = open_with(damaged.replace(`"oops"`, "4500"))
+  tab.store(:local, "caboose.album", damaged.first_bytes(100))
+  if each(true, false) { tab.reload() }
+  for number in 1..=7 { expect holdings(tab, number) == ["0 m"] }
+  expect notices(tab)
+    == ["Your save is damaged, and nothing could be read. Every map starts empty."]
 }
