@@ -1,3 +1,4 @@
+import json
 import test_tabs { BrowserTab, css, open_tab }
 import ../helpers {
   branch, click_at, draw, line_count, map, open_map, supplies, take_trip, track_laid,
@@ -189,4 +190,31 @@ test "a save that's cut short leaves every map empty, and says so" {
   for number in 1..=7 { expect holdings(tab, number) == ["0 m"] }
   expect notices(tab)
     == ["Your save is damaged, and nothing could be read. Every map starts empty."]
+}
+
+// Each part of a map's leaf, and what the map has left once that part is damaged.
+table Part | path: Str                  | left: Str {
+  leaf     | "Open Country"             | "0 m"
+  plan     | "Open Country/plan"        | "0 m, Grand tour, Thrifty"
+  lines    | "Open Country/plan/lines"  | "0 m, Grand tour, Thrifty"
+  forks    | "Open Country/plan/thrown" | "0 m, Grand tour, Thrifty"
+  stamps   | "Open Country/stamps"      | "50 m"
+  stamp    | "Open Country/stamps/0"    | "50 m, Thrifty"
+  cleared  | "Open Country/cleared"     | "50 m, Grand tour, Thrifty"
+}
+
+test "damage to any part of a map costs just that part, whenever it arrives, and is reported" {
+  (part, is_open) = (each(Part.all), each(false, true))
+  sound = damaged.replace(`"oops"`, "4500").replace(`["tour"]}}}`, `["tour","thrift"]}}}`)
+  var tree = json.parse(sound).tree()
+  expect tree.put_at("leaves/{part.path}".split('/').list(), :text("oops"))
+  tab = open_with(if is_open { sound } else { tree.json() })
+  if is_open { tab.store(:local, "caboose.album", tree.json()) }
+  expect notices(tab) == [open_country_notice]
+
+  // These two save afresh.
+  for tool in ["Clear", "Undo"] { tab.click(tool) }
+  tab.reload()
+  expect holdings(tab, 1) == ["12 m", "Grand tour"] and holdings(tab, 7).join(", ") == part.left
+  expect notices(tab).is_empty() and tab.stored(:local, "caboose.album.unread") == tree.json()
 }
