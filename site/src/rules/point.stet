@@ -1,4 +1,5 @@
 // The geometry that the rules use. It's all in whole numbers, so no verdict depends on rounding.
+import json { Json }
 part proofs/point
 
 // A Point counts in tenths of the units that the map is drawn in.
@@ -9,6 +10,7 @@ pub const map_height = 600
 pub type Across = Int where 0 <= it <= map_width * fineness
 pub type Down = Int where 0 <= it <= map_height * fineness
 pub data Point { x: Across, y: Down }
+Point is Json
 
 // This is in map units.
 pub type Distance = Int where 0 <= it <= map_width

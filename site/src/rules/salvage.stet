@@ -1,0 +1,76 @@
+// Reads a save a part at a time, so that damage costs only the part that it's in.
+import json { Node }
+import ./level { Plan }
+import ./point { Point }
+import ./save { Album, Leaf }
+import ./stamps { Stamp }
+
+pub type Loss = everything | from_maps(titles: List<Text>)
+
+// `loss` is none if the save is sound.
+pub data Salvage { album: Album, loss: Loss? }
+
+const leaf_names: [Str] = ["plan", "stamps", "cleared"]
+const plan_names: [Str] = ["lines", "thrown"]
+
+// A repeated name or deep nesting is damage to one part, and mustn't stop the rest being read.
+const tolerant = json.Options { allow_duplicates: true, keep_deeper_raw: true }
+
+pub fn read(text: Str) -> Salvage {
+  read_album(json.parse_with(text, tolerant).root()) catch _ {
+    Salvage { album: Album {}, loss: :everything }
+  }
+}
+
+fn read_album(node: Node) -> Salvage {
+  var album = Album {}, damaged = Set<Text>()
+  if member(node, "leaves", ["leaves"]) is some(leaves) {
+    for entry in leaves.entries() {
+      (leaf, is_whole) = read_leaf(entry.value)
+      if not is_whole or album.leaves.has(entry.name) { damaged.add(entry.name) }
+      _ = album.leaves.get_or_insert(entry.name, leaf)
+    }
+  }
+
+  Salvage { album, loss: if damaged.is_empty() { none } else { :from_maps(damaged.keys()) } }
+}
+
+// Gives what can be read, and whether that's all of it.
+fn read_leaf(node: Node) -> (Leaf, Bool) {
+  var leaf = Leaf {}, is_whole = true
+  { leaf.plan = read_plan(node, "plan") else Plan {} } catch _ { is_whole = false }
+
+  stamps = read_stamps(node) catch _ { [none] }
+  leaf.stamps = stamps.filter_map(stamp => stamp)
+  if stamps.has(none) { is_whole = false }
+
+  // A map with track on it has no cleared track to miss.
+  if leaf.plan == Plan {} or node.get("cleared") is not none {
+    { leaf.cleared = read_plan(node, "cleared") } catch _ { is_whole = false }
+  }
+
+  (leaf, is_whole)
+}
+
+// Each stamp that can't be read is a none.
+fn read_stamps(leaf: Node) -> List<Stamp?> {
+  node = member(leaf, "stamps", leaf_names) else return []
+  node.items().map(stamp => Stamp.from_name(try stamp.as_text()))
+}
+
+fn read_plan(leaf: Node, name: Str) -> Plan? {
+  node = try member(leaf, name, leaf_names)
+  Plan {
+    lines: member(node, "lines", plan_names)?.decode<List<List<Point>>>() else [],
+    thrown: member(node, "thrown", plan_names)?.decode<List<Point>>() else [],
+  }
+}
+
+// Gives none if the member is left out. Fails if it's there twice, or if it's missing from an
+// object with a name that isn't `known`, since that may be its own name after damage.
+fn member(object: Node, name: Str, known: [Str]) -> Node? {
+  count = object.entries().list().count(other => other.name == name)
+  if count > 1 { fail object.error("repeats a name") }
+  if count == 0 { object.deny_unknown_names(known) }
+  object.get(name)
+}
