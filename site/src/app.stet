@@ -1,5 +1,6 @@
 import widgets/shortcuts
 import widgets/tabs
+import widgets/toasts
 import ./map/board { Board }
 import ./panels/controls { Controls }
 import ./panels/legend { Legend }
@@ -41,5 +42,6 @@ view Page() {
         <Strip/>
       </tabs.Panel>
     </main>
+    <toasts.ToastList/>
   </div>
 }

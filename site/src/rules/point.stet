@@ -1,5 +1,6 @@
 // The geometry that the rules use. It's all in whole numbers, so no verdict depends on rounding.
 import json { Json }
+
 part proofs/point
 
 // A Point counts in tenths of the units that the map is drawn in.

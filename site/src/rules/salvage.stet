@@ -17,6 +17,11 @@ const plan_names: [Str] = ["lines", "thrown"]
 const tolerant = json.Options { allow_duplicates: true, keep_deeper_raw: true }
 
 pub fn read(text: Str) -> Salvage {
+  // Decoding alone would pass over some damage, such as a misspelled name.
+  if json.try_decode<Album>(text) is some(album) and json.encode(album) == text {
+    return Salvage { album, loss: none }
+  }
+
   read_album(json.parse_with(text, tolerant).root()) catch _ {
     Salvage { album: Album {}, loss: :everything }
   }

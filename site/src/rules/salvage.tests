@@ -13,8 +13,9 @@ fn three_maps() -> Album {
   album
 }
 
-test "whatever the page saves reads back whole" (album: Album) {
-  expect read(json.encode(album)) == Salvage { album, loss: none }
+test "whatever the page saves reads back whole, at once or a part at a time" (album: Album) {
+  text = json.encode(album)
+  expect [text, json.pretty(text)].all(form => read(form) == Salvage { album, loss: none })
 }
 
 test "parts may be left out, and a later version's extra ones are skipped" {

@@ -8,7 +8,7 @@ pub data Leaf { plan: Plan = Plan {}, stamps: List<Stamp> = [], cleared: Plan? =
 
 // A map's leaf is found by its title.
 pub data Album { leaves: Map<Text, Leaf> = Map() }
-pub Album is Json
+pub Album is Json { is_saved = true }
 
 pub fn Album.work(self, title: Str) -> Work {
   leaf = @leaves.get(title) else return Work {}

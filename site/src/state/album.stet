@@ -1,19 +1,63 @@
 // The work and the stamps for each map, which the browser keeps between visits.
 import storage
+import widgets/toasts
 import ./game
 import ../rules/journal { Work }
 import ../rules/level { Level }
+import ../rules/salvage { Loss }
 import ../rules/save { Album }
 import ../rules/stamps { Stamp }
 
-live saved = storage.slot("caboose.album", Album {}, on.outside_change: game.follow_other_tab())
+const album_key = "caboose.album"
+const unread_key = "caboose.album.unread"
+
+live saved = storage.slot(
+  album_key,
+  Album {},
+  from_text: readable_part,
+  on.outside_change: game.follow_other_tab(),
+)
+
+// Damage may leave what's readable as it was, so this listens for any change to the text.
+live other_tabs = storage.watch(album_key, on.outside_change: look_for_damage())
+
+// The browser's text, for as long as it's damaged.
+var damaged_text: Text? = none
+
+task look_on_opening { look_for_damage() }
 
 pub fn work_for(level: Level) -> Work { @saved.value.work(level.title) }
 
 pub fn stamps_for(level: Level) -> List<Stamp> { @saved.value.stamps(level.title) }
 
-pub fn keep_work(level: Level, work: Work) { @saved.change(it => it.keep_work(level.title, work)) }
+pub fn keep_work(level: Level, work: Work) { change(it => it.keep_work(level.title, work)) }
 
 pub fn add_stamps(level: Level, earned: [Stamp]) {
-  @saved.change(it => it.add_stamps(level.title, earned))
+  change(it => it.add_stamps(level.title, earned))
+}
+
+fn readable_part(text: Str) -> Album? { salvage.read(text).album }
+
+// The slot takes every text as readable, so it's up to this to keep a damaged one aside.
+fn change(make_change: pure fn(edit Album)) {
+  look_for_damage()
+  if @damaged_text is some(text) { _ = Storage.set(:local, unread_key, text) }
+  @saved.change(make_change)
+  if Storage.get(:local, album_key) != @damaged_text { @damaged_text = none }
+}
+
+fn look_for_damage() {
+  text = Storage.get(:local, album_key)
+  if text == @damaged_text { return }
+  @damaged_text = none
+  loss = salvage.read(text else return).loss else return
+  @damaged_text = text
+  toasts.show(notice(loss), kind: :warning, duration: 0s)
+}
+
+fn notice(loss: Loss) -> Text {
+  match loss {
+    :everything => "Your save is damaged, and nothing could be read. Every map starts empty."
+    :from_maps(titles) => "Your save is damaged. Something was lost from {titles.join(", ")}."
+  }
 }

@@ -1,5 +1,5 @@
 import json
-import test_tabs { BrowserTab, css, open_tab }
+import test_tabs { BrowserTab, css, open_tab, wait }
 import ../helpers {
   branch, click_at, draw, line_count, map, open_map, supplies, take_trip, track_laid,
 }
@@ -156,7 +156,10 @@ fn open_with(text: Str) -> BrowserTab {
   tab
 }
 
-fn notices(tab: BrowserTab) -> List<Text> { tab.texts(css("[data-kind=warning]")) }
+// The words of each notice, without its button.
+fn notices(tab: BrowserTab) -> List<Text> {
+  tab.texts(css("[data-kind=warning]")).map(text => text.replace(" ×", ""))
+}
 
 // Opens a map, and gives the length of its track and then its stamps.
 fn holdings(tab: BrowserTab, number: Int) -> List<Text> {
@@ -217,4 +220,67 @@ test "damage to any part of a map costs just that part, whenever it arrives, and
   tab.reload()
   expect holdings(tab, 1) == ["12 m", "Grand tour"] and holdings(tab, 7).join(", ") == part.left
   expect notices(tab).is_empty() and tab.stored(:local, "caboose.album.unread") == tree.json()
+}
+
+test "a notice stays until it's dismissed, and comes back only with new damage" {
+  tab = open_tab("/")
+  expect notices(tab).is_empty()
+  for _ in 0..2 {
+    tab.store(:local, "caboose.album", damaged)
+    wait(10m)
+    expect notices(tab) == [open_country_notice]
+    tab.click("Dismiss")
+    tab.click("Clear")
+    wait(1s)
+    expect notices(tab).is_empty()
+  }
+}
+
+test "each open tab is told once of every map that lost something, whichever then saves" {
+  tabs = [open_tab("/"), open_tab("/")]
+  tabs[0].store(:local, "caboose.album", damaged.replace("tour", "gold"))
+  tabs[1].click("Clear")
+  for tab in tabs {
+    expect notices(tab)
+      == ["Your save is damaged. Something was lost from Once Around, Open Country."]
+  }
+}
+
+test "damage is reported and kept aside though it's found only by a save, or the first save fails" {
+  is_full = each(false, true)
+  tab = open_with(damaged.replace(`"oops"`, "4500"))
+  tab.store(:local, "caboose.album", damaged, is_heard: false)
+  tab.set_storage_full(is_full)
+  tab.click("Clear")
+  tab.set_storage_full(false)
+  tab.click("Undo")
+  expect notices(tab) == [open_country_notice]
+  expect tab.stored(:local, "caboose.album.unread") == damaged
+  expect holdings(tab, 1) == ["12 m", "Grand tour"] and holdings(tab, 7) == ["0 m", "Grand tour"]
+}
+
+test "cleared track that can't be read costs only that Undo" {
+  tab = open_with(damaged.replace(`"oops"`, "4500"))
+  for number in [1, 7] {
+    open_map(tab, number)
+    tab.click("Clear")
+  }
+
+  text = tab.stored(:local, "caboose.album") else panic("Clear saves")
+  tab.store(:local, "caboose.album", text.replace("4500", `"oops"`))
+  if each(true, false) { tab.reload() }
+  expect notices(tab) == [open_country_notice]
+  expect holdings(tab, 7) == ["0 m", "Grand tour"] and tab.is_disabled("Undo")
+  open_map(tab, 1)
+  tab.click("Undo")
+  expect holdings(tab, 1) == ["12 m", "Grand tour"]
+}
+
+test "a notice covers neither the map nor its controls, on a desk or a phone" {
+  tab = open_with(damaged)
+  if each(false, true) { tab.resize(390, 800) }
+  covered = tab.bounding_box(css("[data-kind=warning]"))
+  for target in [map, css(".tools"), "Release the caboose"] {
+    expect not tab.bounding_box(target).overlaps(covered)
+  }
 }
