@@ -21,8 +21,9 @@ live saved = storage.slot(
 // Damage may leave what's readable as it was, so this listens for any change to the text.
 live other_tabs = storage.watch(album_key, on.outside_change: look_for_damage())
 
-// The browser's text, for as long as it's damaged.
-var damaged_text: Text? = none
+// The browser's text when this tab last looked at it or wrote it.
+var known_text: Text? = none
+var is_damaged = false
 
 task look_on_opening { look_for_damage() }
 
@@ -41,17 +42,22 @@ fn readable_part(text: Str) -> Album? { salvage.read(text).album }
 // The slot takes every text as readable, so it's up to this to keep a damaged one aside.
 fn change(make_change: pure fn(edit Album)) {
   look_for_damage()
-  if @damaged_text is some(text) { _ = Storage.set(:local, unread_key, text) }
+  if @is_damaged { _ = Storage.set(:local, unread_key, @known_text) }
   @saved.change(make_change)
-  if Storage.get(:local, album_key) != @damaged_text { @damaged_text = none }
+
+  // A save that failed leaves the text as it was.
+  written = Storage.get(:local, album_key)
+  if written != @known_text { @is_damaged = false }
+  @known_text = written
 }
 
 fn look_for_damage() {
   text = Storage.get(:local, album_key)
-  if text == @damaged_text { return }
-  @damaged_text = none
+  if text == @known_text { return }
+  @known_text = text
+  @is_damaged = false
   loss = salvage.read(text else return).loss else return
-  @damaged_text = text
+  @is_damaged = true
   toasts.show(notice(loss), kind: :warning, duration: 0s)
 }
 
