@@ -10,20 +10,6 @@ through every village and into the shed, and it sends you postcards on the way.
 
 It's written in Stet, whose pages are experimental. It has only been tried in Chromium.
 
-## Open questions for the owner
-
-1. **Should there be a tightest curve, as well as a sharpest joint?** The 30° is for each joint, and a rail
-   has no least length. So a plan that's edited by hand can turn a square corner in under 2 m. The pen has
-   turned at most 60° in 12 m. A limit on the turn over a distance would refuse such a corner.
-2. **Should crowding count along a rail?** It counts at joints, so a plan that's edited by hand can lay one
-   line exactly on another, by staggering long rails. Each still counts as track, and pays for its bridges.
-3. **Should Clear ask first, or Undo last longer?** Undo is forgotten on a reload or a change of map, and
-   track that was cleared is then gone.
-4. **Should a damaged save be reported?** If any of it can't be read, every map starts empty, without its
-   stamps and without a message. The browser keeps the old text under `caboose.album.unread`.
-5. **Should a very short, steep stroke be refused?** One of about 30 m or less can be eased into a gentle
-   stub, which spends a fork. A longer one is refused as too sharp.
-
 ## How to play
 
 - **Drag on the map** to draw track. Start or finish on other track, at a slant, to join it. Back up
@@ -32,6 +18,38 @@ It's written in Stet, whose pages are experimental. It has only been tried in Ch
   caboose**.
 - There are seven maps. Each has a stamp for a full tour, one for a short tour, and one for sending a
   given strip of postcards. The browser keeps your track and your stamps.
+
+## Undo and Redo
+
+- Each map has its own, which last as long as the page is open. Clear doesn't ask first.
+- If a map's last change was Clear, or a Redo of one, Undo works after a reload too. It brings back the
+  lines in their order, dashed ones too, and how each fork was set. Any later change to that map's track
+  or forks ends this, and an Undo counts as one.
+- Another tab's change to a map's track or forks drops this tab's Undo and Redo for that map alone. If
+  that change was Clear, Undo here brings the track back.
+
+## A damaged save
+
+- A map whose track or fork settings can't be read starts bare, and keeps its stamps. A stamp that can't
+  be read is dropped alone, and cleared track that can't be read costs only that Undo.
+- If the save can't be read at all, as when it's cut short or isn't JSON, every map starts empty.
+- A notice names the maps that lost something, or says that nothing could be read. It stays until it's
+  dismissed, and comes back at each visit until the page has saved afresh. Before that save, the damaged
+  text is copied to `caboose.album.unread`, if the browser has room.
+- Damage that arrives while the page is open is treated alike.
+- A line that can be read but breaks a rule isn't damage. A point that's off the map is, and so is a part
+  that's null, there twice, or missing beside a name that the page doesn't know.
+
+## Limits
+
+- Undo goes back 100 steps on each map. No step outlasts a reload but a map's last Clear, as above.
+- There's no tightest curve beyond the 30° at each joint. So a plan that's edited by hand can turn a
+  square corner in under 2 m.
+- Crowding counts at joints. So a plan that's edited by hand can lay one line on another.
+- A very short, steep stroke, of about 30 m or less, may be eased into a stub, which spends a fork.
+  What's laid keeps the 30° rule.
+- Damage that still reads as a sound save can't be noticed, such as one number in place of another. Nor
+  can a changed title: what's saved under a title that no map has is kept, but isn't shown.
 
 ## The rules
 
@@ -73,6 +91,14 @@ These are **proved** of a trip:
 - No handler saves a change of plan without calling the caboose back first. That the call stops the
   trip is only tested.
 
+These are **proved** of Undo:
+
+- An Undo of a Clear gives back exactly the plan that Clear took, also when it starts from just the
+  map's saved work, as after a reload. Redo then leaves that work as Clear did.
+- A Clear keeps what it took, to be saved. Any other edit drops that, and so does an Undo.
+- Putting one map's plan in the album, as Undo and Redo do, changes no other map and no stamp. Adding
+  stamps changes no map's plan or cleared track.
+
 The proofs are about calls that return. A map whose own track broke a rule would panic as it was built,
 and the tests build all seven.
 
@@ -84,6 +110,9 @@ These are **only tested**:
   and where its feet are, and the figures in the limits, such as a village's reach.
 - Which reason a refusal gives, and where it points.
 - That all three stamps can be earned on every map, and that the arrow keys can make a tour of each.
+- Longer runs of Undo and Redo, and that each goes to the right map. A model checks those over two maps,
+  two tabs and reloads.
+- Writing a save and reading it back, what damage costs, and the notice.
 - All that the page shows and saves: that it draws the layout's lines, counts the rails as it plays a
   trip, and follows another tab's change. Nothing checks how it sounds.
 
@@ -103,14 +132,15 @@ These are **only tested**:
 - A line that breaks a rule after another is erased, or that was saved under older rules, is kept and
   shown dashed, with a message. It isn't track until erasing some other line lets it be laid.
 - The track can't be changed during a trip. A change after it calls the caboose back. So does another
-  tab's change to the open map's track or forks, which also clears Undo.
+  tab's change to the open map's track or forks.
 
 ## The code
 
 In site/src, rules/ has no vars or views, and holds every claim but the one in app.stet. Start with
-track.stet, caboose.stet, trip.stet and outing.stet. The longer proofs are in rules/proofs/. state/ has
-the plan, the pen and the ride, map/ draws the map, and panels/ draws the rest.
+track.stet, caboose.stet, trip.stet and outing.stet. Undo is in journal.stet, and what's saved is in
+save.stet and salvage.stet. The longer proofs are in rules/proofs/. state/ has the plan, the pen and the
+ride, map/ draws the map, and panels/ draws the rest.
 
-The page uses Stet's look, icons, tabs, dialog, shortcuts and undo. It leaves out extra/zoomable, since a
-drag has to draw and not pan; toasts, since a refusal belongs beside the place that caused it; and
-tooltips, since each tool has its name on it.
+The page uses Stet's look, icons, tabs, dialog, shortcuts, toasts and undo. It leaves out extra/zoomable,
+since a drag has to draw and not pan, and tooltips, since each tool has its name on it. A refusal isn't a
+toast, since it belongs beside the place that caused it.
