@@ -19,6 +19,34 @@ It's written in Stet, whose pages are experimental. It has only been tried in Ch
 - There are seven maps. Each has a stamp for a full tour, one for a short tour, and one for sending a
   given strip of postcards. The browser keeps your track and your stamps.
 
+## My maps
+
+- **My maps** holds up to 20 drafts and finished maps, and refuses another. Deleting one asks first.
+  Maps that share a title, even with one of the seven, share nothing else.
+- **New map** starts a draft on bare grass. You draw and release on it as on any map, but it has no
+  stamps or hint.
+- A draft has a yard and a shed, which turn by quarter turns, and one to six villages, each name at most
+  once. It has up to 20 round lakes, islands and crags, of radius 30 to 300 m, whose middles are on the
+  map. It allows 0 to 5 forks and 0 to 7 bridges. Its title has 1 to 30 characters, counted as Unicode
+  code points, without any spaces at its ends. Places and radii snap to 10 m.
+- A place is water if it's in any lake and no island. A circle's rim counts as in it.
+- Villages, the yard and the shed stay at least 160 m apart. Each stays on the map, clear of crags, and
+  either clear of lakes or inside one island. That goes for all of a village's green, which reaches 42 m,
+  and for the 60 m stub of the yard or the shed, and the 28 m round it that track can't enter.
+- An edit that breaks a limit is refused with its reason, and changes nothing. Any other is a change to
+  that map, as drawing is. It never removes a line: one that no longer fits is dashed until it does.
+  Clear takes only the track and the fork settings.
+- **Finish** is offered while the draft and its track are just as they were for its latest grand tour of
+  at most 20 postcards. That outlasts a reload, and an Undo can bring it back. It adds a finished map,
+  which can't be edited, and opens it. The draft stays.
+- The tour, without its dashed lines, sets the finished map's goals. Thrifty allows its meters plus 20,
+  Special delivery asks for its postcards, and Hint shows its lines and how each fork starts.
+- **Share** shows a link that holds the whole of a finished map. Opening one adds the map and opens it,
+  with no track or stamps. A link is refused with a notice if it's damaged, breaks a limit, has a line
+  that can't be laid, or has a tour that doesn't earn all three stamps.
+- If the very same map is there already, a link or Finish just opens it, even when My maps is full.
+  That takes the same title, ground, allowance and tour.
+
 ## Undo and Redo
 
 - Each map has its own, which last as long as the page is open. Clear doesn't ask first.
@@ -27,6 +55,7 @@ It's written in Stet, whose pages are experimental. It has only been tried in Ch
   or forks ends this, and an Undo counts as one.
 - Another tab's change to a map's track or forks drops this tab's Undo and Redo for that map alone. If
   that change was Clear, Undo here brings the track back.
+- An edit to a draft counts as a change to its track, in all of these.
 
 ## A damaged save
 
@@ -39,12 +68,18 @@ It's written in Stet, whose pages are experimental. It has only been tried in Ch
 - Damage that arrives while the page is open is treated alike.
 - A line that can be read but breaks a rule isn't damage. A point that's off the map is, and so is a part
   that's null, there twice, or missing beside a name that the page doesn't know.
+- My maps are saved apart from the seven, under the same rules, so damage to one save costs the other
+  nothing. Their damaged text goes to `caboose.shelf.unread`.
+- A draft whose ground can't be read, or breaks a limit, starts on bare grass, and keeps its track and any
+  title that can be read. A finished map that a link couldn't open is dropped, and so is any map past
+  the twentieth.
 
 ## Limits
 
 - Undo goes back 100 steps on each map. No step outlasts a reload but a map's last Clear, as above.
 - There's no tightest curve beyond the 30° at each joint. So a plan that's edited by hand can turn a
-  square corner in under 2 m.
+  square corner in under 2 m. A handmade link may hold such curves, which are too tight for the pen. Its
+  map has a layout that earns all three stamps, but you may not be able to draw it.
 - Crowding counts at joints. So a plan that's edited by hand can lay one line on another.
 - A very short, steep stroke, of about 30 m or less, may be eased into a stub, which spends a fork.
   What's laid keeps the 30° rule.
