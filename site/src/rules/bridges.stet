@@ -118,6 +118,7 @@ pub fn bridges_for(
     is_raised = wet[i - 1]
       or wet[i]
       or land.has_shore_between(from, to)
+      or land.has_lake_under(from, to)
       or crosses(from, to, line[..i], forks)
       or earlier.any(other => crosses(from, to, other, forks))
     if is_raised and not was_raised { bridges.push(Bridge { deck: [from] }) }

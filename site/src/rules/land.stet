@@ -1,5 +1,5 @@
 // The ground that track is laid on.
-import ./point { Distance, Point }
+import ./point { Distance, Point, fineness }
 import ./vector { Vector }
 
 pub data Circle { center: Point, radius: Distance }
@@ -7,10 +7,17 @@ pub data Circle { center: Point, radius: Distance }
 pub fn Circle.covers(self, point: Point) -> Bool { point.is_within(@radius, @center) }
 
 // A shore is the closed outline of a lake, or of an island in one. No track may enter an obstacle.
-pub data Land { shores: List<List<Vector>> = [], obstacles: List<Circle> = [] }
+// A player's own map has round lakes and islands in place of shores, and those may overlap.
+pub data Land {
+  shores: List<List<Vector>> = [],
+  lakes: List<Circle> = [],
+  islands: List<Circle> = [],
+  obstacles: List<Circle> = [],
+}
 
 pub fn Land.is_wet(self, point: Point) -> Bool {
   @shores.count(shore => encloses(shore, Vector.at(point))) % 2 == 1
+    or (@lakes.any(lake => lake.covers(point)) and not @islands.any(island => island.covers(point)))
 }
 
 pub fn Land.is_blocked(self, point: Point) -> Bool {
@@ -27,8 +34,41 @@ pub fn Land.has_shore_between(self, from: Point, to: Point) -> Bool {
   @shores.any(shore => cuts(shore, Vector.at(from), Vector.at(to)))
 }
 
+// Whether any part of a rail is in a round lake, and on no island.
+pub fn Land.has_lake_under(self, from: Point, to: Point) -> Bool {
+  @lakes.any(lake => {
+    lake.chord(from, to) is some(wet)
+      and not is_covered(wet, @islands.filter_map(island => island.chord(from, to)))
+  })
+}
+
 pub spec fn Land.has_water_under(self, from: Point, to: Point) -> Bool {
-  @is_wet(from) or @is_wet(to) or @has_shore_between(from, to)
+  @is_wet(from) or @is_wet(to) or @has_shore_between(from, to) or @has_lake_under(from, to)
+}
+
+// A part of a rail, which runs from 0 to the square of its length. In those units only a square
+// root is ever rounded, so two rims that meet on a rail leave no gap.
+data Chord { start: F64, end: F64 }
+
+fn Circle.chord(self, from: Point, to: Point) -> Chord? {
+  if not @center.is_near_rail(@radius, from, to) { return none }
+  whole = F64(from.squared_distance(to))
+  middle = F64((@center.x - from.x) * (to.x - from.x) + (@center.y - from.y) * (to.y - from.y))
+  aside = F64((@center.x - from.x) * (to.y - from.y) - (@center.y - from.y) * (to.x - from.x))
+  reach = F64(@radius * fineness)
+  half = (reach * reach * whole - aside * aside).sqrt()
+  Chord { start: max(middle - half, 0.0), end: min(middle + half, whole) }
+}
+
+fn is_covered(chord: Chord, covers: [Chord]) -> Bool {
+  var reached = chord.start
+  for cover in covers.sorted_by(it => it.start) {
+    if cover.start > reached { break }
+    if cover.end >= chord.end { return true }
+    reached = max(reached, cover.end)
+  }
+
+  false
 }
 
 fn cuts(outline: [Vector], from: Vector, to: Vector) -> Bool {

@@ -27,7 +27,9 @@ pub data Level {
   yard: Terminus,
   shed: Terminus,
   stops: List<Stop>,
-  shores: List<List<Vector>>,
+  shores: List<List<Vector>> = [],
+  lakes: List<Circle> = [],
+  islands: List<Circle> = [],
   crags: List<Circle> = [],
   given: List<Text> = [],
   allowance: Allowance,
@@ -46,7 +48,8 @@ pub type Edit = draw(line: List<Point>) | erase(line: List<Point>) | flip(fork: 
 pub fn stroke(pegs: Str) -> List<Vector> { curve.through(positions(pegs)) }
 
 pub fn Level.land(self) -> Land {
-  Land { shores: @shores, obstacles: @crags + [@yard.grounds(), @shed.grounds()] }
+  obstacles = @crags + [@yard.grounds(), @shed.grounds()]
+  Land { shores: @shores, lakes: @lakes, islands: @islands, obstacles }
 }
 
 pub fn Level.fit(self, pegs: Str, layout: Layout) -> List<Point> {
