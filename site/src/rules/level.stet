@@ -10,6 +10,9 @@ import ./trip { Trip, travel }
 import ./vector { Vector, positions }
 import ./village { Stop, Village }
 
+// No track may come this close to the middle of the yard or the shed.
+pub const grounds_radius = 28
+
 // The yard or the shed. Each has a stub of track, of which only the outer end can be joined.
 pub data Terminus { at: Point, heading: F64 }
 
@@ -18,7 +21,7 @@ fn Terminus.stub(self) -> List<Point> {
   List.filled_by(6, i => (Vector.at(@at) + rail * F64(i)).point())
 }
 
-fn Terminus.grounds(self) -> Circle { Circle { center: @at, radius: 28 } }
+fn Terminus.grounds(self) -> Circle { Circle { center: @at, radius: grounds_radius } }
 
 // The track that's `given` is written as pegs for a stroke to pass through, as is the `hint`.
 pub data Level {
