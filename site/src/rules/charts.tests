@@ -1,6 +1,9 @@
 // Pieces and charts that the tests of a player's own maps share.
 import random
-import ./design { Amendment, Chart, amended, bare_grass }
+import ./design { Amendment, Chart, amended, bare_grass, level_of }
+import ./level { Plan }
+import ./plans { planned }
+import ./puzzle { Puzzle, Recipe, recipe_for }
 import ./piece { Facing, Kind, Piece, Terrain }
 import ./village { Village }
 
@@ -20,6 +23,20 @@ pub fn charted(changes: [Amendment]) -> Chart {
   for change in changes { chart = amended(chart, change) }
   chart
 }
+
+pub fn recipe_with(changes: [Amendment], strokes: [Text]) -> Recipe {
+  chart = charted(changes)
+  recipe_for(chart, planned(level_of(chart), strokes))
+}
+
+// The straight line, as the tour of bare grass with this title.
+pub fn straight_puzzle(title: Str) -> Puzzle {
+  Puzzle(recipe_with([:retitle(title)], [straight_line])) catch _ { panic("it's a grand tour") }
+}
+
+// Millbrook is up a branch, which the caboose only takes if the fork starts out pointing along it.
+pub const up_the_hill: Amendment = :replace(millbrook, village_at(:millbrook, 480, 150))
+pub const hill_branch = "250,300 330,260 410,200 480,150"
 
 // An edit that a player might try, whether or not it's allowed.
 pub fn any_change(edit dice: random.Rng, chart: Chart) -> Amendment {

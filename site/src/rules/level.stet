@@ -114,6 +114,14 @@ pub fn Level.unlaid_lines(self, layout: Layout, plan: Plan) -> List<List<Point>>
   plan.lines.filter(line => line.size >= 2 and not drawn.has(line))
 }
 
+// The plan without its dashed lines, or any setting for a fork that isn't there.
+pub fn Level.laid_part(self, layout: Layout, plan: Plan) -> Plan {
+  Plan {
+    lines: @drawn_lines(layout),
+    thrown: layout.track.forks.filter(fork => plan.thrown.has(fork)),
+  }
+}
+
 pub fn Level.edited(self, plan: Plan, change: Edit) -> Plan {
   // No line is lost unless the player takes it up, and none appears unless it's drawn.
   claim every line: List<Point> {

@@ -1,0 +1,81 @@
+// A finished map, which carries the tour that shows it can be solved.
+import ./design { Design, Chart, level_of }
+import ./level { Level, Plan }
+import ./piece { Piece }
+import ./stamps { Stamp, earned }
+import ./tour { is_full_tour, postcards }
+import ./village { Village }
+
+pub const most_postcards = 20
+
+// How much more track than its maker's a thrifty tour may use, in meters.
+const leeway = 20
+
+// All that there is to a finished map, before any of it has been checked.
+pub data Recipe { design: Design, tour: Plan, par_meters: Int, wish: List<Village> }
+
+pub type Flaw = breaks_limit | unsolved
+
+pub type Puzzle { pub readonly recipe: Recipe }
+  // However it came, a finished map has a layout that keeps the rules and earns every stamp.
+  claim @recipe.is_sound()
+
+fn Recipe.level(self) -> Level {
+  Level {
+    ..level_of(copy @design),
+    brief: "Whoever made this map has earned all three stamps on it. Can you?",
+    par_meters: @par_meters,
+    wish: @wish,
+  }
+}
+
+pub spec fn Recipe.is_sound(self) -> Bool {
+  if not @design.keeps_limits() or @wish.size > 20 { return false }
+  level = @level()
+  layout = level.build(@tour)
+  stamps = earned(level, layout, level.release(layout, @tour))
+  level.drawn_lines(layout) == @tour.lines
+    and @tour.thrown == layout.track.forks.filter(fork => @tour.thrown.has(fork))
+    and level.par_meters == level.meters_drawn(layout) + 20
+    and every stamp: Stamp { stamps.has(stamp) }
+}
+
+pub fn Puzzle.new(recipe: Recipe) -> Puzzle {
+  claim succeeds == recipe.is_sound()
+  claim if succeeds { result.recipe == recipe }
+
+  if recipe.design.fault() is not none or recipe.wish.size > most_postcards {
+    fail Flaw.breaks_limit
+  }
+
+  level = recipe.level()
+  layout = level.build(recipe.tour)
+  stamps = earned(level, layout, level.release(layout, recipe.tour))
+  if not Stamp.all.all(stamp => stamps.has(stamp)) { fail Flaw.unsolved }
+  if level.laid_part(layout, recipe.tour) != recipe.tour
+      or recipe.par_meters != level.meters_drawn(layout) + leeway {
+    fail Flaw.breaks_limit
+  }
+
+  Puzzle { recipe }
+}
+
+pub fn Puzzle.level(self) -> Level { @recipe.level() }
+
+// What a plan for a draft would make of it, whether or not it's a tour.
+pub fn recipe_for(chart: Chart, plan: Plan) -> Recipe {
+  level = level_of(chart)
+  layout = level.build(plan)
+  Recipe {
+    design: Design { ..chart, pieces: chart.pieces.sorted_by(place_in_order) },
+    tour: level.laid_part(layout, plan),
+    par_meters: level.meters_drawn(layout) + leeway,
+    wish: postcards(level.release(layout, plan).states, level.stops).map(card => card.village),
+  }
+}
+
+// The order in which pieces were added doesn't make another map. No two sites share a place.
+fn place_in_order(piece: Piece) -> (Int, Int, Int, Int) {
+  terrain = if piece.kind is :round(own, _) { Int(own) } else { -1 }
+  (terrain, piece.y, piece.x, piece.radius())
+}
