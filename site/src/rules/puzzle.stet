@@ -20,6 +20,13 @@ pub type Puzzle { pub readonly recipe: Recipe }
   // However it came, a finished map has a layout that keeps the rules and earns every stamp.
   claim @recipe.is_sound()
 
+// A saved one is checked as it's read, just as a link is.
+pub Puzzle is StandIn {
+  fn stand_in(self) -> Recipe { copy @recipe }
+
+  fn from_stand_in(take recipe: Recipe) -> Puzzle? { Puzzle(recipe) catch _ { none } }
+}
+
 fn Recipe.level(self) -> Level {
   Level {
     ..level_of(copy @design),

@@ -18,7 +18,7 @@ pub fn Album.work(self, title: Str) -> Work {
 pub fn Album.stamps(self, title: Str) -> List<Stamp> { @leaves.get(title)?.stamps else [] }
 
 pub fn Album.keep_work(edit self, title: Str, work: Work) {
-  claim @work(title) == work
+  claim @work(title) == Work { plan: work.plan, cleared: work.cleared }
 
   // It changes no other map, and no stamp.
   claim every other: Text { other == title or @work(other) == (old self).work(other) }
