@@ -9,7 +9,7 @@ import ./village { Stop }
 
 pub const most_forks = 5
 pub const most_bridges = 7
-const longest_title = 30
+pub const longest_title = 30
 const most_villages = 6
 const most_rounds = 20
 const least_radius = 30

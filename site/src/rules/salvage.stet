@@ -1,15 +1,19 @@
 // Reads a save a part at a time, so that damage costs only the part that it's in.
 import json { Node }
+import ./design { amended, bare_grass, longest_title }
 import ./level { Plan }
 import ./point { Point }
 import ./save { Album, Leaf }
+import ./shelf { OwnMap, Shelf, Source, most_maps }
 import ./stamps { Stamp }
 
 pub type Loss = everything | from_maps(titles: List<Text>)
 
 // `loss` is none if the save is sound.
 pub data Salvage { album: Album, loss: Loss? }
+pub data ShelfSalvage { shelf: Shelf, loss: Loss? }
 
+const own_names: [Str] = ["source", "leaf"]
 const leaf_names: [Str] = ["plan", "stamps", "cleared"]
 const plan_names: [Str] = ["lines", "thrown"]
 
@@ -38,6 +42,62 @@ fn read_album(node: Node) -> Salvage {
   }
 
   Salvage { album, loss: if damaged.is_empty() { none } else { :from_maps(damaged.keys()) } }
+}
+
+pub fn read_shelf(text: Str) -> ShelfSalvage {
+  if json.try_decode<Shelf>(text) is some(shelf) and json.encode(shelf) == text {
+    return ShelfSalvage { shelf, loss: none }
+  }
+
+  read_own_maps(json.parse_with(text, tolerant).root()) catch _ {
+    ShelfSalvage { shelf: Shelf {}, loss: :everything }
+  }
+}
+
+fn read_own_maps(node: Node) -> ShelfSalvage {
+  var maps = Map<Text, OwnMap>(), damaged = List<Text>()
+  if member(node, "maps", ["maps"]) is some(saved) {
+    for entry in saved.entries() {
+      (found, is_whole) = read_own_map(entry.value)
+      has_room = maps.size < most_maps and not maps.has(entry.name)
+      if has_room and found is some(own) { maps[entry.name] = own }
+      if not has_room or not is_whole { damaged.push(title_in(entry.value) else "a nameless map") }
+    }
+  }
+
+  ShelfSalvage {
+    shelf: Shelf { maps },
+    loss: if damaged.is_empty() { none } else { :from_maps(damaged) },
+  }
+}
+
+fn read_own_map(node: Node) -> (OwnMap?, Bool) {
+  sound = member(node, "source", own_names)?.decode<Source>() catch _ { none }
+  source = sound else bare_draft(node) else return (none, false)
+  var own = OwnMap { source }, is_whole = sound is not none
+  {
+    if member(node, "leaf", own_names) is some(saved) {
+      (leaf, has_all) = read_leaf(saved)
+      own.leaf = leaf
+      if not has_all { is_whole = false }
+    }
+  } catch _ {
+    is_whole = false
+  }
+
+  (own, is_whole)
+}
+
+// A draft can do without its ground. A finished map can't, nor without its tour.
+fn bare_draft(own: Node) -> Source? {
+  if own.at("source").get("draft") is none { return none }
+  :draft(amended(bare_grass, :retitle(title_in(own) else "")) catch _ { bare_grass })
+}
+
+fn title_in(own: Node) -> Text? {
+  source = own.at("source")
+  design = source.get("draft") else source.at("finished").at("design")
+  design.at("title").text(1, longest_title) catch _ { none }
 }
 
 // Gives what can be read, and whether that's all of it.

@@ -1,4 +1,6 @@
 import json { Sample }
+import ./charts { charted, round, straight_puzzle }
+import ./journal { Work }
 import ./point { spot }
 
 fn plan(y: Int) -> Plan {
@@ -109,4 +111,78 @@ test "a title that's repeated, or deep nesting, costs the other maps nothing" {
   found = read(json.encode(three_maps()).replace("}}}}", "}},{extra}}}"))
   expect three_maps().leaves.all((title, leaf) => found.album.leaves.get(title) == leaf)
   expect found.loss == :from_maps([extra[1..2]])
+}
+
+fn three_own_maps() -> Shelf {
+  pond = charted([:retitle("Pond"), :add(round(:lake, 50, 300, 300))])
+  var maps = Map<Text, OwnMap>()
+  maps["a"] = OwnMap { source: :draft(pond), leaf: Leaf { cleared: plan(10) } }
+  for (id, title) in [("b", "Plain"), ("c", "Other")] {
+    leaf = Leaf { plan: plan(20), stamps: [:tour] }
+    maps[id] = OwnMap { source: :finished(straight_puzzle(title)), leaf }
+  }
+
+  Shelf { maps }
+}
+
+test "my maps read back whole, or are wholly lost if they're cut short" {
+  shelf = three_own_maps()
+  text = json.encode(shelf)
+  for form in [text, json.pretty(text)] {
+    expect read_shelf(form) == ShelfSalvage { shelf, loss: none }
+  }
+
+  for bad in [text.first_bytes(text.size - 1), "", `{"maps":null}`, `{"mapz":{}}`] {
+    expect read_shelf(bad) == ShelfSalvage { shelf: Shelf {}, loss: :everything }
+  }
+}
+
+test "a bad value anywhere in one of my maps costs just the part that it's in, and names the map" {
+  ((id, title), bad) = (each(("a", "Pond"), ("b", "Plain")), each("null", "-1", "true", "[7]"))
+  sound = three_own_maps()
+  whole = json.parse(json.encode(sound))
+  for path in paths(whole.at("maps").at(id)) {
+    place = path.join("/")
+
+    // This null reads as the empty list that was there.
+    if bad == "null" and place == "source/finished/tour/thrown" { continue }
+    var tree = whole.tree(), maps = sound.maps
+    expect tree.put_at(["maps", id] + path.map(step => step[..]), json.parse(bad).tree())
+    has_title =
+      not ["source/draft/title", "source/finished/design/title"].any(it => it.starts_with(place))
+    edit own = maps.get(id) else panic("it's one of the three")
+    match path.first_items(2).join("/") {
+      "leaf" => own.leaf = Leaf {}
+      "leaf/plan" => own.leaf.plan = Plan {}
+      "leaf/stamps" => own.leaf.stamps = []
+      "leaf/cleared" => own.leaf.cleared = none
+      "source/draft" =>
+        own.source = :draft(if has_title { charted([:retitle(title)]) } else { bare_grass })
+      else => maps.retain((other, _) => other != id)
+    }
+
+    loss: Loss = :from_maps([if has_title { title } else { "a nameless map" }])
+    expect read_shelf(tree.json()) == ShelfSalvage { shelf: Shelf { maps }, loss }
+  }
+}
+
+test "a saved map that breaks a limit, or can't be solved any more, is damaged" {
+  text = json.encode(three_own_maps())
+  unsolved = read_shelf(text.replace(`"x":480,"y":300`, `"x":480,"y":100`))
+  expect unsolved.shelf.maps.keys() == ["a"] and unsolved.loss == :from_maps(["Plain", "Other"])
+  flooded = read_shelf(text.replace(`["lake",50]`, `["lake",200]`))
+  expect flooded.shelf.work("a") == Work { cleared: plan(10), chart: charted([:retitle("Pond")]) }
+  expect flooded.loss == :from_maps(["Pond"])
+}
+
+test "a map whose id is repeated, or that's past the twentieth, is reported" {
+  own = json.encode(Shelf {
+    maps: Map.of(["a"], id => (Text(id), OwnMap { source: :draft(bare_grass) })),
+  })
+
+  entry = own[`{"maps":{"a":`.size..own.size - 2]
+  for (ids, kept) in [(List.filled(2, 0), 1), (List.filled_by(21, i => i), 20)] {
+    found = read_shelf(`{"maps":{` + ids.map(id => "\"{id}\":{entry}").join(",") + "}}")
+    expect found.shelf.maps.size == kept and found.loss == :from_maps(["Untitled"])
+  }
 }

@@ -10,6 +10,7 @@ import ./stamps { Stamp, collected }
 pub const most_maps = 20
 
 pub type Source = draft(Chart) | finished(Puzzle)
+pub Source is Json
 
 pub data OwnMap { source: Source, leaf: Leaf = Leaf {} }
 
