@@ -12,6 +12,10 @@
   --pine: #214a3d;
   --brass: #f0c15c;
   --red: #c0342a;
+  --grass: #cfe0a2;
+  --beach: #f1e6bb;
+  --shallows: #9dd2dc;
+  --depths: #7dbdd1;
   --lift: 0 1px 2px #3a312830, 0 5px 14px #3a312820;
 
   /* The table is as wide as it can be while the map and the postcards both fit in the window. */

@@ -17,7 +17,7 @@
 }
 
 .briefing { grid-area: briefing }
-.briefing h2 { margin: 0 0 0.2rem; font-size: 1.5rem }
+.briefing h2 { margin: 0 0 0.2rem; font-size: 1.5rem; overflow-wrap: anywhere }
 .briefing p { margin: 0; color: var(--ink) }
 
 .desk { grid-area: desk; display: flex; flex-direction: column; gap: 0.7rem }

@@ -1,3 +1,4 @@
+import widgets/dialog
 import widgets/shortcuts
 import widgets/tabs
 import widgets/toasts
@@ -15,6 +16,9 @@ import ./state/ride
 
 // A trip belongs to one plan, so no handler may change the plan without calling the caboose back.
 claim before album.keep_work(_, _) { ride.recall called }
+
+// No map is deleted without asking.
+claim before album.remove(_) { dialog.confirm returned true }
 
 view Page() {
   var listener = shortcuts.Listener()
@@ -42,6 +46,7 @@ view Page() {
         <Strip/>
       </tabs.Panel>
     </main>
+    <dialog.ConfirmDialog/>
     <toasts.ToastList/>
   </div>
 }

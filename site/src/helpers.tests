@@ -44,3 +44,28 @@ pub fn take_trip(tab: BrowserTab) -> List<Text> {
 pub fn verdict(tab: BrowserTab) -> List<Text> { tab.texts(css(".verdict h3, .verdict p")) }
 
 pub fn open_map(tab: BrowserTab, number: Int) { tab.click(css("[role=tab]:nth-child({number})")) }
+
+pub fn new_map(tab: BrowserTab) {
+  tab.click("My maps")
+  tab.click("New map")
+}
+
+// The title of each of My maps, and what it is.
+pub fn my_maps(tab: BrowserTab) -> List<Text> {
+  tab.click("My maps")
+  (titles, kinds) = (tab.texts(css(".open strong")), tab.texts(css(".open small")))
+  tab.click("Close")
+  List.filled_by(titles.size, i => "{titles[i]}: {kinds[i]}")
+}
+
+pub fn open_own_map(tab: BrowserTab, number: Int) {
+  tab.click("My maps")
+  tab.click(css(".my-maps li:nth-child({number}) .open"))
+}
+
+pub fn delete_own_map(tab: BrowserTab, number: Int, answer: Str = "Delete") {
+  tab.click("My maps")
+  tab.click(css(".my-maps li:nth-child({number}) .icon"))
+  tab.click(answer)
+  tab.click("Close")
+}

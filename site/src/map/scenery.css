@@ -1,6 +1,6 @@
-.grass { fill: #cfe0a2 }
-.beach { fill: none; stroke: #f1e6bb; stroke-width: 12 }
-.water { fill: #7dbdd1; fill-rule: evenodd; stroke: #9dd2dc; stroke-width: 20 }
+.grass { fill: var(--grass) }
+.beach { fill: none; stroke: var(--beach); stroke-width: 12 }
+.water { fill: var(--depths); fill-rule: evenodd; stroke: var(--shallows); stroke-width: 20 }
 .ripple { fill: none; stroke: #c4e6ec; stroke-width: 1.5; stroke-linecap: round }
 
 .tree, .building { transition: transform 0.35s ease-out }

@@ -2,6 +2,7 @@
 import ./landmarks { House, Landmark, Tree }
 import ./scatter
 import ./svg
+import ./water { RoundWater }
 import ../rules/land { Circle }
 import ../rules/level { Level }
 import ../rules/point { Point, map_height, map_width }
@@ -15,6 +16,7 @@ pub view Ground(level: Level) {
   <clipPath id="water"><path d={@shores} clip-rule="evenodd"/></clipPath>
   <path class="beach" d={@shores}/>
   <path class="water" d={@shores} clip-path="url(#water)"/>
+  if not level.lakes.is_empty() { <RoundWater land={level.land()}/> }
   for i, site in scatter.ripples(level) key i {
     <path class="ripple" d="M-8 0q4 4 8 0q4 4 8 0" transform={svg.moved(Vector.at(site))}/>
   }

@@ -7,7 +7,7 @@ import ../state/game
 pub view Goals() {
   <ul class="goals" aria-label="Stamps to earn">
     for stamp in Stamp.all {
-      <Goal stamp={stamp} is_earned={album.stamps_for(game.level).has(stamp)}/>
+      <Goal stamp={stamp} is_earned={album.stamps_for(game.id).has(stamp)}/>
     }
   </ul>
 }

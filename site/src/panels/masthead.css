@@ -12,10 +12,13 @@ header {
 h1 { flex: 1; margin: 0; white-space: nowrap; font-size: 1.45rem; color: inherit }
 h1 em { font-weight: 400; color: var(--brass) }
 
-.maps { margin-right: 0.8rem }
+.maps { display: flex; gap: 0.3rem; margin-right: 0.8rem }
 
 button { border: 0; background: none; box-shadow: none; color: var(--cream); font-size: 1.1rem }
 button:hover { background: #ffffff30 }
+
+.mine { flex: none; height: 2.6rem; padding: 0 0.7rem; background: #ffffff14; font-size: 0.95rem; font-weight: 700 }
+.mine[aria-current=true] { background: var(--cream); color: var(--pine) }
 
 @media (width < 48rem) {
   h1 { font-size: 1.2rem }

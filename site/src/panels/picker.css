@@ -1,4 +1,4 @@
-.picker { gap: 0.3rem; margin: 0; padding: 0; border: 0; background: none; box-shadow: none }
+.picker { flex: 1; min-width: 0; gap: 0.3rem; margin: 0; padding: 0; border: 0; background: none; box-shadow: none }
 
 .picker :global([role=tab]) {
   flex-direction: column;

@@ -11,12 +11,12 @@ pub view Picker() {
     class="picker"
     aria-label="Maps"
     items={List.filled_by(atlas.levels.size, number => number)}
-    selected={game.number}
-    on.select={game.open(value)}
+    selected={if game.id is :atlas(number) { number } else { -1 }}
+    on.select={game.open(:atlas(value))}
   >
     view label(number) {
       <span class="number">{number + 1}</span>
-      earned = album.stamps_for(atlas.levels[number])
+      earned = album.stamps_for(:atlas(number))
       <span class="pips">
         for stamp in Stamp.all { <i class.lit={earned.has(stamp)}></i> }
       </span>

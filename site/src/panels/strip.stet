@@ -3,6 +3,7 @@
 import ./goals { Goals }
 import ./postcard { Postcard }
 import ./verdict { Verdict }
+import ../state/game
 import ../state/ride
 
 pub view Strip() {
@@ -15,7 +16,7 @@ pub view Strip() {
 
   <section class="strip" aria-label="Stamps and postcards">
     if not ride.is_out {
-      <Goals/>
+      if not game.is_draft { <Goals/> }
     } else if not ride.strip.is_empty() {
       <ol id="postcards" tabindex="0" aria-label="Postcards, in visiting order">
         for i, village in ride.strip key i {

@@ -11,9 +11,11 @@ pub view Verdict(ending: Ending) {
       <p>
         "Every village seen, and safe in the shed with {ride.strip.size.with_noun("postcard", "postcards")}."
       </p>
-      <p class="stamps">"Stamps: {ride.stamps_won.map(stamp => "{stamp.title}").join(", ")}."</p>
-      if game.number + 1 < atlas.levels.size {
-        <button class="small" on.click={game.open(game.number + 1)}>"Next map"</button>
+      if not game.is_draft {
+        <p class="stamps">"Stamps: {ride.stamps_won.map(stamp => "{stamp.title}").join(", ")}."</p>
+      }
+      if game.id is :atlas(number) and number + 1 < atlas.levels.size {
+        <button class="small" on.click={game.open(:atlas(number + 1))}>"Next map"</button>
       }
     } else if ending == :shed {
       <h3>"In the shed too soon"</h3>

@@ -1,69 +1,109 @@
-// The work and the stamps for each map, which the browser keeps between visits.
+// My maps, and the work and the stamps for every map, which the browser keeps between visits.
+import page
 import storage
-import widgets/toasts
+import ./damage
 import ./game
+import ../rules/atlas
 import ../rules/journal { Work }
-import ../rules/level { Level }
-import ../rules/salvage { Loss }
+import ../rules/salvage
 import ../rules/save { Album }
+import ../rules/shelf { Shelf, Source }
 import ../rules/stamps { Stamp }
 
+// One of the seven, by its position, or one of My maps.
+pub type MapId = atlas(Int) | own(Text)
+
 const album_key = "caboose.album"
-const unread_key = "caboose.album.unread"
+
+// My maps are saved apart, since a tab that still ran the old page would drop them from the album.
+const shelf_key = "caboose.shelf"
 
 live saved = storage.slot(
   album_key,
   Album {},
-  from_text: readable_part,
-  on.outside_change: game.follow_other_tab(),
+  from_text: readable_album,
+  on.outside_change: game.follow_save(),
 )
 
-// Damage may leave what's readable as it was, so this listens for any change to the text.
-live other_tabs = storage.watch(album_key, on.outside_change: look_for_damage())
+live shelved = storage.slot(
+  shelf_key,
+  Shelf {},
+  from_text: readable_shelf,
+  on.outside_change: game.follow_save(),
+)
 
-// The browser's text when this tab last looked at it or wrote it.
-var known_text: Text? = none
-var is_damaged = false
+live album_lookout = damage.lookout(album_key, album_notice)
+live shelf_lookout = damage.lookout(shelf_key, shelf_notice)
 
-task look_on_opening { look_for_damage() }
+const atlas_ids = List.filled_by(atlas.levels.size, number => MapId.atlas(number))
 
-pub fn work_for(level: Level) -> Work { @saved.value.work(level.title) }
+pub live own_maps = @shelved.value.maps
+pub live ids = atlas_ids + @own_maps.keys().map(id => MapId.own(id))
 
-pub fn stamps_for(level: Level) -> List<Stamp> { @saved.value.stamps(level.title) }
-
-pub fn keep_work(level: Level, work: Work) { change(it => it.keep_work(level.title, work)) }
-
-pub fn add_stamps(level: Level, earned: [Stamp]) {
-  change(it => it.add_stamps(level.title, earned))
+pub fn work_for(map: MapId) -> Work {
+  match map {
+    :atlas(number) => @saved.value.work(atlas.levels[number].title)
+    :own(id) => @shelved.value.work(id)
+  }
 }
 
-fn readable_part(text: Str) -> Album? { salvage.read(text).album }
+pub fn stamps_for(map: MapId) -> List<Stamp> {
+  match map {
+    :atlas(number) => @saved.value.stamps(atlas.levels[number].title)
+    :own(id) => @shelved.value.stamps(id)
+  }
+}
 
-// The slot takes every text as readable, so it's up to this to keep a damaged one aside.
-fn change(make_change: pure fn(edit Album)) {
-  look_for_damage()
-  if @is_damaged { _ = Storage.set(:local, unread_key, @known_text) }
+pub fn keep_work(map: MapId, work: Work) {
+  match map {
+    :atlas(number) => change_album(it => it.keep_work(atlas.levels[number].title, work))
+    :own(id) => change_shelf(it => it.keep_work(id, work))
+  }
+}
+
+pub fn add_stamps(map: MapId, earned: [Stamp]) {
+  match map {
+    :atlas(number) => change_album(it => it.add_stamps(atlas.levels[number].title, earned))
+    :own(id) => change_shelf(it => it.add_stamps(id, earned))
+  }
+}
+
+// Fails if My maps is full.
+pub fn add(source: Source) -> MapId {
+  new_id = page.uuid()
+  :own(change_shelf(it => it.add(new_id, source)))
+}
+
+pub fn remove(id: Str) { change_shelf(it => it.remove(id)) }
+
+fn change_album(make_change: pure fn(edit Album)) {
+  @album_lookout.before_saving()
   @saved.change(make_change)
-
-  // A save that failed leaves the text as it was.
-  written = Storage.get(:local, album_key)
-  if written != @known_text { @is_damaged = false }
-  @known_text = written
+  @album_lookout.after_saving()
 }
 
-fn look_for_damage() {
-  text = Storage.get(:local, album_key)
-  if text == @known_text { return }
-  @known_text = text
-  @is_damaged = false
-  loss = salvage.read(text else return).loss else return
-  @is_damaged = true
-  toasts.show(notice(loss), kind: :warning, duration: 0s)
+fn change_shelf<R: Owned, E>(make_change: pure fn(edit Shelf) -> R fails E) -> R fails E {
+  @shelf_lookout.before_saving()
+  outcome = @shelved.change(make_change)
+  @shelf_lookout.after_saving()
+  outcome
 }
 
-fn notice(loss: Loss) -> Text {
-  match loss {
+fn readable_album(text: Str) -> Album? { salvage.read(text).album }
+
+fn readable_shelf(text: Str) -> Shelf? { salvage.read_shelf(text).shelf }
+
+fn album_notice(text: Str) -> Text? {
+  match try salvage.read(text).loss {
     :everything => "Your save is damaged, and nothing could be read. Every map starts empty."
     :from_maps(titles) => "Your save is damaged. Something was lost from {titles.join(", ")}."
+  }
+}
+
+fn shelf_notice(text: Str) -> Text? {
+  match try salvage.read_shelf(text).loss {
+    :everything => "Your save of My maps is damaged, and nothing could be read. It starts empty."
+    :from_maps(titles) =>
+      "Your save of My maps is damaged. Something was lost from {titles.join(", ")}."
   }
 }

@@ -22,7 +22,8 @@ live can_edit = not ride.is_underway and not pen.is_down
 
 pub fn is_available(command: Command) -> Bool {
   match command {
-    :release | :hint | :drop_stroke => true
+    :release | :drop_stroke => true
+    :hint => not game.is_draft
     :erase => @can_edit and not game.own_lines.is_empty()
     :undo => @can_edit and game.can_undo
     :redo => @can_edit and game.can_redo

@@ -1,5 +1,5 @@
 // The map that's open, and the player's plan for it.
-import ./album
+import ./album { MapId }
 import ./pen
 import ./ride
 import ../rules/atlas
@@ -7,48 +7,71 @@ import ../rules/journal { Journal }
 import ../rules/level { Edit }
 
 const last_opened_key = "caboose.map"
+const first_map = MapId.atlas(0)
 
-pub var number = last_opened()
+var chosen = last_opened()
 
 // Each map has its own Undo and Redo.
-var journals = atlas.levels.map(each_level => Journal(album.work_for(each_level)))
+var journals = Map.of(album.ids, map => (map, Journal(album.work_for(map))))
 
 // This is none until the player has asked to see the hint, or to hide it.
 var wants_hint: Bool? = none
 
-pub live level = atlas.levels[@number]
-pub live plan = album.work_for(@level).plan
+// Another tab may delete the chosen map at any time.
+pub live id = if album.ids.has(@chosen) { @chosen } else { first_map }
+
+live source = if @id is :own(own) { album.own_maps.get(own)?.source } else { none }
+
+pub live level = match @id {
+  :atlas(number) => atlas.levels[number]
+  :own(_) => @source?.level() else panic("the open map is one of My maps")
+}
+
+// This is none unless the open map is a draft.
+pub live chart = album.work_for(@id).chart
+
+pub live plan = album.work_for(@id).plan
 pub live land = @level.land()
 pub live layout = @level.build(@plan)
 pub live unlaid_lines = @level.unlaid_lines(@layout, @plan)
 pub live own_lines = @level.drawn_lines(@layout) + @unlaid_lines
 pub live start = @level.start(@layout, @plan)
-pub live can_undo = @journals[@number].can_undo()
-pub live can_redo = @journals[@number].can_redo()
+pub live can_undo = @journals[@id].can_undo()
+pub live can_redo = @journals[@id].can_redo()
+pub live is_draft = @chart is not none
 
 // The first map is the tutorial, so its hint shows by itself until it has been won.
-pub live shows_hint = @wants_hint else (@number == 0 and album.stamps_for(@level).is_empty())
+pub live shows_hint = @wants_hint else (@id == first_map and album.stamps_for(@id).is_empty())
 
-pub fn open(chosen: Int) {
-  if chosen == @number { return }
-  @number = chosen
+pub fn open(map: MapId) {
+  if map == @chosen { return }
+  @chosen = map
   @wants_hint = none
   interrupt()
-  _ = Storage.set(:local, last_opened_key, @level.title)
+  _ = Storage.set(:local, last_opened_key, remembered_as(map))
 }
 
-fn last_opened() -> Int {
-  title = Storage.get(:local, last_opened_key)
-  atlas.levels.find_where(other => other.title == title) else 0
-}
-
-// All of the maps are saved together, so another tab's save may have changed any of them, or none.
-pub fn follow_other_tab() {
-  if @plan != @journals[@number].work().plan { interrupt() }
-  for i, each_level in atlas.levels {
-    saved = album.work_for(each_level)
-    if saved != @journals[i].work() { @journals[i] = Journal(saved) }
+fn remembered_as(map: MapId) -> Text {
+  match map {
+    :atlas(number) => atlas.levels[number].title
+    :own(own) => "own/{own}"
   }
+}
+
+fn last_opened() -> MapId {
+  name = Storage.get(:local, last_opened_key)
+  album.ids.first_where(map => remembered_as(map) == name) else first_map
+}
+
+// The maps are saved together, so a save may have changed, added or deleted any of them, or none.
+pub fn follow_save() {
+  if @id != @chosen { open(@id) }
+  known = @journals[@id].work()
+  if @plan != known.plan or @chart != known.chart { interrupt() }
+  @journals = Map.of(album.ids, map => {
+    saved = album.work_for(map)
+    (map, if @journals.get(map) is some(kept) and kept.work() == saved { kept } else { Journal(saved) })
+  })
 }
 
 // A trip and a stroke belong to the plan that they began on.
@@ -58,28 +81,30 @@ fn interrupt() {
 }
 
 pub fn make(change: Edit) {
-  var changed = @journals[@number]
+  var changed = @journals[@id]
   changed.make(@level, change)
   adopt(changed)
 }
 
 pub fn step_back() {
-  var changed = @journals[@number]
+  var changed = @journals[@id]
   changed.step_back()
   adopt(changed)
 }
 
 pub fn step_forward() {
-  var changed = @journals[@number]
+  var changed = @journals[@id]
   changed.step_forward()
   adopt(changed)
 }
 
 pub fn toggle_hint() { @wants_hint = not @shows_hint }
 
-// The journal is replaced last, since a save first follows any of another tab's that it finds.
+// The journal is replaced last, since a save first follows any of another tab's that it finds. That
+// can even close this map.
 fn adopt(take changed: Journal) {
+  map = @id
   interrupt()
-  album.keep_work(@level, changed.work())
-  @journals[@number] = changed
+  album.keep_work(map, changed.work())
+  @journals[map] = changed
 }

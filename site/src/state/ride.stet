@@ -67,7 +67,7 @@ pub fn skip_to_end() {
 task award_stamps {
   run while @is_won
 
-  album.add_stamps(game.level, @stamps_won)
+  if not game.is_draft { album.add_stamps(game.id, @stamps_won) }
 }
 
 task roll_on {

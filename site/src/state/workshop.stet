@@ -1,0 +1,35 @@
+// Adds to My maps, and deletes from it.
+import widgets/dialog
+import widgets/toasts
+import ./album
+import ./game
+import ../rules/design { bare_grass }
+import ../rules/shelf { Source, most_maps }
+
+// Each of these returns false if there was no room.
+pub fn start_draft() -> Bool { add_and_open(:draft(bare_grass)) }
+
+fn add_and_open(source: Source) -> Bool {
+  map = album.add(source) catch _ {
+    toasts.show("My maps is full, at {most_maps} maps. Delete one to make room.", kind: :error)
+    return false
+  }
+
+  game.follow_save()
+  game.open(map)
+  true
+}
+
+pub action ask_to_delete(id: Text, title: Text) {
+  skip if running
+
+  is_sure = await dialog.confirm(
+    "Delete “{title}”?",
+    detail: "The map goes for good, with its track and any stamps.",
+    accept: "Delete",
+    is_destructive: true,
+  )
+  if not is_sure { return }
+  album.remove(id)
+  game.follow_save()
+}
