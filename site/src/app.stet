@@ -3,6 +3,7 @@ import widgets/shortcuts
 import widgets/tabs
 import widgets/toasts
 import ./map/board { Board }
+import ./panels/bench { Modes }
 import ./panels/controls { Controls }
 import ./panels/legend { Legend }
 import ./panels/masthead { Masthead }
@@ -38,10 +39,11 @@ view Page() {
         </hgroup>
         <div class="frame"><Board/></div>
         <div class="desk">
+          if game.is_draft { <Modes/> }
           <Supplies/>
           <Toolbar/>
           <Controls/>
-          <Legend/>
+          if not game.is_draft { <Legend/> }
         </div>
         <Strip/>
       </tabs.Panel>

@@ -69,3 +69,37 @@ pub fn delete_own_map(tab: BrowserTab, number: Int, answer: Str = "Delete") {
   tab.click(answer)
   tab.click("Close")
 }
+
+// Fills in the fields of the piece that's held, and puts it down.
+fn put_at(tab: BrowserTab, x: Int, y: Int) {
+  tab.type("Across", "{x}")
+  tab.type("Down", "{y}")
+  tab.press("enter")
+}
+
+pub fn add_round(tab: BrowserTab, terrain: Str, radius: Int, x: Int, y: Int) {
+  tab.click("Add {terrain}")
+  tab.type("Radius", "{radius}")
+  put_at(tab, x, y)
+}
+
+pub fn add_village(tab: BrowserTab, name: Str, x: Int, y: Int) {
+  tab.click("Add village")
+  tab.type("Name", name)
+  put_at(tab, x, y)
+}
+
+pub fn move_piece(tab: BrowserTab, description: Str, x: Int, y: Int) {
+  tab.type("Piece", description)
+  put_at(tab, x, y)
+}
+
+pub fn remove_piece(tab: BrowserTab, description: Str) {
+  tab.type("Piece", description)
+  tab.click("Remove")
+}
+
+pub fn retitle(tab: BrowserTab, title: Str) {
+  tab.type("Title", title)
+  tab.press("enter")
+}

@@ -11,6 +11,7 @@
 }
 
 #map:focus-visible { outline: 3px solid var(--pine); outline-offset: -3px }
+#map.editing { cursor: move }
 #map.locked { cursor: default }
 
 .prompt {

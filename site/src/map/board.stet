@@ -1,13 +1,15 @@
 // The whole map, layer by layer.
+import ./handles { Handles }
 import ./input
 import ./marks
 import ./models { Shed }
 import ./rails
-import ./refusal { Complaint, RefusedLine }
+import ./refusal { Bubble, Complaint, RefusedLine, reason_for }
 import ./scenery
 import ./switches { Switches }
 import ./traveler { RepeatMark, Traveler }
 import ../rules/point { map_height, map_width }
+import ../state/editor
 import ../state/game
 import ../state/pen
 import ../state/ride
@@ -17,6 +19,7 @@ pub view Board() {
     <svg
       id="map"
       class.locked={ride.is_underway}
+      class.editing={editor.is_on}
       viewBox="0 0 {map_width} {map_height}"
       role="application"
       aria-label="Map"
@@ -31,18 +34,27 @@ pub view Board() {
       <Layers/>
       <marks.Unlaid/>
       <marks.Erasable/>
-      if input.is_using_keys { <marks.Nib/> }
+      if editor.is_on { <Handles/> } else if input.is_using_keys { <marks.Nib/> }
       if pen.reject is some(reject) { <RefusedLine reject={reject}/> }
     </svg>
     <Prompt/>
     if pen.reject is some(reject) { <Complaint refusal={reject.refusal}/> }
+    if editor.warning is some(warning) and warning.at is some(at) {
+      <Bubble place={at.point()} text={reason_for(warning.fault)} aria-hidden="true"/>
+    }
   </div>
 }
 
 view Prompt() {
   live is_untouched = game.own_lines.is_empty() and not pen.is_down and pen.reject is none
 
-  if pen.is_erasing {
+  if editor.is_on {
+    if editor.grip is not some(held) {
+      <p class="prompt">"Drag anything to move it, or press Space to pick it."</p>
+    } else if held.original is none {
+      <p class="prompt">"Click to place it, or use the arrows and Enter."</p>
+    }
+  } else if pen.is_erasing {
     <p class="prompt">"Click one of your lines to take it up."</p>
   } else if @is_untouched and not ride.is_out {
     <p class="prompt">"Drag on the map to draw track."</p>

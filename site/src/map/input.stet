@@ -1,6 +1,9 @@
-// Turns what the pointer and the keys do on the map into movements of the pen.
+// Turns what the pointer and the keys do on the map into movements of the pen, or of a piece
+// while a draft is being edited.
+import ../rules/piece { grid }
 import ../rules/point { map_height, map_width }
 import ../rules/vector { Vector }
+import ../state/editor
 import ../state/pen
 
 // The pen stays this far inside the map, so that track is never half off it.
@@ -26,9 +29,11 @@ fn position(event: PointerEvent) -> Vector {
   on_map(Vector(event.x, event.y) * units_per_pixel(event))
 }
 
-fn is_held_by_pointer() -> Bool { pen.is_down and @holder is not none }
+fn is_pressed() -> Bool { pen.is_down or editor.is_dragging }
 
-fn is_intruder(event: PointerEvent) -> Bool { pen.is_down and @holder != event.id }
+fn is_held_by_pointer() -> Bool { is_pressed() and @holder is not none }
+
+fn is_intruder(event: PointerEvent) -> Bool { is_pressed() and @holder != event.id }
 
 pub fn pointer_down(event: PointerEvent) {
   if event.button != 0 or (is_held_by_pointer() and is_intruder(event)) { return }
@@ -36,19 +41,27 @@ pub fn pointer_down(event: PointerEvent) {
   @is_using_keys = false
 
   // On a small screen, a fingertip covers more of the map.
-  pen.press(position(event), (16.0 * units_per_pixel(event)).clamp(least_reach, most_reach))
+  reach = (16.0 * units_per_pixel(event)).clamp(least_reach, most_reach)
+  if editor.is_on {
+    editor.press(position(event), reach)
+  } else {
+    pen.press(position(event), reach)
+  }
 }
 
 pub fn pointer_move(event: PointerEvent) {
-  if not is_intruder(event) { pen.move(position(event)) }
+  if is_intruder(event) { return }
+  if editor.is_on { editor.move(position(event)) } else { pen.move(position(event)) }
 }
 
 pub fn pointer_up(event: PointerEvent) {
-  if not is_intruder(event) { pen.lift() }
+  if is_intruder(event) { return }
+  if editor.is_on { editor.lift() } else { pen.lift() }
 }
 
 pub fn pointer_cancel(event: PointerEvent) {
-  if not is_intruder(event) { pen.cancel() }
+  if is_intruder(event) { return }
+  if editor.is_on { editor.let_go() } else { pen.cancel() }
 }
 
 pub fn key_down(event: KeyEvent) {
@@ -58,6 +71,11 @@ pub fn key_down(event: KeyEvent) {
     "ArrowRight" => nudge(Vector(1, 0))
     "ArrowUp" => nudge(Vector(0, -1))
     "ArrowDown" => nudge(Vector(0, 1))
+    "Enter" if editor.is_on => editor.put_down()
+    " " if editor.is_on => editor.pick_next()
+    "+" | "=" if editor.is_on => grow(grid)
+    "-" if editor.is_on => grow(-grid)
+    "Delete" | "Backspace" if editor.is_on => editor.remove()
     "Enter" | " " => if not event.repeat { lower_or_lift() }
     else => return
   }
@@ -71,7 +89,16 @@ pub fn lose_focus() {
   if pen.is_down and not is_held_by_pointer() { pen.cancel() }
 }
 
-fn nudge(direction: Vector) { pen.move(on_map(pen.position + direction * key_step)) }
+fn nudge(direction: Vector) {
+  if not editor.is_on { return pen.move(on_map(pen.position + direction * key_step)) }
+  piece = editor.grip?.piece else return
+  editor.propose(piece.moved_to(piece.center() + direction * F64(grid)))
+}
+
+fn grow(meters: Int) {
+  piece = editor.grip?.piece else return
+  editor.propose(piece.resized(F64(piece.radius() + meters)))
+}
 
 fn lower_or_lift() {
   @holder = none

@@ -1,7 +1,8 @@
-// Shows a line that can't be laid, and says why.
+// Shows a line that can't be laid, and says why. It also says why an edit can't be made.
 import ./svg
+import ../rules/design { Fault }
 import ../rules/layout { Reason, Refusal }
-import ../rules/point { map_height, map_width }
+import ../rules/point { Point, map_height, map_width }
 import ../rules/vector { Vector }
 import ../state/pen { Reject }
 
@@ -17,6 +18,22 @@ table explanation(reason: Reason) -> Str {
   :no_bridge     => "You have no bridges left."
 }
 
+pub table reason_for(fault: Fault) -> Str {
+  :title             => "A title has 1 to 30 characters."
+  :allowance         => "A map allows up to 5 forks and 7 bridges."
+  :termini           => "A map needs its yard and its shed."
+  :no_village        => "A map needs at least one village."
+  :too_many_villages => "A map has at most six villages."
+  :repeated_village  => "That village is on the map already."
+  :too_many_rounds   => "A map has at most 20 lakes, islands and crags."
+  :radius            => "A radius is from 30 to 300 m."
+  :off_map           => "That has to stay on the map."
+  :off_grid          => "Places and radii go in steps of 10 m."
+  :too_close         => "Villages, the yard and the shed stay 160 m apart."
+  :on_crag           => "A crag can't touch a village, the yard or the shed."
+  :in_water          => "A village, the yard or the shed would be in water."
+}
+
 pub view RefusedLine(reject: Reject) {
   <polyline class="refused" points={svg.points(reject.line)}/>
   <g class="culprit" transform={svg.moved(Vector.at(reject.refusal.at))}>
@@ -25,20 +42,24 @@ pub view RefusedLine(reject: Reject) {
   </g>
 }
 
-// This is HTML over the map, so that it stays readable when the map is small.
 pub view Complaint(refusal: Refusal) {
-  at = Vector.at(refusal.at)
+  <Bubble place={refusal.at} text={explanation(refusal.reason)} role="alert"/>
+}
+
+// This is HTML over the map, so that it stays readable when the map is small.
+pub view Bubble(place: Point, text: Str, ...p) {
+  at = Vector.at(place)
   across = at.x / F64(map_width) * 100.0
   down = at.y / F64(map_height) * 100.0
 
   <p
     class="complaint"
     class.below={down < 30.0}
-    role="alert"
     style.left="{across}%"
     style.top="{down}%"
     style.translate="{-across}%"
+    ...
   >
-    {explanation(refusal.reason)}
+    {text}
   </p>
 }

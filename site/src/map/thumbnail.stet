@@ -18,6 +18,10 @@ pub view Thumbnail(level: Level) {
       </g>
     }
     <path d="M-35-35h70v70h-70z" fill="var(--red)" transform={svg.moved(Vector.at(level.yard.at))}/>
-    <path d="M-35-35h70v70h-70z" fill="var(--pine)" transform={svg.moved(Vector.at(level.shed.at))}/>
+    <path
+      d="M-35-35h70v70h-70z"
+      fill="var(--pine)"
+      transform={svg.moved(Vector.at(level.shed.at))}
+    />
   </svg>
 }

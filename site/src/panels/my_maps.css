@@ -19,6 +19,7 @@ li { display: flex; align-items: center; margin: 0 }
   display: flex;
   flex: 1;
   align-items: center;
+  justify-content: start;
   gap: 0.7rem;
   min-width: 0;
   padding: 0.35rem;

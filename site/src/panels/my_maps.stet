@@ -14,13 +14,19 @@ pub view MyMaps(on.close) {
       <button class="primary" on.click={if workshop.start_draft() { on.close() }}>
         <Icon name={icons.plus}/>"New map"
       </button>
-      <button class="icon ghost" aria-label="Close" on.click={on.close()}><Icon name={icons.x}/></button>
+      <button class="icon ghost" aria-label="Close" on.click={on.close()}>
+        <Icon name={icons.x}/>
+      </button>
     </header>
     if album.own_maps.is_empty() {
-      <p class="empty">"Make a puzzle of your own, or open a link from a friend, and it's kept here."</p>
+      <p class="empty">
+        "Make a puzzle of your own, or open a link from a friend, and it's kept here."
+      </p>
     }
     <ul tabindex="-1">
-      for id, own in album.own_maps key id { <Row id={id} source={own.source} on.open={on.close()}/> }
+      for id, own in album.own_maps key id {
+        <Row id={id} source={own.source} on.open={on.close()}/>
+      }
     </ul>
   </dialog.Dialog>
 }
@@ -41,7 +47,9 @@ view Row(id: Text, source: Source, on.open) {
         <small>
           match source {
             :draft(_) => "Draft"
-            :finished(_) => "Finished, {album.stamps_for(:own(id)).size.with_noun("stamp", "stamps")}"
+            :finished(
+              _
+            ) => "Finished, {album.stamps_for(:own(id)).size.with_noun("stamp", "stamps")}"
           }
         </small>
       </span>

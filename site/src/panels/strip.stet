@@ -1,5 +1,6 @@
 // The strip of postcards, which ends with how the trip turned out. Until the release, the goals are
-// here.
+// here, or a draft's controls.
+import ./bench { Bench }
 import ./goals { Goals }
 import ./postcard { Postcard }
 import ./verdict { Verdict }
@@ -14,9 +15,12 @@ pub view Strip() {
     Window.scroll("postcards", ride.strip.size * 1000, 0)
   }
 
-  <section class="strip" aria-label="Stamps and postcards">
+  <section
+    class="strip"
+    aria-label={if game.is_draft { "Editing and postcards" } else { "Stamps and postcards" }}
+  >
     if not ride.is_out {
-      if not game.is_draft { <Goals/> }
+      if game.chart is some(chart) { <Bench key={game.id} chart={chart}/> } else { <Goals/> }
     } else if not ride.strip.is_empty() {
       <ol id="postcards" tabindex="0" aria-label="Postcards, in visiting order">
         for i, village in ride.strip key i {

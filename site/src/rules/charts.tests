@@ -1,7 +1,6 @@
 // Pieces and charts that the tests of a player's own maps share.
 import random
 import ./design { Amendment, Chart, amended, bare_grass, level_of }
-import ./level { Plan }
 import ./plans { planned }
 import ./puzzle { Puzzle, Recipe, recipe_for }
 import ./piece { Facing, Kind, Piece, Terrain }

@@ -169,7 +169,7 @@ pub fn amended(chart: Chart, change: Amendment) -> Chart {
 pub fn level_of(chart: Chart) -> Level {
   Level {
     title: chart.title,
-    brief: "This is your draft. Shape the land, and then make a grand tour of it to finish the map.",
+    brief: "Your draft. Shape it, and then tour it.",
     yard: terminus(chart.pieces.first_where(it => it.kind is :yard(_))),
     shed: terminus(chart.pieces.first_where(it => it.kind is :shed(_))),
     stops: chart.pieces.filter_map(stop),

@@ -2,6 +2,7 @@
 import ./land { Circle }
 import ./level { grounds_radius }
 import ./point { map_height, map_width, spot }
+import ./vector { Vector }
 import ./village { Village, village_radius }
 
 // Places and radii are multiples of this many meters.
@@ -82,4 +83,57 @@ pub fn Piece.touches(self, site: Piece) -> Bool {
 pub fn Piece.holds(self, site: Piece) -> Bool {
   (tip_x, tip_y) = site.tip()
   @is_within(@radius() - site.radius(), site.x, site.y) and @is_within(@radius(), tip_x, tip_y)
+}
+
+// Anything further out than this is just as far off the map, or as much too large.
+const far_out = 999
+
+pub fn snapped(meters: F64) -> Int {
+  (meters / F64(grid)).round().to_int_clamped(-far_out, far_out) * grid
+}
+
+pub fn Piece.center(self) -> Vector { Vector(F64(@x), F64(@y)) }
+
+pub fn Piece.moved_to(self, to: Vector) -> Piece {
+  Piece { ..self, x: snapped(to.x), y: snapped(to.y) }
+}
+
+// Only a lake, an island or a crag can be resized.
+pub fn Piece.resized(self, radius: F64) -> Piece {
+  :round(terrain, _) = @kind else return self
+  Piece { ..self, kind: :round(terrain, max(snapped(radius), 0)) }
+}
+
+// Only the yard and the shed can be turned.
+pub fn Piece.turned(self, way: Facing) -> Piece {
+  match @kind {
+    :yard(_) => Piece { ..self, kind: :yard(way) }
+    :shed(_) => Piece { ..self, kind: :shed(way) }
+    else => self
+  }
+}
+
+pub fn Piece.title(self) -> Str {
+  match @kind {
+    :yard(_) => "Yard"
+    :shed(_) => "Shed"
+    :village(village) => village.title
+    :round(terrain, _) => terrain.title
+  }
+}
+
+pub fn Piece.description(self) -> Text {
+  place = "{@title()} at {@x},{@y}"
+  if @is_site() { place } else { "{place}, radius {@radius()}" }
+}
+
+// Where the rim is dragged from. It's on the side with more room, so it's always on the map.
+pub fn Piece.handle(self) -> Vector {
+  @center() + Vector(F64(if @x * 2 <= map_width { @radius() } else { -@radius() }), 0)
+}
+
+// The smallest piece at a place is the one that's picked up, since a larger one shows round it.
+pub fn piece_at(pieces: [Piece], at: Vector) -> Piece? {
+  under = pieces.filter(piece => piece.center().distance(at) <= F64(piece.radius()))
+  under.min_by(piece => (piece.radius(), piece.center().distance(at)))
 }

@@ -24,7 +24,9 @@ pub type Puzzle { pub readonly recipe: Recipe }
 pub Puzzle is StandIn {
   fn stand_in(self) -> Recipe { copy @recipe }
 
-  fn from_stand_in(take recipe: Recipe) -> Puzzle? { Puzzle(recipe) catch _ { none } }
+  fn from_stand_in(take recipe: Recipe) -> Puzzle? {
+    Puzzle(recipe) catch _ { none }
+  }
 }
 
 fn Recipe.level(self) -> Level {

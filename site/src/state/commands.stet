@@ -1,5 +1,6 @@
 // What the toolbar's buttons and the shortcut keys can do, and when.
 import widgets/shortcuts { Keys }
+import ./editor
 import ./game
 import ./pen
 import ./ride
@@ -12,13 +13,13 @@ pub table Command | label: Str                             | keys: Str {
   redo            | "Redo"                                 | "mod+shift+z"
   clear           | "Clear"                                | ""
   hint            | "Hint"                                 | "h"
-  drop_stroke     | "Drop the line that's being drawn"     | "escape"
+  drop_stroke     | "Drop the line or the piece in hand"   | "escape"
 }
 
 // As a constant, this would stop the proof of the claim in app.stet.
 pub live with_keys = Command.all.map(id => shortcuts.Command { id, label: id.label, keys: id.keys })
 
-live can_edit = not ride.is_underway and not pen.is_down
+live can_edit = not ride.is_underway and not pen.is_down and not editor.is_dragging
 
 pub fn is_available(command: Command) -> Bool {
   match command {
@@ -35,11 +36,17 @@ pub fn run(command: Command) {
   if not is_available(command) { return }
   match command {
     :release => if ride.is_out { ride.recall() } else { ride.release() }
-    :erase => pen.toggle_eraser()
+    :erase => {
+      if editor.is_on { editor.set_on(false) }
+      pen.toggle_eraser()
+    }
     :undo => game.step_back()
     :redo => game.step_forward()
     :clear => game.make(:clear)
     :hint => game.toggle_hint()
-    :drop_stroke => pen.cancel()
+    :drop_stroke => {
+      pen.cancel()
+      editor.let_go()
+    }
   }
 }

@@ -1,8 +1,10 @@
 // The map that's open, and the player's plan for it.
 import ./album { MapId }
+import ./editor
 import ./pen
 import ./ride
 import ../rules/atlas
+import ../rules/design { Chart }
 import ../rules/journal { Journal }
 import ../rules/level { Edit }
 
@@ -47,6 +49,7 @@ pub fn open(map: MapId) {
   if map == @chosen { return }
   @chosen = map
   @wants_hint = none
+  editor.set_on(false)
   interrupt()
   _ = Storage.set(:local, last_opened_key, remembered_as(map))
 }
@@ -70,19 +73,29 @@ pub fn follow_save() {
   if @plan != known.plan or @chart != known.chart { interrupt() }
   @journals = Map.of(album.ids, map => {
     saved = album.work_for(map)
-    (map, if @journals.get(map) is some(kept) and kept.work() == saved { kept } else { Journal(saved) })
+    (
+      map,
+      if @journals.get(map) is some(kept) and kept.work() == saved { kept } else { Journal(saved) },
+    )
   })
 }
 
-// A trip and a stroke belong to the plan that they began on.
+// A trip, a stroke and a held piece belong to the plan that they began on.
 fn interrupt() {
   ride.recall()
   pen.cancel()
+  editor.let_go()
 }
 
 pub fn make(change: Edit) {
   var changed = @journals[@id]
   changed.make(@level, change)
+  adopt(changed)
+}
+
+pub fn reshape(ground: Chart) {
+  var changed = @journals[@id]
+  changed.reshape(ground)
   adopt(changed)
 }
 

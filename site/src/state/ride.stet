@@ -1,6 +1,7 @@
 // Plays a trip back. The whole trip is worked out at the release, so the frame rate can't change
 // it.
 import ./album
+import ./editor
 import ./game
 import ./pen
 import ../rules/outing { Outing }
@@ -45,6 +46,7 @@ pub live between = @rolled - @rolled.floor()
 
 pub fn release() {
   pen.cancel()
+  editor.let_go()
   recall()
   @outing = Outing(game.level, game.plan)
 }

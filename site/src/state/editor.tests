@@ -1,0 +1,176 @@
+import test_tabs { BrowserTab, css, open_tab }
+import ../helpers {
+  add_round, add_village, click_at, draw, map, move_piece, new_map, open_map, open_own_map,
+  remove_piece, retitle, supplies, track_laid,
+}
+import ../rules/charts { straight_line }
+
+with test_tabs
+
+fn open_draft() -> BrowserTab {
+  tab = open_tab("/")
+  new_map(tab)
+  tab
+}
+
+// All that's on the draft.
+fn listed(tab: BrowserTab) -> List<Text> {
+  List.filled_by(tab.count(css("[aria-label=Piece] option")) - 1, i => {
+    tab.name_of(css("[aria-label=Piece] option:nth-child({i + 2})"))
+  })
+}
+
+fn objection(tab: BrowserTab) -> Text { tab.texts(css(".objection")).join("") }
+
+fn held_label(tab: BrowserTab) -> List<Text> { tab.texts(css(".held text")) }
+
+fn is_dashed(tab: BrowserTab) -> Bool {
+  tab.count(css(".unlaid")) == 1 and track_laid(tab) == "0 m"
+}
+
+fn drag_piece(tab: BrowserTab, from: (F64, F64), to: (F64, F64)) {
+  tab.point_at(map, from.0, from.1)
+  tab.pointer_down()
+  tab.point_at(map, to.0, to.1)
+  tab.pointer_up()
+}
+
+const bare: List<Text> = ["Yard at 60,300", "Shed at 900,300", "Millbrook at 480,300"]
+
+test "an edit dashes a line that no longer fits, and shares Undo with the track, but not Clear" {
+  tab = open_draft()
+  draw(tab, straight_line)
+  add_round(tab, "lake", 50, 300, 300)
+  expect supplies(tab) == ["2", "0", "720 m"]
+  add_round(tab, "lake", 50, 660, 300)
+  expect is_dashed(tab)
+  tab.type("Bridges", "2")
+  expect supplies(tab) == ["2", "0", "720 m"]
+  tab.click("Undo")
+  expect is_dashed(tab) and tab.value("Bridges") == "1"
+  tab.click("Redo")
+  expect track_laid(tab) == "720 m"
+  tab.click("Clear")
+  tab.reload()
+  lakes: List<Text> = ["Lake at 300,300, radius 50", "Lake at 660,300, radius 50"]
+  expect listed(tab) == bare + lakes and supplies(tab) == ["2", "2", "0 m"]
+  tab.click("Undo")
+  expect listed(tab) == bare + lakes and track_laid(tab) == "720 m"
+}
+
+test "lakes that overlap take one bridge, unless they're too wide, and an island splits it" {
+  tab = open_draft()
+  for x in [280, 320] { add_round(tab, "lake", 50, x, 300) }
+  tab.click("Draw track")
+  draw(tab, straight_line)
+  expect track_laid(tab) == "720 m" and tab.count(css(".bridge")) == 1
+  move_piece(tab, "Lake at 320,300, radius 50", 370, 300)
+  tab.type("Bridges", "2")
+  expect is_dashed(tab)
+  add_round(tab, "island", 30, 320, 300)
+  expect track_laid(tab) == "720 m" and tab.count(css(".bridge")) == 2
+}
+
+test "an edit that breaks a limit is refused with its reason, and changes nothing" {
+  tab = open_draft()
+  before = tab.stored(:local, "caboose.shelf")
+  in_water = "A village, the yard or the shed would be in water."
+  remove_piece(tab, "Millbrook at 480,300")
+  expect objection(tab) == "A map needs at least one village."
+  add_village(tab, "Pippin", 630, 300)
+  expect objection(tab) == "Villages, the yard and the shed stay 160 m apart."
+  add_round(tab, "lake", 50, 480, 220)
+  expect objection(tab) == in_water
+  add_round(tab, "crag", 30, 130, 300)
+  expect objection(tab) == "A crag can't touch a village, the yard or the shed."
+  add_round(tab, "crag", 20, 130, 100)
+  expect objection(tab) == "A radius is from 30 to 300 m."
+  add_round(tab, "lake", 50, 99_999_999_999, -40)
+  expect objection(tab) == "That has to stay on the map."
+  retitle(tab, "a".repeat(31))
+  expect objection(tab) == "A title has 1 to 30 characters." and tab.value("Title") == "Untitled"
+  expect tab.stored(:local, "caboose.shelf") == before and tab.is_disabled("Undo")
+
+  add_village(tab, "Pippin", 640, 300)
+  add_round(tab, "lake", 50, 480, 200)
+  add_round(tab, "island", 60, 480, 300)
+  move_piece(tab, "Lake at 480,200, radius 50", 480, 220)
+  expect objection(tab) == ""
+  remove_piece(tab, "Island at 480,300, radius 60")
+  expect objection(tab) == in_water
+  expect listed(tab)[3..]
+    == ["Pippin at 640,300", "Lake at 480,220, radius 50", "Island at 480,300, radius 60"]
+}
+
+test "the pointer places, moves and resizes a piece, which snaps and shows its place, a step each" {
+  tab = open_draft()
+  tab.click("Add lake")
+  click_at(tab, 303.0, 116.0)
+  expect held_label(tab) == ["Lake at 300,120, radius 50"]
+  drag_piece(tab, (280.0, 110.0), (224.0, 132.0))
+  drag_piece(tab, (290.0, 140.0), (322.0, 140.0))
+  drag_piece(tab, (60.0, 300.0), (90.0, 500.0))
+  tab.click("Face north")
+  expect listed(tab) == [Text("Yard at 90,500")] + bare[1..] + ["Lake at 240,140, radius 80"]
+  expect tab.attribute(css(".railway .ballast polyline:first-child"), "points")
+      ?.ends_with("90.0,440.0")
+    == true
+
+  // Neither a click nor a refused drag is a step.
+  click_at(tab, 482.0, 302.0)
+  drag_piece(tab, (480.0, 300.0), (800.0, 300.0))
+  expect held_label(tab) == ["Millbrook at 480,300"] and tab.has_text(css(".complaint"), "160 m")
+  for _ in 0..5 { tab.click("Undo") }
+  expect listed(tab) == bare and tab.is_disabled("Undo")
+}
+
+test "the keys add, move, resize and remove a piece, and Escape drops one" {
+  tab = open_draft()
+  tab.press_in("Add crag", "enter")
+  for key in ["left", "up", "up", "=", "=", "-"] { tab.press(key) }
+  expect held_label(tab) == ["Crag at 470,110, radius 60"] and listed(tab) == bare
+  for key in ["enter", "space", "down", "enter", "space", "up", "escape", "enter"] {
+    tab.press(key)
+  }
+
+  expect listed(tab) == [Text("Yard at 60,310")] + bare[1..] + ["Crag at 470,110, radius 60"]
+  for key in ["space", "space", "space", "space", "delete"] { tab.press(key) }
+  expect listed(tab).size == 3 and held_label(tab).is_empty()
+}
+
+test "an edit ends the Undo of a Clear across a reload, as any change does" {
+  tab = open_draft()
+  draw(tab, straight_line)
+  tab.click("Clear")
+  retitle(tab, " Pond ")
+  tab.reload()
+  expect tab.texts(css("h2")) == ["Pond"] and tab.is_disabled("Undo")
+}
+
+test "another tab's edit calls the caboose back or drops the piece in hand, and ends that map's Undo" {
+  is_rolling = each(false, true)
+  first = open_draft()
+  retitle(first, "Pond")
+  first.click(if is_rolling { "Release the caboose" } else { "Add lake" })
+  second = open_tab("/")
+  second.type("Forks", "4")
+  expect supplies(first)[0] == "4" and first.is_disabled("Undo") and second.is_enabled("Undo")
+  expect first.is_visible("Release the caboose") and held_label(first).is_empty()
+}
+
+test "a draft keeps its Undo through a look at another map, which can't be edited" {
+  tab = open_draft()
+  add_round(tab, "lake", 50, 300, 100)
+  open_map(tab, 7)
+  expect tab.count(css(".bench, .piece")) == 0 and tab.is_disabled("Undo")
+  open_own_map(tab, 1)
+  tab.click("Undo")
+  expect listed(tab) == bare
+}
+
+test "random clicks and keys on a draft break nothing" {
+  set_time_limit(120s)
+  tab = open_draft()
+  tab.click("Add lake")
+  tab.run_random_steps(80)
+}
