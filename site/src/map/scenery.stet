@@ -66,7 +66,12 @@ pub view Buildings(stop: Stop, track: [Point]) {
 }
 
 pub view Name(stop: Stop, is_visited: Bool) {
-  <text class="name" y={village_radius + 16} transform={svg.moved(Vector.at(stop.at))}>
+  // On a player's own map, a green can be right at the edge.
+  middle = Vector.at(stop.at)
+  across = middle.x.clamp(75.0, F64(map_width - 75))
+  down = min(middle.y + F64(village_radius + 16), F64(map_height - 7))
+
+  <text class="name" transform={svg.moved(Vector(across, down))}>
     if is_visited { "✓ {stop.village.title}" } else { {stop.village.title} }
   </text>
 }
