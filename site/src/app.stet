@@ -7,6 +7,7 @@ import ./panels/bench { Modes }
 import ./panels/controls { Controls }
 import ./panels/legend { Legend }
 import ./panels/masthead { Masthead }
+import ./panels/outlet { Finish }
 import ./panels/strip { Strip }
 import ./panels/supplies { Supplies }
 import ./panels/toolbar { Toolbar }
@@ -43,7 +44,7 @@ view Page() {
           <Supplies/>
           <Toolbar/>
           <Controls/>
-          if not game.is_draft { <Legend/> }
+          if game.is_draft { <Finish/> } else { <Legend/> }
         </div>
         <Strip/>
       </tabs.Panel>

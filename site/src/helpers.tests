@@ -1,5 +1,6 @@
 // Steps that the page tests share.
 import test_tabs { BrowserTab, css }
+import ./rules/charts { straight_line }
 import ./rules/curve
 import ./rules/level
 
@@ -102,4 +103,22 @@ pub fn remove_piece(tab: BrowserTab, description: Str) {
 pub fn retitle(tab: BrowserTab, title: Str) {
   tab.type("Title", title)
   tab.press("enter")
+}
+
+// Makes the straight line the tour of the open draft, and finishes it.
+pub fn finish_straight(tab: BrowserTab) {
+  tab.click("Draw track")
+  draw(tab, straight_line)
+  _ = take_trip(tab)
+  tab.click("Finish")
+}
+
+pub fn earned_stamps(tab: BrowserTab) -> List<Text> { tab.texts(css(".earned h3")) }
+
+pub const all_stamps: List<Text> = ["Grand tour", "Thrifty", "Special delivery"]
+
+pub fn win_straight(tab: BrowserTab) {
+  draw(tab, straight_line)
+  _ = take_trip(tab)
+  tab.click("Back to the yard")
 }

@@ -6,7 +6,7 @@ import ./models { Shed }
 import ./rails
 import ./refusal { Bubble, Complaint, RefusedLine, reason_for }
 import ./scenery
-import ./switches { Switches }
+import ./switches { HintedSwitches, Switches }
 import ./traveler { RepeatMark, Traveler }
 import ../rules/point { map_height, map_width }
 import ../state/editor
@@ -79,6 +79,9 @@ view Layers() {
   <rails.Buffers track={pen.preview.track} shed={game.level.shed.at}/>
   for stop in @stops key stop.at {
     <scenery.Name stop={stop} is_visited={ride.strip.has(stop.village)}/>
+  }
+  if game.shows_hint and game.finished is some(puzzle) {
+    <HintedSwitches level={game.level} tour={puzzle.recipe.tour}/>
   }
   <Switches track={pen.preview.track} settings={ride.now.switches}/>
   <RepeatMark/>

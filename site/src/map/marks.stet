@@ -9,6 +9,9 @@ pub view Hint() {
     for pegs in game.level.hint {
       <polyline class="hint" points={svg.outline(level.stroke(pegs))}/>
     }
+    for i, line in game.finished?.recipe.tour.lines else [] key i {
+      <polyline class="hint" points={svg.points(line)}/>
+    }
   }
 }
 

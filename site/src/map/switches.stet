@@ -3,6 +3,7 @@ import ./svg
 import ../rules/arrows
 import ../rules/caboose { Setting }
 import ../rules/curve
+import ../rules/level { Level, Plan }
 import ../rules/track { Track }
 import ../rules/vector { Vector }
 
@@ -14,6 +15,15 @@ pub view Switches(track: Track, settings: [Setting]) {
       <Arrow key={setting} path={arrows.shaft(track, fork, setting)}/>
       <circle r="7" transform={svg.moved(Vector.at(fork))}/>
     </g>
+  }
+}
+
+// Which way each fork of a finished map's own tour starts.
+pub view HintedSwitches(level: Level, tour: Plan) {
+  live layout = level.build(tour)
+
+  for i, setting in level.start(@layout, tour).switches key i {
+    <g class="hinted"><Arrow path={arrows.shaft(@layout.track, @layout.track.forks[i], setting)}/></g>
   }
 }
 

@@ -13,7 +13,7 @@ pub type Loss = everything | from_maps(titles: List<Text>)
 pub data Salvage { album: Album, loss: Loss? }
 pub data ShelfSalvage { shelf: Shelf, loss: Loss? }
 
-const own_names: [Str] = ["source", "leaf"]
+const own_names: [Str] = ["source", "leaf", "toured"]
 const leaf_names: [Str] = ["plan", "stamps", "cleared"]
 const plan_names: [Str] = ["lines", "thrown"]
 
@@ -83,6 +83,14 @@ fn read_own_map(node: Node) -> (OwnMap?, Bool) {
     }
   } catch _ {
     is_whole = false
+  }
+
+  if source is :draft(_) {
+    {
+      own.toured = member(node, "toured", own_names)?.decode<u32>()
+    } catch _ {
+      is_whole = false
+    }
   }
 
   (own, is_whole)

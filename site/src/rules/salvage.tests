@@ -116,7 +116,7 @@ test "a title that's repeated, or deep nesting, costs the other maps nothing" {
 fn three_own_maps() -> Shelf {
   pond = charted([:retitle("Pond"), :add(round(:lake, 50, 300, 300))])
   var maps = Map<Text, OwnMap>()
-  maps["a"] = OwnMap { source: :draft(pond), leaf: Leaf { cleared: plan(10) } }
+  maps["a"] = OwnMap { source: :draft(pond), leaf: Leaf { cleared: plan(10) }, toured: 7 }
   for (id, title) in [("b", "Plain"), ("c", "Other")] {
     leaf = Leaf { plan: plan(20), stamps: [:tour] }
     maps[id] = OwnMap { source: :finished(straight_puzzle(title)), leaf }
@@ -152,6 +152,7 @@ test "a bad value anywhere in one of my maps costs just the part that it's in, a
       not ["source/draft/title", "source/finished/design/title"].any(it => it.starts_with(place))
     edit own = maps.get(id) else panic("it's one of the three")
     match path.first_items(2).join("/") {
+      "toured" => own.toured = none
       "leaf" => own.leaf = Leaf {}
       "leaf/plan" => own.leaf.plan = Plan {}
       "leaf/stamps" => own.leaf.stamps = []

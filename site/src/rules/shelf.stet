@@ -1,8 +1,9 @@
 // My maps, as the browser keeps them: each draft or finished map, with its own work and stamps.
+import crc
 import json { Json }
 import ./design { Chart, level_of }
 import ./journal { Work }
-import ./level { Level }
+import ./level { Level, Plan }
 import ./puzzle { Puzzle }
 import ./save { Leaf }
 import ./stamps { Stamp, collected }
@@ -12,7 +13,8 @@ pub const most_maps = 20
 pub type Source = draft(Chart) | finished(Puzzle)
 pub Source is Json
 
-pub data OwnMap { source: Source, leaf: Leaf = Leaf {} }
+// `toured` is the fingerprint of a draft as it stood for its latest tour that could finish it.
+pub data OwnMap { source: Source, leaf: Leaf = Leaf {}, toured: u32? = none }
 
 // A map is found by an id of its own, since titles may be shared.
 pub data Shelf { maps: Map<Text, OwnMap> = Map() } where maps.size <= most_maps
@@ -42,6 +44,18 @@ pub fn Shelf.work(self, id: Str) -> Work {
 
 pub fn Shelf.stamps(self, id: Str) -> List<Stamp> {
   if @maps.get(id) is some(own) and own.source is :finished(_) { own.leaf.stamps } else { [] }
+}
+
+data Standing is Json { chart: Chart?, plan: Plan }
+
+// This only decides when Finish is offered. Finishing checks the tour itself.
+fn fingerprint(work: Work) -> u32 {
+  crc.crc32(0, json.encode(Standing { chart: work.chart, plan: work.plan }))
+}
+
+pub fn Shelf.is_toured(self, id: Str) -> Bool {
+  work = @work(id)
+  work.chart is not none and @maps.get(id)?.toured == fingerprint(work)
 }
 
 spec fn Shelf.keeps_all_but(self, id: Str, before: Shelf) -> Bool {
@@ -95,6 +109,14 @@ pub fn Shelf.keep_work(edit self, id: Str, work: Work) {
   own.leaf.plan = work.plan
   own.leaf.cleared = work.cleared
   if own.source is :draft(_) and work.chart is some(chart) { own.source = :draft(chart) }
+}
+
+pub fn Shelf.note_tour(edit self, id: Str, work: Work) {
+  claim @keeps_all_but(id, old self) and @work(id) == (old self).work(id)
+  claim @stamps(id) == (old self).stamps(id)
+
+  edit own = @maps.get(id) else return
+  own.toured = fingerprint(work)
 }
 
 pub fn Shelf.add_stamps(edit self, id: Str, earned: [Stamp]) {

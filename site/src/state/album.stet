@@ -68,6 +68,13 @@ pub fn add_stamps(map: MapId, earned: [Stamp]) {
   }
 }
 
+pub fn is_toured(map: MapId) -> Bool { map is :own(id) and @shelved.value.is_toured(id) }
+
+pub fn note_tour(map: MapId) {
+  work = work_for(map)
+  if map is :own(id) { change_shelf(it => it.note_tour(id, work)) }
+}
+
 // Fails if My maps is full.
 pub fn add(source: Source) -> MapId {
   new_id = page.uuid()

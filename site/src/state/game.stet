@@ -32,6 +32,9 @@ pub live level = match @id {
 // This is none unless the open map is a draft.
 pub live chart = album.work_for(@id).chart
 
+// This is none unless the open map is a finished one.
+pub live finished = if @source is some(:finished(puzzle)) { some(puzzle) } else { none }
+
 pub live plan = album.work_for(@id).plan
 pub live land = @level.land()
 pub live layout = @level.build(@plan)

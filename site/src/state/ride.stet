@@ -5,6 +5,7 @@ import ./editor
 import ./game
 import ./pen
 import ../rules/outing { Outing }
+import ../rules/puzzle { most_postcards }
 
 pub table Speed | label: Str | rails_a_second: F64 {
   amble         | "1×"       | 18.0
@@ -66,10 +67,14 @@ pub fn skip_to_end() {
   @is_paused = false
 }
 
-task award_stamps {
+task reward_tour {
   run while @is_won
 
-  if not game.is_draft { album.add_stamps(game.id, @stamps_won) }
+  if not game.is_draft {
+    album.add_stamps(game.id, @stamps_won)
+  } else if @strip.size <= most_postcards {
+    album.note_tour(game.id)
+  }
 }
 
 task roll_on {

@@ -4,10 +4,22 @@ import widgets/toasts
 import ./album
 import ./game
 import ../rules/design { bare_grass }
+import ../rules/puzzle { Puzzle, recipe_for }
 import ../rules/shelf { Source, most_maps }
 
-// Each of these returns false if there was no room.
+pub live can_finish = album.is_toured(game.id)
+
+// Returns false if there was no room.
 pub fn start_draft() -> Bool { add_and_open(:draft(bare_grass)) }
+
+pub fn finish() {
+  draft = game.chart else return
+  finished = Puzzle(recipe_for(draft, game.plan)) catch _ {
+    return toasts.show("This track isn't a grand tour any more.", kind: :error)
+  }
+
+  _ = add_and_open(:finished(finished))
+}
 
 fn add_and_open(source: Source) -> Bool {
   map = album.add(source) catch _ {
