@@ -7,7 +7,7 @@ import ./panels/bench { Modes }
 import ./panels/controls { Controls }
 import ./panels/legend { Legend }
 import ./panels/masthead { Masthead }
-import ./panels/outlet { Finish }
+import ./panels/outlet { Finish, Share }
 import ./panels/strip { Strip }
 import ./panels/supplies { Supplies }
 import ./panels/toolbar { Toolbar }
@@ -44,6 +44,7 @@ view Page() {
           <Supplies/>
           <Toolbar/>
           <Controls/>
+          if game.finished is some(puzzle) { <Share key={game.id} puzzle={puzzle}/> }
           if game.is_draft { <Finish/> } else { <Legend/> }
         </div>
         <Strip/>

@@ -122,3 +122,8 @@ pub fn win_straight(tab: BrowserTab) {
   _ = take_trip(tab)
   tab.click("Back to the yard")
 }
+
+// The words of each toast, without its button.
+pub fn toasts_in(tab: BrowserTab) -> List<Text> {
+  tab.texts(css(".toast")).map(text => text.replace(" ×", ""))
+}

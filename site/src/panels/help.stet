@@ -29,6 +29,10 @@ pub view Help(on.close) {
         <b>"Without a mouse, "</b>
         "tab to the map. The arrow keys move the pen, and Enter lowers and lifts it."
       </li>
+      <li>
+        <b>"Make your own "</b>
+        "in My maps. On a draft, Space picks a piece, the arrows move it, + and − resize it, Enter puts it down and Delete removes it. Tour it to finish it, and then share its link."
+      </li>
     </ul>
     <shortcuts.Sheet commands={commands.with_keys}/>
     <button class="primary" on.click={on.close()}>"All aboard"</button>

@@ -1,6 +1,8 @@
-// Where a draft is finished.
+// Where a draft is finished, and a finished map is shared.
 import icons { Icon }
-import ../rules/puzzle { most_postcards }
+import widgets/dialog
+import ../rules/puzzle { Puzzle, most_postcards }
+import ../state/links
 import ../state/ride
 import ../state/workshop
 
@@ -16,7 +18,36 @@ pub view Finish() {
       }
     </p>
     if workshop.can_finish {
-      <button on.click={workshop.finish()}><Icon name={icons.flag}/>"Finish"</button>
+      <button class="send" on.click={workshop.finish()}><Icon name={icons.flag}/>"Finish"</button>
     }
   </div>
+}
+
+pub view Share(puzzle: Puzzle) {
+  var shown_link: Text? = none
+
+  <button class="send" on.click={@shown_link = links.link_to(puzzle)}><Icon name={icons.share_2}/>"Share"</button>
+  if @shown_link is some(link) { <LinkDialog link={link} on.close={@shown_link = none}/> }
+}
+
+view LinkDialog(link: Text, on.close) {
+  var outcome = ""
+
+  action copy_link() {
+    skip if running
+
+    is_copied = await Clipboard.write(link)
+    @outcome = if is_copied { "Copied." } else { "This browser wouldn't copy it, so select it above." }
+  }
+
+  <dialog.Dialog class="share" aria-label="Share this map" on.close={on.close()}>
+    <h2>"Share this map"</h2>
+    <p>"This link holds the whole map, but not your track or your stamps."</p>
+    <textarea aria-label="Link" readonly value={link}></textarea>
+    <footer>
+      <p role="status">{@outcome}</p>
+      <button on.click={on.close()}>"Close"</button>
+      <button class="primary" autofocus on.click={copy_link()}>"Copy the link"</button>
+    </footer>
+  </dialog.Dialog>
 }

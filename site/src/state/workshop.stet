@@ -3,14 +3,10 @@ import widgets/dialog
 import widgets/toasts
 import ./album
 import ./game
-import ../rules/design { bare_grass }
 import ../rules/puzzle { Puzzle, recipe_for }
 import ../rules/shelf { Source, most_maps }
 
 pub live can_finish = album.is_toured(game.id)
-
-// Returns false if there was no room.
-pub fn start_draft() -> Bool { add_and_open(:draft(bare_grass)) }
 
 pub fn finish() {
   draft = game.chart else return
@@ -21,9 +17,11 @@ pub fn finish() {
   _ = add_and_open(:finished(finished))
 }
 
-fn add_and_open(source: Source) -> Bool {
+// Returns false if there was no room.
+pub fn add_and_open(source: Source) -> Bool {
   map = album.add(source) catch _ {
-    toasts.show("My maps is full, at {most_maps} maps. Delete one to make room.", kind: :error)
+    notice = "My maps is full, at {most_maps} maps. Delete one to make room."
+    toasts.show(notice, kind: :error, duration: 10s)
     return false
   }
 

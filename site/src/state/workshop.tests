@@ -1,17 +1,13 @@
-import test_tabs { BrowserTab, css, open_tab }
+import test_tabs { css, open_tab }
 import ../helpers {
-  delete_own_map, draw, my_maps, open_map, open_own_map, new_map, supplies, take_trip, track_laid,
-  verdict,
+  delete_own_map, draw, my_maps, open_map, open_own_map, new_map, supplies, take_trip, toasts_in,
+  track_laid, verdict,
 }
 import ../rules/charts { straight_line }
 
 with test_tabs
 
 const full_notice = "My maps is full, at 20 maps. Delete one to make room."
-
-fn notices(tab: BrowserTab) -> List<Text> {
-  tab.texts(css(".toast")).map(text => text.replace(" ×", ""))
-}
 
 test "a new map is a draft on bare grass, which plays like any other but has no stamps or hint" {
   tab = open_tab("/")
@@ -41,7 +37,7 @@ test "the keys can still reach the seven while one of My maps is open" {
 test "a twenty-first map is refused, and deleting one asks first" {
   tab = open_tab("/")
   for _ in 0..21 { new_map(tab) }
-  expect notices(tab) == [full_notice]
+  expect toasts_in(tab) == [full_notice]
   tab.click("Close")
   delete_own_map(tab, 3, answer: "Cancel")
   expect my_maps(tab).size == 20
@@ -85,16 +81,16 @@ test "damage to My maps is reported and kept aside, and costs the seven nothing"
   tab.store(:local, "caboose.shelf", damaged)
   if each(false, true) { tab.reload() }
   if is_cut {
-    expect notices(tab)
+    expect toasts_in(tab)
       == ["Your save of My maps is damaged, and nothing could be read. It starts empty."]
   } else {
-    expect notices(tab) == ["Your save of My maps is damaged. Something was lost from Untitled."]
+    expect toasts_in(tab) == ["Your save of My maps is damaged. Something was lost from Untitled."]
     expect track_laid(tab) == "720 m"
   }
 
   new_map(tab)
   tab.reload()
-  expect notices(tab).is_empty() and tab.stored(:local, "caboose.shelf.unread") == damaged
+  expect toasts_in(tab).is_empty() and tab.stored(:local, "caboose.shelf.unread") == damaged
   open_map(tab, 1)
   expect track_laid(tab) == "300 m"
 }

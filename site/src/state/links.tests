@@ -1,0 +1,109 @@
+import test_tabs { BrowserTab, css, open_tab, wait }
+import ../helpers {
+  all_stamps, click_at, delete_own_map, draw, earned_stamps, finish_straight, move_piece, my_maps,
+  new_map, open_map, take_trip, toasts_in, track_laid, verdict, win_straight,
+}
+import ../rules/charts { hill_branch, recipe_with, round, straight_line, straight_puzzle }
+import ../rules/puzzle { Recipe }
+import ../rules/vector { positions }
+
+with test_tabs
+
+// The address in the link that Share shows and copies.
+fn shared_address(tab: BrowserTab) -> Text {
+  tab.click("Share")
+  shown = tab.value("Link")
+  tab.click("Copy the link")
+  expect shown.starts_with("http") and tab.copied() == shown and tab.is_visible("Copied.")
+  tab.click("Close")
+  (_, code) = shown.cut_text("/#")
+  "/#{code else panic("a link has a code")}"
+}
+
+fn address_of(title: Str) -> Text { "/#{link.share(straight_puzzle(title))}" }
+
+test "a friend's hint shows the tour's lines, and the way that its fork starts" {
+  set_time_limit(120s)
+  tab = open_tab("/")
+  new_map(tab)
+  move_piece(tab, "Millbrook at 480,300", 480, 150)
+  tab.click("Draw track")
+  for pegs in [straight_line, hill_branch] { draw(tab, pegs) }
+  _ = take_trip(tab)
+  expect verdict(tab).last() == "Missed: Millbrook."
+  click_at(tab, 252.0, 300.0)
+  expect take_trip(tab) == ["Millbrook"] and tab.is_visible("A grand tour!")
+  lines = [3, 4].map(n => tab.attribute(css(".railway .ballast :nth-child({n})"), "points"))
+  tab.click("Finish")
+
+  friend = open_tab(shared_address(tab), browser: "friend")
+  expect friend.count(css(".hint, .hinted")) == 0 and track_laid(friend) == "0 m"
+  friend.click("Hint")
+  expect [1, 2].map(n => friend.attribute(css(".hint:nth-of-type({n})"), "points")) == lines
+  arrow = positions(friend.attribute(css(".hinted .shaft"), "points") else "")
+  expect arrow.size > 1 and positions(lines[1] else "").first_items(arrow.size) == arrow
+}
+
+test "a link opens its map afresh, and then only opens it again, and a bad one changes nothing" {
+  set_time_limit(120s)
+  maker = open_tab("/")
+  new_map(maker)
+  finish_straight(maker)
+  win_straight(maker)
+  address = shared_address(maker)
+
+  tab = open_tab(address, browser: "friend")
+  expect track_laid(tab) == "0 m" and earned_stamps(tab).is_empty()
+  expect shared_address(tab) == address
+  win_straight(tab)
+  open_map(tab, 2)
+  tab.visit(address)
+  expect my_maps(tab) == ["Untitled: Finished, 3 stamps"] and toasts_in(tab).is_empty()
+  expect track_laid(tab) == "720 m" and earned_stamps(tab) == all_stamps
+
+  before = tab.stored(:local, "caboose.shelf")
+  good = straight_puzzle("Untitled").recipe
+  too_large = Recipe { ..good, design: good.design.with_change(:add(round(:lake, 310, 0, 0))) }
+  for (bad, reason) in [
+    (Text(address[..address.size - 5]), "It's damaged, or part of it is missing."),
+    (
+      "/#{link.write(recipe_with([], ["120,300 600,300"]))}",
+      "Its tour doesn't earn all three stamps.",
+    ),
+    ("/#{link.write(too_large)}", "Its map breaks a limit."),
+  ] {
+    tab.visit(bad)
+    expect toasts_in(tab) == ["That link can't be opened. {reason}"]
+    tab.click("Dismiss")
+    wait(1s)
+    expect track_laid(tab) == "720 m" and earned_stamps(tab) == all_stamps
+    expect tab.stored(:local, "caboose.shelf") == before
+  }
+}
+
+test "a link that's followed in an open page opens its map each time, but a reload doesn't" {
+  tab = open_tab("/")
+  draw(tab, "500,60 800,60")
+  for _ in 0..2 {
+    tab.visit(address_of("Plain"))
+    expect tab.texts(css("h2")) == ["Plain"] and tab.address() == "/"
+    open_map(tab, 1)
+
+    // The page wasn't loaded afresh, or this would have gone.
+    expect tab.is_enabled("Undo") and track_laid(tab) == "300 m"
+  }
+
+  delete_own_map(tab, 1)
+  tab.reload()
+  expect my_maps(tab).is_empty()
+}
+
+test "with My maps full, a link to a new map is refused, and one to a map that's there opens it" {
+  set_time_limit(120s)
+  tab = open_tab("/")
+  for i in 1..=21 { tab.visit(address_of("Map {i}")) }
+  expect toasts_in(tab) == ["My maps is full, at 20 maps. Delete one to make room."]
+  expect tab.texts(css("h2")) == ["Map 20"]
+  tab.visit(address_of("Map 3"))
+  expect tab.texts(css("h2")) == ["Map 3"] and my_maps(tab).size == 20
+}
