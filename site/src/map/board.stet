@@ -50,9 +50,9 @@ view Prompt() {
 
   if editor.is_on {
     if editor.grip is not some(held) {
-      <p class="prompt">"Drag anything to move it, or press Space to pick it."</p>
+      <p class="prompt">"Drag a piece, or pick one with Space."</p>
     } else if held.original is none {
-      <p class="prompt">"Click to place it, or use the arrows and Enter."</p>
+      <p class="prompt">"Place it by a click, or arrows and Enter."</p>
     }
   } else if pen.is_erasing {
     <p class="prompt">"Click one of your lines to take it up."</p>

@@ -41,8 +41,15 @@ form > button { align-self: end }
 
 .modes { display: grid; grid-template-columns: 1fr 1fr; width: 100% }
 
-@media (width < 66rem) {
+@media (width < 62rem) {
   .bench { grid-template-columns: 1fr 1fr }
   .inspector { grid-column: 1 / -1; padding: 0 }
   .objection { position: static; grid-column: 1 / -1 }
+}
+
+@media (width < 30rem) {
+  .bench { grid-template-columns: minmax(0, 1fr) }
+  .palette { grid-template-columns: repeat(4, 1fr); order: -1 }
+  .palette button { white-space: normal }
+  .settings { order: 1 }
 }

@@ -17,10 +17,22 @@ h1 em { font-weight: 400; color: var(--brass) }
 button { border: 0; background: none; box-shadow: none; color: var(--cream); font-size: 1.1rem }
 button:hover { background: #ffffff30 }
 
-.mine { flex: none; height: 2.6rem; padding: 0 0.7rem; background: #ffffff14; font-size: 0.95rem; font-weight: 700 }
+.mine {
+  flex: none;
+  height: 2.6rem;
+  padding: 0 0.7rem;
+  background: #ffffff14;
+  font-size: 0.95rem;
+  font-weight: 700;
+}
+
 .mine[aria-current=true] { background: var(--cream); color: var(--pine) }
 
 @media (width < 48rem) {
   h1 { font-size: 1.2rem }
   .maps { order: 1; width: 100%; margin: 0 }
+}
+
+@media (width < 26rem) {
+  .mine { width: 3rem; padding: 0; font-size: 0.85rem; line-height: 1.05; white-space: normal }
 }

@@ -65,7 +65,7 @@ pub fn pick_next() {
 }
 
 pub fn pick_new(kind: Kind) {
-  hold(Grip { original: none, piece: Piece { kind, x: 480, y: 130 } })
+  hold(Grip { original: none, piece: Piece { kind, x: 480, y: 470 } })
 }
 
 fn hold(held: Grip) {

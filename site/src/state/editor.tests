@@ -128,12 +128,12 @@ test "the keys add, move, resize and remove a piece, and Escape drops one" {
   tab = open_draft()
   tab.press_in("Add crag", "enter")
   for key in ["left", "up", "up", "=", "=", "-"] { tab.press(key) }
-  expect held_label(tab) == ["Crag at 470,110, radius 60"] and listed(tab) == bare
+  expect held_label(tab) == ["Crag at 470,450, radius 60"] and listed(tab) == bare
   for key in ["enter", "space", "down", "enter", "space", "up", "escape", "enter"] {
     tab.press(key)
   }
 
-  expect listed(tab) == [Text("Yard at 60,310")] + bare[1..] + ["Crag at 470,110, radius 60"]
+  expect listed(tab) == [Text("Yard at 60,310")] + bare[1..] + ["Crag at 470,450, radius 60"]
   for key in ["space", "space", "space", "space", "delete"] { tab.press(key) }
   expect listed(tab).size == 3 and held_label(tab).is_empty()
 }
