@@ -44,8 +44,9 @@ pub fn plots(middle: Point, track: [Point]) -> List<Vector> {
 
   // The landmark is tall, so it needs room above its plot as well, and that has to be on the map.
   above = Vector(0, -20)
-  landmark =
-    ring.sorted_by(plot => (plot.y < 38.0, is_built_over(plot, track), is_built_over(plot + above, track)))[0]
+  landmark = ring.sorted_by(
+    plot => (plot.y < 38.0, is_built_over(plot, track), is_built_over(plot + above, track))
+  )[0]
   others = ring.filter(plot => plot != landmark)
   [landmark]
     + others.sorted_by(plot => (is_built_over(plot, track), plot.distance(landmark + above) < 18.0))

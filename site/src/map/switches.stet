@@ -23,7 +23,9 @@ pub view HintedSwitches(level: Level, tour: Plan) {
   live layout = level.build(tour)
 
   for i, setting in level.start(@layout, tour).switches key i {
-    <g class="hinted"><Arrow path={arrows.shaft(@layout.track, @layout.track.forks[i], setting)}/></g>
+    <g class="hinted">
+      <Arrow path={arrows.shaft(@layout.track, @layout.track.forks[i], setting)}/>
+    </g>
   }
 }
 

@@ -12,7 +12,10 @@ pub view MyMaps(on.close) {
   <dialog.Dialog class="my-maps" aria-label="My maps" on.close={on.close()}>
     <header>
       <h2>"My maps " <small>"{album.own_maps.size} of {most_maps}"</small></h2>
-      <button class="primary" on.click={if workshop.add_and_open(:draft(bare_grass)) { on.close() }}>
+      <button
+        class="primary"
+        on.click={if workshop.add_and_open(:draft(bare_grass)) { on.close() }}
+      >
         <Icon name={icons.plus}/>"New map"
       </button>
       <button class="icon ghost" aria-label="Close" on.click={on.close()}>

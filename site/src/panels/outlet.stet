@@ -26,7 +26,9 @@ pub view Finish() {
 pub view Share(puzzle: Puzzle) {
   var shown_link: Text? = none
 
-  <button class="send" on.click={@shown_link = links.link_to(puzzle)}><Icon name={icons.share_2}/>"Share"</button>
+  <button class="send" on.click={@shown_link = links.link_to(puzzle)}>
+    <Icon name={icons.share_2}/>"Share"
+  </button>
   if @shown_link is some(link) { <LinkDialog link={link} on.close={@shown_link = none}/> }
 }
 
@@ -37,7 +39,11 @@ view LinkDialog(link: Text, on.close) {
     skip if running
 
     is_copied = await Clipboard.write(link)
-    @outcome = if is_copied { "Copied." } else { "This browser wouldn't copy it, so select it above." }
+    @outcome = if is_copied {
+      "Copied."
+    } else {
+      "This browser wouldn't copy it, so select it above."
+    }
   }
 
   <dialog.Dialog class="share" aria-label="Share this map" on.close={on.close()}>

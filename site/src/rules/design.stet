@@ -4,8 +4,10 @@ import ./land { Circle }
 import ./layout { Allowance }
 import ./level { Level, Terminus }
 import ./piece { Piece, Terrain, grid }
-import ./point { spot }
+import ./point { Point, spot }
 import ./village { Stop }
+
+part proofs/design
 
 pub const most_forks = 5
 pub const most_bridges = 7
@@ -70,7 +72,7 @@ pub spec fn Design.keeps_limits(self) -> Bool {
     }
 }
 
-spec fn is_well_formed(piece: Piece) -> Bool {
+pub spec fn is_well_formed(piece: Piece) -> Bool {
   piece.is_on_map()
     and piece.x % 10 == 0
     and piece.y % 10 == 0
@@ -110,6 +112,11 @@ pub fn Design.fault(self) -> Fault? {
   }
 
   for i, piece in @pieces {
+    invariant every j in 0..i { not @pieces[j].is_site() or has_ground(@pieces[j], @pieces) }
+    invariant every later in 0..i {
+      every earlier in 0..later { are_apart(@pieces[earlier], @pieces[later]) }
+    }
+
     if piece.is_site() and site_fault(piece, @pieces[..i], @pieces) is some(fault) { return fault }
   }
 
@@ -117,6 +124,8 @@ pub fn Design.fault(self) -> Fault? {
 }
 
 fn own_fault(piece: Piece) -> Fault? {
+  claim (result is none) == is_well_formed(piece)
+
   if not piece.is_on_map() { return :off_map }
   if piece.x % grid != 0 or piece.y % grid != 0 { return :off_grid }
   :round(_, radius) = piece.kind else return none
@@ -125,6 +134,10 @@ fn own_fault(piece: Piece) -> Fault? {
 }
 
 fn site_fault(site: Piece, earlier: [Piece], pieces: [Piece]) -> Fault? {
+  require site.is_site()
+  claim (result is none)
+    == (has_ground(site, pieces) and every other in earlier { are_apart(other, site) })
+
   if site.kind is :village(_) and earlier.any(it => it.kind == site.kind) {
     return :repeated_village
   }
@@ -167,15 +180,34 @@ pub fn amended(chart: Chart, change: Amendment) -> Chart {
 
 // The map to play on. It has no goals yet.
 pub fn level_of(chart: Chart) -> Level {
+  claim result.allowance == chart.allowance
+
+  // Nobody is left with a village in a lake or under a crag.
+  claim every stop in result.stops {
+    not result.land().is_wet(stop.at) and every crag in result.crags { not crag.covers(stop.at) }
+  }
+
+  (lakes, islands, crags) = (circles(chart, :lake), circles(chart, :island), circles(chart, :crag))
+  stops = chart.pieces.filter_map(stop)
+  prove every stop in stops {
+    any site in chart.pieces { site.is_site() and stop.at == spot(site.x, site.y) }
+  }
+
+  prove every site in chart.pieces {
+    not site.is_site() or is_open_ground(spot(site.x, site.y), lakes, islands, crags)
+  } by {
+    site_is_on_open_ground(chart, site, lakes, islands, crags)
+  }
+
   Level {
     title: chart.title,
     brief: "Your draft. Shape it, and then tour it.",
     yard: terminus(chart.pieces.first_where(it => it.kind is :yard(_))),
     shed: terminus(chart.pieces.first_where(it => it.kind is :shed(_))),
-    stops: chart.pieces.filter_map(stop),
-    lakes: circles(chart, :lake),
-    islands: circles(chart, :island),
-    crags: circles(chart, :crag),
+    stops,
+    lakes,
+    islands,
+    crags,
     allowance: chart.allowance,
     par_meters: 0,
     wish: [],
@@ -199,5 +231,7 @@ fn stop(piece: Piece) -> Stop? {
 }
 
 fn circles(chart: Chart, terrain: Terrain) -> List<Circle> {
+  claim are_circles_of(result, chart.pieces, terrain)
+
   chart.pieces.filter(it => it.is_a(terrain)).map(it => it.circle())
 }

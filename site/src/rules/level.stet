@@ -116,6 +116,11 @@ pub fn Level.unlaid_lines(self, layout: Layout, plan: Plan) -> List<List<Point>>
 
 // The plan without its dashed lines, or any setting for a fork that isn't there.
 pub fn Level.laid_part(self, layout: Layout, plan: Plan) -> Plan {
+  claim result.lines == @drawn_lines(layout)
+  claim every at: Point {
+    result.thrown.has(at) == (plan.thrown.has(at) and layout.track.forks.has(at))
+  }
+
   Plan {
     lines: @drawn_lines(layout),
     thrown: layout.track.forks.filter(fork => plan.thrown.has(fork)),

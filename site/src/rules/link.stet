@@ -2,7 +2,7 @@
 import bytes { Bytes }
 import codec
 import crc
-import ./design { Design }
+import ./design { Design, is_well_formed }
 import ./layout { Allowance }
 import ./level { Plan }
 import ./piece { Facing, Kind, Piece, Terrain, grid }
@@ -28,31 +28,60 @@ Parcel is Bytes
 // A line's first point, and then how far across and down each rail goes, which is usually a byte.
 data Route { start: u32?, steps: List<i16> }
 
-pub fn share(puzzle: Puzzle) -> Text { write(puzzle.recipe) }
+pub fn share(puzzle: Puzzle) -> Text {
+  // A link opens exactly the map that was shared, and is never refused.
+  claim open(result) never fails _
+  claim if open(result) returns opened { opened == puzzle }
 
-pub fn open(code: Str) -> Puzzle { Puzzle(read(code) else fail Damaged {}) }
+  write(puzzle.recipe)
+}
 
-// A link opens exactly the map that was shared.
-pub proof fn opens_what_was_shared(puzzle: Puzzle) {
-  claim open(share(puzzle)) returns opened and opened == puzzle
+pub fn open(code: Str) -> Puzzle {
+  claim succeeds == (read(code) is some(recipe) and recipe.is_sound())
+  claim if succeeds { read(code) == result.recipe }
+
+  Puzzle(read(code) else fail Damaged {})
 }
 
 // This doesn't ask whether the recipe is sound, so tests can make links by hand with it.
 pub fn write(recipe: Recipe) -> Text {
-  var body = bytes.encode(parcel_of(recipe))
+  claim if recipe.design.keeps_limits() { read(result) == recipe }
+
+  sealed(bytes.encode(parcel_of(recipe)))
+}
+
+fn read(code: Str) -> Recipe? { recipe_in(try bytes.try_decode<Parcel>(try unsealed(code))) }
+
+// The checksum shows damage that would otherwise read as some other map.
+fn sealed(take body: List<u8>) -> Text {
+  claim unsealed(result) == old body
+
   body.put_be32(crc.crc32(0, body))
   codec.base64_with(body, codec.base64_url_safe)
 }
 
-fn read(code: Str) -> Recipe? {
+fn unsealed(code: Str) -> List<u8>? {
   whole = try codec.from_base64_exact(code, codec.base64_url_safe)
   if whole.size < 4 { return none }
   body = whole[..whole.size - 4]
   if whole.be32(body.size) != crc.crc32(0, body) { return none }
-  recipe_in(try bytes.try_decode<Parcel>(body))
+  body
+}
+
+spec fn Parcel.holds(self, recipe: Recipe) -> Bool {
+  @title == recipe.design.title
+    and @pieces.map(numbered_piece) == recipe.design.pieces
+    and @allowance == recipe.design.allowance
+    and @lines.size == recipe.tour.lines.size
+    and (every i, route in @lines { route.is_of(recipe.tour.lines[i]) })
+    and @thrown == recipe.tour.thrown
+    and @par_meters == recipe.par_meters
+    and @wish == recipe.wish
 }
 
 fn parcel_of(recipe: Recipe) -> Parcel {
+  claim if recipe.design.keeps_limits() { result.holds(recipe) }
+
   Parcel {
     title: recipe.design.title,
     pieces: recipe.design.pieces.map(piece_number),
@@ -65,8 +94,19 @@ fn parcel_of(recipe: Recipe) -> Parcel {
 }
 
 fn recipe_in(parcel: Parcel) -> Recipe? {
+  claim every recipe: Recipe {
+    if parcel.holds(recipe) { result == recipe }
+  }
+
   var lines = List<List<Point>>()
-  for route in parcel.lines { lines.push(try line_along(route)) }
+  for i, route in parcel.lines {
+    invariant every recipe: Recipe {
+      if parcel.holds(recipe) { lines == recipe.tour.lines[..i] }
+    }
+
+    lines.push(try line_along(route))
+  }
+
   Recipe {
     design: Design {
       title: parcel.title,
@@ -81,6 +121,8 @@ fn recipe_in(parcel: Parcel) -> Recipe? {
 
 // In decimal, the digits are those of its kind, and then two each for x and y, in tens of meters.
 fn piece_number(piece: Piece) -> u32 {
+  claim if is_well_formed(piece) { numbered_piece(result) == piece }
+
   kind = match piece.kind {
     :yard(way) => Int(way)
     :shed(way) => 4 + Int(way)
@@ -103,7 +145,20 @@ fn numbered_piece(number: u32) -> Piece {
   Piece { kind, x: Int(number) / 100 % 100 * grid, y: Int(number) % 100 * grid }
 }
 
+spec fn Route.is_of(self, line: [Point]) -> Bool {
+  if line.is_empty() { return @start is none }
+  @start is some(start)
+    and Int(start) == line[0].x * 10_000 + line[0].y
+    and @steps.size == 2 * (line.size - 1)
+    and every i in 0..line.size - 1 {
+      Int(@steps[2 * i]) == line[i + 1].x - line[i].x
+        and Int(@steps[2 * i + 1]) == line[i + 1].y - line[i].y
+    }
+}
+
 fn route_of(line: [Point]) -> Route {
+  claim result.is_of(line)
+
   var steps = List<i16>()
   for i in 1..line.size {
     steps.push(i16(line[i].x - line[i - 1].x))
@@ -114,10 +169,19 @@ fn route_of(line: [Point]) -> Route {
 }
 
 fn line_along(route: Route) -> List<Point>? {
+  claim every original: List<Point> {
+    if route.is_of(original) { result == original }
+  }
+
   start = route.start else return []
   if route.steps.size % 2 != 0 { return none }
   var line: List<Point> = [try point_at(Int(start) / 10_000, Int(start) % 10_000)]
   for i in 0..route.steps.size / 2 {
+    invariant line.size == i + 1
+    invariant every original: List<Point> {
+      if route.is_of(original) { line == original[..i + 1] }
+    }
+
     line.push(try point_at(line[i].x + route.steps[2 * i], line[i].y + route.steps[2 * i + 1]))
   }
 

@@ -44,7 +44,7 @@ pub spec fn Recipe.is_sound(self) -> Bool {
   layout = level.build(@tour)
   stamps = earned(level, layout, level.release(layout, @tour))
   level.drawn_lines(layout) == @tour.lines
-    and @tour.thrown == layout.track.forks.filter(fork => @tour.thrown.has(fork))
+    and level.laid_part(layout, @tour).thrown == @tour.thrown
     and level.par_meters == level.meters_drawn(layout) + 20
     and every stamp: Stamp { stamps.has(stamp) }
 }
@@ -61,7 +61,9 @@ pub fn Puzzle.new(recipe: Recipe) -> Puzzle {
   layout = level.build(recipe.tour)
   stamps = earned(level, layout, level.release(layout, recipe.tour))
   if not Stamp.all.all(stamp => stamps.has(stamp)) { fail Flaw.unsolved }
-  if level.laid_part(layout, recipe.tour) != recipe.tour
+  laid = level.laid_part(layout, recipe.tour)
+  if laid.lines != recipe.tour.lines
+      or laid.thrown != recipe.tour.thrown
       or recipe.par_meters != level.meters_drawn(layout) + leeway {
     fail Flaw.breaks_limit
   }
@@ -73,6 +75,14 @@ pub fn Puzzle.level(self) -> Level { @recipe.level() }
 
 // What a plan for a draft would make of it, whether or not it's a tour.
 pub fn recipe_for(chart: Chart, plan: Plan) -> Recipe {
+  // The ground is the draft's, and the goals are set by the lines that are laid.
+  spec draft = level_of(chart)
+  spec built = draft.build(plan)
+  claim result.design.title == chart.title and result.design.allowance == chart.allowance
+  claim is_permutation(result.design.pieces, chart.pieces)
+  claim result.tour.lines == draft.drawn_lines(built)
+  claim result.par_meters == draft.meters_drawn(built) + 20
+
   level = level_of(chart)
   layout = level.build(plan)
   Recipe {
