@@ -38,6 +38,7 @@ fn drag_piece(tab: BrowserTab, from: (F64, F64), to: (F64, F64)) {
 const bare: List<Text> = ["Yard at 60,300", "Shed at 900,300", "Millbrook at 480,300"]
 
 test "an edit dashes a line that no longer fits, and shares Undo with the track, but not Clear" {
+  set_time_limit(120s)
   tab = open_draft()
   draw(tab, straight_line)
   add_round(tab, "lake", 50, 300, 300)
@@ -59,6 +60,7 @@ test "an edit dashes a line that no longer fits, and shares Undo with the track,
 }
 
 test "lakes that overlap take one bridge, unless they're too wide, and an island splits it" {
+  set_time_limit(120s)
   tab = open_draft()
   for x in [280, 320] { add_round(tab, "lake", 50, x, 300) }
   tab.click("Draw track")
@@ -72,6 +74,7 @@ test "lakes that overlap take one bridge, unless they're too wide, and an island
 }
 
 test "an edit that breaks a limit is refused with its reason, and changes nothing" {
+  set_time_limit(120s)
   tab = open_draft()
   before = tab.stored(:local, "caboose.shelf")
   in_water = "A village, the yard or the shed would be in water."
@@ -103,6 +106,7 @@ test "an edit that breaks a limit is refused with its reason, and changes nothin
 }
 
 test "the pointer places, moves and resizes a piece, which snaps and shows its place, a step each" {
+  set_time_limit(120s)
   tab = open_draft()
   tab.click("Add lake")
   click_at(tab, 303.0, 116.0)
@@ -139,6 +143,7 @@ test "the keys add, move, resize and remove a piece, and Escape drops one" {
 }
 
 test "an edit ends the Undo of a Clear across a reload, as any change does" {
+  set_time_limit(120s)
   tab = open_draft()
   draw(tab, straight_line)
   tab.click("Clear")

@@ -1,6 +1,9 @@
 import random
 import test_tabs { BrowserTab, css, open_tab }
-import ../helpers { branch, click_at, draw, line_count, open_map, supplies, take_trip, track_laid }
+import ../helpers {
+  branch, click_at, draw, line_count, new_map, open_map, open_own_map, supplies, take_trip,
+  track_laid,
+}
 
 with test_tabs
 
@@ -113,13 +116,15 @@ test "a Clear can be undone though another tab saved another map a moment before
   expect track_laid(tab) == "150 m"
 }
 
-// A slow model of Undo and Redo on one map. A track is the lengths of its lines.
-data Change { before: List<Int>, after: List<Int>, is_clear: Bool = false }
+// A slow model of Undo and Redo on one map. A track is the lengths of its lines, and
+// `bridges` stands for a draft's ground.
+data Version { track: List<Int> = [], bridges: Int = 1 }
+data Change { before: Version, after: Version, is_clear: Bool = false }
 data Memory { done: List<Change> = [], undone: List<Change> = [] }
 
 // Each of two tabs has its own memory. `last_clear` is the map's last change, if that was a Clear.
 data Model {
-  track: List<Int> = [],
+  now: Version = Version {},
   last_clear: Change? = none,
   tabs: List<Memory> = [Memory {}, Memory {}],
 }
@@ -136,7 +141,7 @@ fn Model.make(edit self, who: Int, change: Change) {
 fn Model.redo(edit self, who: Int) {
   change = @tabs[who].undone.pop() else return
   @tabs[who].done.push(change)
-  @track = change.after
+  @now = change.after
   @last_clear = if change.is_clear { change } else { none }
   @forget(1 - who)
 }
@@ -144,34 +149,48 @@ fn Model.redo(edit self, who: Int) {
 fn Model.undo(edit self, who: Int) {
   change = @tabs[who].done.pop() else return
   @tabs[who].undone.push(change)
-  @track = change.before
+  @now = change.before
   @last_clear = none
   @forget(1 - who)
 }
 
-type Step = draw | clear | undo | redo | other_map | other_tab | reload
+type Step = draw | clear | undo | redo | other_map | other_tab | reload | edit_ground
 
-const steps: List<Step> = Step.all + [Step.draw, :clear, :undo, :undo, :redo, :redo]
+const steps: List<Step> =
+  Step.all.filter(step => step != :edit_ground) + [Step.draw, :clear, :undo, :undo, :redo, :redo]
 
 test "Undo and Redo agree with a model, through changes of map, reloads and a second tab" {
   set_time_limit(120s)
-  var rng = random.new(each(0..4))
+  seed = each(0..6)
+  var rng = random.new(seed)
   tabs = [open_tab("/"), open_tab("/")]
+
+  // In the last two runs, the first of the two maps is a draft.
+  has_draft = seed >= 4
+  choices = steps + List.filled(if has_draft { 3 } else { 0 }, Step.edit_ground)
+  if has_draft { new_map(tabs[0]) }
   var models = [Model {}, Model {}], who = 0, side = 0
   for _ in 0..70 {
     edit model = models[side]
     tab = tabs[who]
-    step = rng.choice(steps) else panic("there are steps")
+    step = rng.choice(choices) else panic("there are steps")
     match step {
-      :draw => if model.track.size < 3 {
+      :draw => if model.now.track.size < 3 {
         // Both maps have room for three rows here.
-        (meters, y) = (40 + rng.below(60), 20 + 25 * model.track.size)
+        (meters, y) = (40 + rng.below(60), 20 + 25 * model.now.track.size)
         draw(tab, "300,{y} {300 + meters},{y}")
-        model.make(who, Change { before: model.track, after: model.track + [meters] })
+        after = Version { ..model.now, track: model.now.track + [meters] }
+        model.make(who, Change { before: model.now, after })
       }
-      :clear => if not model.track.is_empty() {
+      :clear => if not model.now.track.is_empty() {
         tab.click("Clear")
-        model.make(who, Change { before: model.track, after: [], is_clear: true })
+        after = Version { ..model.now, track: [] }
+        model.make(who, Change { before: model.now, after, is_clear: true })
+      }
+      :edit_ground => if side == 0 {
+        after = Version { ..model.now, bridges: (model.now.bridges + 1) % 8 }
+        tab.type("Bridges", "{after.bridges}")
+        model.make(who, Change { before: model.now, after })
       }
       :undo => {
         tab.press("ctrl+z")
@@ -190,8 +209,13 @@ test "Undo and Redo agree with a model, through changes of map, reloads and a se
     }
 
     (shown, expected) = (tabs[who], models[side])
-    if step is :other_map | :other_tab | :reload { open_map(shown, [1, 7][side]) }
-    expect track_laid(shown) == "{expected.track.sum()} m"
+    shows_draft = has_draft and side == 0
+    if step is :other_map | :other_tab | :reload {
+      if shows_draft { open_own_map(shown, 1) } else { open_map(shown, [1, 7][side]) }
+    }
+
+    if shows_draft { expect supplies(shown)[1] == "{expected.now.bridges}" }
+    expect track_laid(shown) == "{expected.now.track.sum()} m"
     expect shown.is_disabled("Undo") == expected.tabs[who].done.is_empty()
     expect shown.is_disabled("Redo") == expected.tabs[who].undone.is_empty()
   }

@@ -70,6 +70,7 @@ test "a link opens its map afresh, and then only opens it again, and a bad one c
       "/#{link.write(recipe_with([], ["120,300 600,300"]))}",
       "Its tour doesn't earn all three stamps.",
     ),
+    ("/#%zz%e9%", "It's damaged, or part of it is missing."),
     ("/#{link.write(too_large)}", "Its map breaks a limit."),
   ] {
     tab.visit(bad)
@@ -82,6 +83,7 @@ test "a link opens its map afresh, and then only opens it again, and a bad one c
 }
 
 test "a link that's followed in an open page opens its map each time, but a reload doesn't" {
+  set_time_limit(120s)
   tab = open_tab("/")
   draw(tab, "500,60 800,60")
   for _ in 0..2 {

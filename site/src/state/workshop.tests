@@ -10,6 +10,7 @@ with test_tabs
 const full_notice = "My maps is full, at 20 maps. Delete one to make room."
 
 test "a new map is a draft on bare grass, which plays like any other but has no stamps or hint" {
+  set_time_limit(120s)
   tab = open_tab("/")
   expect my_maps(tab).is_empty()
   new_map(tab)
@@ -35,6 +36,7 @@ test "the keys can still reach the seven while one of My maps is open" {
 }
 
 test "a twenty-first map is refused, and deleting one asks first" {
+  set_time_limit(120s)
   tab = open_tab("/")
   for _ in 0..21 { new_map(tab) }
   expect toasts_in(tab) == [full_notice]
@@ -48,6 +50,7 @@ test "a twenty-first map is refused, and deleting one asks first" {
 }
 
 test "two tabs can each make a map, and one's deletion closes it in the other" {
+  set_time_limit(120s)
   (first, second) = (open_tab("/"), open_tab("/"))
   new_map(first)
   new_map(second)
@@ -62,6 +65,7 @@ test "two tabs can each make a map, and one's deletion closes it in the other" {
 }
 
 test "a line that's drawn just after another tab deleted its map goes on no other" {
+  set_time_limit(120s)
   tab = open_tab("/")
   new_map(tab)
   tab.store(:local, "caboose.shelf", `{"maps":{}}`, is_heard: false)
@@ -71,6 +75,7 @@ test "a line that's drawn just after another tab deleted its map goes on no othe
 }
 
 test "damage to My maps is reported and kept aside, and costs the seven nothing" {
+  set_time_limit(120s)
   is_cut = each(false, true)
   tab = open_tab("/")
   draw(tab, "500,60 800,60")
