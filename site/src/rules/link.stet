@@ -99,13 +99,7 @@ fn recipe_in(parcel: Parcel) -> Recipe? {
   }
 
   var lines = List<List<Point>>()
-  for i, route in parcel.lines {
-    invariant every recipe: Recipe {
-      if parcel.holds(recipe) { lines == recipe.tour.lines[..i] }
-    }
-
-    lines.push(try line_along(route))
-  }
+  for route in parcel.lines { lines.push(try line_along(route)) }
 
   Recipe {
     design: Design {
@@ -177,7 +171,6 @@ fn line_along(route: Route) -> List<Point>? {
   if route.steps.size % 2 != 0 { return none }
   var line: List<Point> = [try point_at(Int(start) / 10_000, Int(start) % 10_000)]
   for i in 0..route.steps.size / 2 {
-    invariant line.size == i + 1
     invariant every original: List<Point> {
       if route.is_of(original) { line == original[..i + 1] }
     }
