@@ -5,6 +5,7 @@ import ./charts {
 import ./curve
 import ./design { Amendment, amended, bare_grass, level_of }
 import ./plans { planned }
+import ./point { spot }
 import ./puzzle { Flaw, recipe_for }
 
 test "any ground and any lines read back as they were written" (
@@ -78,4 +79,33 @@ test "with 2,000 m of tour a code leaves 100 characters for the site, however sh
   expect plan.lines.all(line => line.size >= 3)
   design = charted(fullest_changes())
   expect write(Recipe { design, tour: plan, par_meters: 2020, wish: Village.all }).size < 1900
+}
+
+// Links that have been sent can't be called back, so this one has to go on reading as it does.
+test "a link from the first version still reads as the same map" {
+  villages = [Village.millbrook, :gull_point, :st_agnes, :high_keep, :pippin, :merry_end]
+  recipe = Recipe {
+    design: Design {
+      title: "Füße",
+      pieces: [
+        Piece { kind: :yard(:east), x: 60, y: 300 },
+        Piece { kind: :yard(:south), x: 960, y: 0 },
+        Piece { kind: :shed(:west), x: 0, y: 600 },
+        Piece { kind: :shed(:north), x: 10, y: 20 },
+        round(:lake, 30, 10, 20),
+        round(:island, 300, 30, 40),
+        round(:crag, 50, 50, 60),
+      ] + villages.map(name => village_at(name, 480, 300)),
+      allowance: Allowance { forks: 5, bridges: 7 },
+    },
+    tour: Plan {
+      lines: [[spot(120, 300), spot(132, 299), spot(190, 310)]],
+      thrown: [spot(132, 299)],
+    },
+    par_meters: 740,
+    wish: [:pippin, :millbrook],
+  }
+
+  code = "h_EkbC3fMOFULXrYx2HNoQKLrfiyGSgFGa4LRkbDvMOfZeoNdgIAAJBMAACc6gAA1hEBANaCAwDABhAA6rwEAF5LAQBucgEAfpkBAI7AAQCe5wEArg4CABnkAoKremvvBQehAvRhAZ0auCa37QR4APb_RAJuAGLAJJPAAL0fypGh"
+  expect read(code) == recipe
 }
