@@ -10,6 +10,12 @@ through every village and into the shed, and it sends you postcards on the way.
 
 It's written in Stet, whose pages are experimental. It has only been tried in Chromium.
 
+## Open question
+
+- Should a link have a size limit? None was asked for, so it has none. A handmade tour of 3,000 tiny lines
+  takes a second to open, and then two at each visit until its map is deleted. The time grows with the
+  square of the lines, so a much larger one could stall the page.
+
 ## How to play
 
 - **Drag on the map** to draw track. Start or finish on other track, at a slant, to join it. Back up
@@ -25,6 +31,9 @@ It's written in Stet, whose pages are experimental. It has only been tried in Ch
   Maps that share a title, even with one of the seven, share nothing else.
 - **New map** starts a draft on bare grass. You draw and release on it as on any map, but it has no
   stamps or hint.
+- **Edit the map** makes a drag move a piece, or resize it by the knob on its rim. On the map, Space picks
+  the next piece, the arrows move it, + and − resize it, Enter puts it down and Delete removes it. Its
+  place can also be typed below the map. Any of these is one edit, made when the piece is put down.
 - A draft has a yard and a shed, which turn by quarter turns, and one to six villages, each name at most
   once. It has up to 20 round lakes, islands and crags, of radius 30 to 300 m, whose middles are on the
   map. It allows 0 to 5 forks and 0 to 7 bridges. Its title has 1 to 30 characters, counted as Unicode
@@ -45,7 +54,11 @@ It's written in Stet, whose pages are experimental. It has only been tried in Ch
   with no track or stamps. A link is refused with a notice if it's damaged, breaks a limit, has a line
   that can't be laid, or has a tour that doesn't earn all three stamps.
 - If the very same map is there already, a link or Finish just opens it, even when My maps is full.
-  That takes the same title, ground, allowance and tour.
+  That takes the same title, ground, allowance and tour, though its pieces may have been added in
+  another order.
+- The page takes whatever follows the # in its address as a link, and then removes it, so a reload doesn't
+  open it again.
+- If the open map is deleted, here or in another tab, the first map opens.
 
 ## Undo and Redo
 
@@ -134,8 +147,27 @@ These are **proved** of Undo:
 - Putting one map's plan in the album, as Undo and Redo do, changes no other map and no stamp. Adding
   stamps changes no map's plan or cleared track.
 
-The proofs are about calls that return. A map whose own track broke a rule would panic as it was built,
-and the tests build all seven.
+These are **proved** of My maps:
+
+- An edit is refused just when it would break a limit. No village's middle is ever in water or under a
+  crag. Measuring whether a whole green or stub is on the map, clear of a circle or inside one is only
+  tested.
+- An edit to a draft's ground leaves its lines and fork settings as they were. Undo gives back exactly
+  the ground and plan from before it, and Redo those from after. Drawing, erasing, setting a fork and
+  Clear leave the ground alone.
+- Every finished map keeps the limits, and has a tour that's wholly laid and earns all three stamps, with
+  at most 20 postcards and 20 m to spare. That's because the tour is checked whenever a map is finished,
+  opened from a link or read from a save. The check refuses no map that keeps these rules.
+- A finished map has its draft's title, pieces and allowance, and its tour is the lines that were laid.
+- The code in a link opens exactly the map that was shared, and is never refused as damaged or unsound.
+- Adding a map changes no other. It's refused just when there are 20 and it isn't a finished map that's
+  among them. A new one has no track or stamps, and one that's there already is left as it was.
+- Deleting one of My maps, or saving its work or stamps, changes no other. Saving its work or stamps
+  never edits a finished map.
+- No handler deletes a map unless a question was answered yes.
+
+The proofs are about calls that return. A map whose own track broke a rule would panic as it was built.
+The tests build all seven, and drafts that are edited at random.
 
 These are **only tested**:
 
@@ -146,7 +178,11 @@ These are **only tested**:
 - Which reason a refusal gives, and where it points.
 - That all three stamps can be earned on every map, and that the arrow keys can make a tour of each.
 - Longer runs of Undo and Redo, and that each goes to the right map. A model checks those over two maps,
-  two tabs and reloads.
+  two tabs and reloads, and with a draft's edits.
+- What each edit does to a draft, when Finish is offered, and that a grand tour then passes the check.
+- That a damaged link is noticed, that a code gets into the address and back, and that 2,000 m of tour
+  drawn with the pen takes under 1,900 characters, besides the site's address.
+- That nothing done to My maps touches the seven.
 - Writing a save and reading it back, what damage costs, and the notice.
 - All that the page shows and saves: that it draws the layout's lines, counts the rails as it plays a
   trip, and follows another tab's change. Nothing checks how it sounds.
@@ -171,11 +207,16 @@ These are **only tested**:
 
 ## The code
 
-In site/src, rules/ has no vars or views, and holds every claim but the one in app.stet. Start with
+In site/src, rules/ has no vars or views, and holds every claim but the two in app.stet. Start with
 track.stet, caboose.stet, trip.stet and outing.stet. Undo is in journal.stet, and what's saved is in
-save.stet and salvage.stet. The longer proofs are in rules/proofs/. state/ has the plan, the pen and the
+save.stet, shelf.stet and salvage.stet. A draft is in design.stet, a finished map in puzzle.stet, and its
+link in link.stet. The longer proofs are in rules/proofs/. state/ has the plan, the pen, the editor and the
 ride, map/ draws the map, and panels/ draws the rest.
 
+A finished map is checked against the track's rules as it's read. So a stricter rule could cost people
+their maps and links, and saved/ has a copy of those rules for `stet check` to compare.
+
 The page uses Stet's look, icons, tabs, dialog, shortcuts, toasts and undo. It leaves out extra/zoomable,
-since a drag has to draw and not pan, and tooltips, since each tool has its name on it. A refusal isn't a
-toast, since it belongs beside the place that caused it.
+since a drag has to draw and not pan, and tooltips, since each tool has its name on it. It leaves out
+extra/data_table too, since My maps is a short list of pictures with nothing to sort. A refused line or
+edit isn't a toast, since it belongs beside the place that caused it.
