@@ -22,7 +22,7 @@ var drag: Drag? = none
 pub var refusal: Objection? = none
 
 // The map takes edits in place of strokes.
-pub live is_on = @wants_editing and game.is_draft and not ride.is_out
+pub live is_on = @wants_editing and game.is_draft
 
 pub live pieces = game.chart?.pieces else []
 pub live is_dragging = @drag is not none
@@ -60,8 +60,10 @@ pub fn set_on(wanted: Bool) {
 pub fn pick(piece: Piece) { hold(Grip { original: piece, piece }) }
 
 pub fn pick_next() {
-  current = if @grip?.original is some(piece) { @pieces.find_last(piece) } else { none }
-  pick(@pieces[((current else -1) + 1) % @pieces.size])
+  // Two lakes can be just alike, and picking the second would count as picking the first again.
+  choices = Set.of(@pieces).keys()
+  current = if @grip?.original is some(piece) { choices.find(piece) } else { none }
+  pick(choices[((current else -1) + 1) % choices.size])
 }
 
 pub fn pick_new(kind: Kind) {

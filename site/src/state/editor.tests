@@ -1,7 +1,7 @@
 import test_tabs { BrowserTab, css, open_tab }
 import ../helpers {
   add_round, add_village, click_at, draw, map, move_piece, new_map, open_map, open_own_map,
-  remove_piece, retitle, supplies, track_laid,
+  remove_piece, retitle, supplies, take_trip, track_laid,
 }
 import ../rules/charts { straight_line }
 
@@ -140,6 +140,36 @@ test "the keys add, move, resize and remove a piece, and Escape drops one" {
   expect listed(tab) == [Text("Yard at 60,310")] + bare[1..] + ["Crag at 470,450, radius 60"]
   for key in ["space", "space", "space", "space", "delete"] { tab.press(key) }
   expect listed(tab).size == 3 and held_label(tab).is_empty()
+}
+
+test "Space reaches a piece that was added between two that are alike" {
+  tab = open_draft()
+  for terrain in ["lake", "island", "lake"] { add_round(tab, terrain, 50, 300, 100) }
+  tab.press_in(map, "space")
+  expect held_label(tab) == ["Island at 300,100, radius 50"]
+}
+
+test "a finger can place a piece and move it, on a phone" {
+  set_time_limit(120s)
+  tab = open_draft()
+  tab.resize(390, 800)
+  tab.click("Add village")
+  for (from, to) in [(300.0, 300.0), (310.0, 510.0)] {
+    tab.finger_down(map, from, 100.0)
+    tab.finger_move(map, to, 100.0)
+    tab.finger_up()
+  }
+
+  expect listed(tab) == bare + ["Gull Point at 500,100"]
+}
+
+test "a release ends the editing, so that track can be drawn after the trip" {
+  set_time_limit(120s)
+  tab = open_draft()
+  tab.click("Edit the map")
+  _ = take_trip(tab)
+  for pegs in ["300,30 400,30", "300,90 400,90"] { draw(tab, pegs) }
+  expect track_laid(tab) == "200 m"
 }
 
 test "an edit ends the Undo of a Clear across a reload, as any change does" {

@@ -47,7 +47,7 @@ pub live between = @rolled - @rolled.floor()
 
 pub fn release() {
   pen.cancel()
-  editor.let_go()
+  editor.set_on(false)
   recall()
   @outing = Outing(game.level, game.plan)
 }
