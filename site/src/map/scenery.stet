@@ -24,8 +24,11 @@ pub view Ground(level: Level) {
 }
 
 view Crag(crag: Circle) {
+  // However large it is, its foot comes within 6 m of all that it blocks.
+  foot = max(40.0, 44.0 * (1.0 - 6.0 / F64(crag.radius)))
+
   <g transform="{svg.moved(Vector.at(crag.center))} scale({F64(crag.radius) / 44.0})">
-    <circle r="40" fill="#bcc498"/>
+    <circle r={foot} fill="#bcc498"/>
     <path d="M-34 16L-18-14L-10-4L4-36L34 16Q0 30-34 16Z" fill="#a39d92"/>
     <path d="M4-36L34 16Q22 21 10 22L13 2L3-12ZM-18-14L-6 22L-17 21L-14 6Z" fill="#847e76"/>
     <path d="M4-36L14-19L7-22L3-16L0-22L-4-18Z" fill="#fffdf7"/>
