@@ -12,9 +12,10 @@ It's written in Stet, whose pages are experimental. It has only been tried in Ch
 
 ## Open question
 
-- Should a link have a size limit? None was asked for, so it has none. A handmade tour of 3,000 tiny lines
-  takes a second to open, and then two at each visit until its map is deleted. The time grows with the
-  square of the lines, so a much larger one could stall the page.
+- What should Tighten do with a shorter grand tour that sends other postcards than Special delivery asks
+  for? The new map has to keep that goal and take the tour as its hint, but a finished map's tour always
+  earns all three stamps, and this one wouldn't. So Tighten is offered, and then refuses and says why. The
+  other way would be to let such a tour set a new Special delivery, which makes it another puzzle.
 
 ## How to play
 
@@ -28,7 +29,8 @@ It's written in Stet, whose pages are experimental. It has only been tried in Ch
 ## My maps
 
 - **My maps** holds up to 20 drafts and finished maps, and refuses another. Deleting one asks first.
-  Maps that share a title, even with one of the seven, share nothing else.
+  Maps that share a title, even with one of the seven, share nothing else. Each finished map is listed
+  with the meters that its Thrifty allows.
 - **New map** starts a draft on bare grass. You draw and release on it as on any map, but it has no
   stamps or hint.
 - **Edit the map** makes a drag move a piece, or resize it by the knob on its rim. On the map, Space picks
@@ -50,11 +52,20 @@ It's written in Stet, whose pages are experimental. It has only been tried in Ch
   which can't be edited, and opens it. The draft stays.
 - The tour, without its dashed lines, sets the finished map's goals. Thrifty allows its meters plus 20,
   Special delivery asks for its postcards, and Hint shows its lines and how each fork starts.
+- **Tighten** is offered on a finished map while its track and forks are just as they were for its latest
+  grand tour with fewer whole meters than the map's own tour. That too outlasts a reload, and an Undo can
+  bring it back. It adds a finished map and opens it, with no track or stamps. The first map stays as it was.
+- A tightened map has the same title, ground, allowance and Special delivery. Its tour is yours, without
+  its dashed lines, and sets Thrifty and Hint as above. Tighten says why, and changes nothing, if there's
+  no room for the map, or if your tour didn't earn Special delivery.
+- A finished map's tour has at most 1,000 rails, over all its lines, which is about 12 km with the pen.
+  Finish and Tighten refuse a longer one, and say why. A link with more is refused, and a saved map with
+  more is dropped as damaged.
 - **Share** shows a link that holds the whole of a finished map. Opening one adds the map and opens it,
   with no track or stamps. A link is refused with a notice if it's damaged, breaks a limit, has a line
   that can't be laid, or has a tour that doesn't earn all three stamps.
-- If the very same map is there already, a link or Finish just opens it, even when My maps is full.
-  That takes the same title, ground, allowance and tour, though its pieces may have been added in
+- If the very same map is there already, a link, Finish or Tighten just opens it, even when My maps is
+  full. That takes the same title, ground, allowance and tour, though its pieces may have been added in
   another order.
 - The page takes whatever follows the # in its address as a link, and then removes it, so a reload doesn't
   open it again.
