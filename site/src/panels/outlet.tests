@@ -1,12 +1,30 @@
-import test_tabs { css, open_tab }
+import json
+import test_tabs { BrowserTab, css, open_tab }
 import ../helpers {
   add_round, add_village, all_stamps, click_at, delete_own_map, draw, earned_stamps,
   finish_straight, move_piece, my_maps, new_map, open_map, open_own_map, remove_piece, retitle,
-  take_trip, track_laid, verdict, win_straight,
+  take_trip, toasts_in, track_laid, verdict, win_straight,
 }
-import ../rules/charts { straight_line }
+import ../rules/charts { chopped_line, straight_line }
+import ../rules/design { bare_grass }
+import ../rules/level { Plan }
+import ../rules/save { Leaf }
+import ../rules/shelf { OwnMap, Shelf, Source }
 
 with test_tabs
+
+const too_long_notice =
+  "This tour is too long. A finished map's has at most 1,000 rails, which is about 12 km."
+
+// Opens a page whose only one of My maps is this, with this track on it.
+fn open_saved(source: Source, plan: Plan) -> BrowserTab {
+  var shelf = Shelf {}
+  shelf.maps["saved"] = OwnMap { source, leaf: Leaf { plan } }
+  tab = open_tab("/")
+  tab.store(:local, "caboose.shelf", json.encode(shelf))
+  open_own_map(tab, 1)
+  tab
+}
 
 test "a grand tour finishes a draft, and sets the goals of a map that starts afresh" {
   set_time_limit(120s)
@@ -78,6 +96,14 @@ test "a grand tour with over 20 postcards doesn't finish a draft, and the page s
   expect take_trip(tab).size == 32 and tab.is_visible("A grand tour!")
   expect tab.has_text(css(".outlet"), "That tour sent 32 postcards")
     and not tab.is_visible("Finish")
+}
+
+test "Finish refuses a tour of over 1,000 rails, and says why" {
+  set_time_limit(120s)
+  tab = open_saved(:draft(bare_grass), chopped_line(1001))
+  _ = take_trip(tab)
+  tab.click("Finish")
+  expect toasts_in(tab) == [too_long_notice] and my_maps(tab) == ["Untitled: Draft"]
 }
 
 test "maps that share a title share nothing else, and deleting one leaves the rest" {

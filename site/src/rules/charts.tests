@@ -1,7 +1,9 @@
 // Pieces and charts that the tests of a player's own maps share.
 import random
 import ./design { Amendment, Chart, amended, bare_grass, level_of }
+import ./level { Plan }
 import ./plans { planned }
+import ./point { Point }
 import ./puzzle { Puzzle, Recipe, recipe_for }
 import ./piece { Facing, Kind, Piece, Terrain }
 import ./village { Village }
@@ -31,6 +33,16 @@ pub fn recipe_with(changes: [Amendment], strokes: [Text]) -> Recipe {
 // The straight line, as the tour of bare grass with this title.
 pub fn straight_puzzle(title: Str) -> Puzzle {
   Puzzle(recipe_with([:retitle(title)], [straight_line])) catch _ { panic("it's a grand tour") }
+}
+
+// The straight line, cut by hand into so many lines of one rail each.
+pub fn chopped_line(rails: Int) -> Plan {
+  joints = List.filled_by(rails + 1, i => Point { x: 1200 + 7200 * i / rails, y: 3000 })
+  Plan { lines: List.filled_by(rails, i => joints[i..=i + 1].list()) }
+}
+
+pub fn chopped_recipe(rails: Int) -> Recipe {
+  Recipe { ..straight_puzzle("Untitled").recipe, tour: chopped_line(rails) }
 }
 
 // Millbrook is up a branch, which the caboose only takes if the fork starts out pointing along it.

@@ -7,6 +7,7 @@ import ./tour { is_full_tour, postcards }
 import ./village { Village }
 
 pub const most_postcards = 20
+pub const most_rails = 1000
 
 // How much more track than its maker's a thrifty tour may use, in meters.
 const leeway = 20
@@ -14,7 +15,7 @@ const leeway = 20
 // All that there is to a finished map, before any of it has been checked.
 pub data Recipe { design: Design, tour: Plan, par_meters: Int, wish: List<Village> }
 
-pub type Flaw = breaks_limit | unsolved
+pub type Flaw = breaks_limit | too_many_rails | unsolved
 
 pub type Puzzle { pub readonly recipe: Recipe }
   // However it came, a finished map has a layout that keeps the rules and earns every stamp.
@@ -40,6 +41,7 @@ fn Recipe.level(self) -> Level {
 
 pub spec fn Recipe.is_sound(self) -> Bool {
   if not @design.keeps_limits() or @wish.size > 20 { return false }
+  if @tour.lines.sum(line => max(line.size - 1, 0)) > 1000 { return false }
   level = @level()
   layout = level.build(@tour)
   stamps = earned(level, layout, level.release(layout, @tour))
@@ -53,6 +55,8 @@ pub fn Puzzle.new(recipe: Recipe) -> Puzzle {
   claim succeeds == recipe.is_sound()
   claim if succeeds { result.recipe == recipe }
 
+  // The time to lay a tour grows with the square of its rails, so they're counted first.
+  if rails_in(recipe.tour) > most_rails { fail Flaw.too_many_rails }
   if recipe.design.fault() is not none or recipe.wish.size > most_postcards {
     fail Flaw.breaks_limit
   }
@@ -70,6 +74,8 @@ pub fn Puzzle.new(recipe: Recipe) -> Puzzle {
 
   Puzzle { recipe }
 }
+
+fn rails_in(tour: Plan) -> Int { tour.lines.sum(line => max(line.size - 1, 0)) }
 
 pub fn Puzzle.level(self) -> Level { @recipe.level() }
 

@@ -1,6 +1,6 @@
 import ./charts {
-  charted, hill_branch, millbrook, recipe_with, round, straight_line, straight_puzzle, up_the_hill,
-  village_at,
+  charted, chopped_line, chopped_recipe, hill_branch, millbrook, recipe_with, round, straight_line,
+  straight_puzzle, up_the_hill, village_at,
 }
 import ./design { Amendment, bare_grass }
 import ./layout { Allowance }
@@ -77,4 +77,21 @@ test "a grand tour can be finished just if it sends at most 20 postcards" {
   }
 
   expect sizes.has(20) and sizes.has(22)
+}
+
+test "a tour may have 1,000 rails and no more, however they're shared among its lines" {
+  _ = Puzzle(chopped_recipe(1000))
+  over = chopped_recipe(1001)
+  whole = over.tour.lines.map(line => line[0]) + [spot(840, 300)]
+
+  // A line with no points mustn't count as less than no rails.
+  for lines in [over.tour.lines, [whole], [whole, []]] {
+    expect Puzzle(Recipe { ..over, tour: Plan { lines } }) fails Flaw.too_many_rails
+  }
+}
+
+test "a dashed line's rails don't count toward a tour's" {
+  dashed: List<Point> = [spot(40, 300), spot(40, 320)]
+  plan = Plan { lines: chopped_line(1000).lines + [dashed] }
+  expect Puzzle(recipe_for(bare_grass, plan)).recipe.tour == chopped_line(1000)
 }

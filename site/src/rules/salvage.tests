@@ -1,5 +1,5 @@
 import json { Sample }
-import ./charts { charted, round, straight_puzzle }
+import ./charts { charted, chopped_line, round, straight_puzzle }
 import ./journal { Work }
 import ./point { spot }
 
@@ -174,6 +174,17 @@ test "a saved map that breaks a limit, or can't be solved any more, is damaged" 
   flooded = read_shelf(text.replace(`["lake",50]`, `["lake",200]`))
   expect flooded.shelf.work("a") == Work { cleared: plan(10), chart: charted([:retitle("Pond")]) }
   expect flooded.loss == :from_maps(["Pond"])
+}
+
+test "a saved map whose tour has over 1,000 rails is dropped as damaged" {
+  var tree = json.parse(json.encode(three_own_maps())).tree()
+  for (id, rails) in [("b", 1001), ("c", 1000)] {
+    tour = json.parse(json.encode(chopped_line(rails).lines)).tree()
+    expect tree.put_at(["maps", id, "source", "finished", "tour", "lines"], tour)
+  }
+
+  found = read_shelf(tree.json())
+  expect found.shelf.maps.keys() == ["a", "c"] and found.loss == :from_maps(["Plain"])
 }
 
 test "a map whose id is repeated, or that's past the twentieth, is reported" {

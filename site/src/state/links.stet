@@ -4,7 +4,7 @@ import router
 import widgets/toasts
 import ./workshop
 import ../rules/link
-import ../rules/puzzle { Flaw, Puzzle }
+import ../rules/puzzle { Flaw, Puzzle, most_rails }
 
 pub fn link_to(puzzle: Puzzle) -> Text {
   "{window.origin}{window.location.pathname}#{link.share(puzzle)}"
@@ -23,6 +23,7 @@ task open_link {
     reason = match error {
       link.Damaged(_) => "It's damaged, or part of it is missing."
       Flaw(:breaks_limit) => "Its map breaks a limit."
+      Flaw(:too_many_rails) => "Its tour has over {most_rails.with_commas()} rails."
       Flaw(:unsolved) => "Its tour doesn't earn all three stamps."
     }
 

@@ -3,7 +3,9 @@ import ../helpers {
   all_stamps, click_at, delete_own_map, draw, earned_stamps, finish_straight, move_piece, my_maps,
   new_map, open_map, take_trip, toasts_in, track_laid, verdict, win_straight,
 }
-import ../rules/charts { hill_branch, recipe_with, round, straight_line, straight_puzzle }
+import ../rules/charts {
+  chopped_recipe, hill_branch, recipe_with, round, straight_line, straight_puzzle,
+}
 import ../rules/puzzle { Recipe }
 import ../rules/vector { positions }
 
@@ -108,4 +110,19 @@ test "with My maps full, a link to a new map is refused, and one to a map that's
   expect tab.texts(css("h2")) == ["Map 20"]
   tab.visit(address_of("Map 3"))
   expect tab.texts(css("h2")) == ["Map 3"] and my_maps(tab).size == 20
+}
+
+test "a link whose tour has 1,000 rails opens, and one with more changes nothing" {
+  set_time_limit(120s)
+  tab = open_tab("/#{link.write(chopped_recipe(1000))}")
+  expect toasts_in(tab).is_empty()
+    and tab.is_visible("Make a tour with no more than 740 m of track.")
+  before = tab.stored(:local, "caboose.shelf")
+  for rails in [1001, 7000] {
+    tab.visit("/#{link.write(chopped_recipe(rails))}")
+    expect toasts_in(tab) == ["That link can't be opened. Its tour has over 1,000 rails."]
+    tab.click("Dismiss")
+    wait(1s)
+    expect tab.texts(css("h2")) == ["Untitled"] and tab.stored(:local, "caboose.shelf") == before
+  }
 }

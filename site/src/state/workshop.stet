@@ -3,15 +3,20 @@ import widgets/dialog
 import widgets/toasts
 import ./album
 import ./game
-import ../rules/puzzle { Puzzle, recipe_for }
+import ../rules/puzzle { Puzzle, most_rails, recipe_for }
 import ../rules/shelf { Source, most_maps }
+
+const too_long_notice = "This tour is too long. A finished map's has at most {most_rails.with_commas()} rails, which is about 12 km."
 
 pub live can_finish = album.is_toured(game.id)
 
 pub fn finish() {
   draft = game.chart else return
-  finished = Puzzle(recipe_for(draft, game.plan)) catch _ {
-    return toasts.show("This track isn't a grand tour any more.", kind: :error)
+  finished = Puzzle(recipe_for(draft, game.plan)) catch flaw {
+    return refuse(match flaw {
+      :too_many_rails => too_long_notice
+      :breaks_limit | :unsolved => "This track isn't a grand tour any more."
+    })
   }
 
   _ = add_and_open(:finished(finished))
@@ -20,8 +25,7 @@ pub fn finish() {
 // Returns false if there was no room.
 pub fn add_and_open(source: Source) -> Bool {
   map = album.add(source) catch _ {
-    notice = "My maps is full, at {most_maps} maps. Delete one to make room."
-    toasts.show(notice, kind: :error, duration: 10s)
+    refuse("My maps is full, at {most_maps} maps. Delete one to make room.")
     return false
   }
 
@@ -29,6 +33,8 @@ pub fn add_and_open(source: Source) -> Bool {
   game.open(map)
   true
 }
+
+fn refuse(reason: Str) { toasts.show(reason, kind: :error, duration: 10s) }
 
 pub action ask_to_delete(id: Text, title: Text) {
   skip if running
