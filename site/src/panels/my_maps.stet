@@ -51,9 +51,10 @@ view Row(id: Text, source: Source, on.open) {
         <small>
           match source {
             :draft(_) => "Draft"
-            :finished(
-              _
-            ) => "Finished, {album.stamps_for(:own(id)).size.with_noun("stamp", "stamps")}"
+            :finished(puzzle) => {
+              stamps = album.stamps_for(:own(id)).size.with_noun("stamp", "stamps")
+              "Finished, Thrifty {puzzle.recipe.par_meters.with_commas()} m, {stamps}"
+            }
           }
         </small>
       </span>

@@ -52,7 +52,7 @@ test "a grand tour finishes a draft, and sets the goals of a map that starts afr
   tab.reload()
   tab.click("Finish")
   expect track_laid(tab) == "720 m" and earned_stamps(tab) == all_stamps
-  expect my_maps(tab) == ["Untitled: Draft", "Untitled: Finished, 3 stamps"]
+  expect my_maps(tab) == ["Untitled: Draft", "Untitled: Finished, Thrifty 740 m, 3 stamps"]
 }
 
 test "Finish is offered only for the draft as it stood for a grand tour" {
@@ -119,8 +119,9 @@ test "maps that share a title share nothing else, and deleting one leaves the re
   tab.type("Forks", "3")
   _ = take_trip(tab)
   tab.click("Finish")
-  kept: List<Text> = ["Open Country: Draft", "Open Country: Finished, 3 stamps"]
-  expect my_maps(tab) == kept + ["Open Country: Finished, 0 stamps"] and track_laid(tab) == "0 m"
+  kept: List<Text> = ["Open Country: Draft", "Open Country: Finished, Thrifty 740 m, 3 stamps"]
+  expect my_maps(tab) == kept + ["Open Country: Finished, Thrifty 740 m, 0 stamps"]
+    and track_laid(tab) == "0 m"
   delete_own_map(tab, 3)
   tab.reload()
   expect my_maps(tab) == kept
