@@ -7,7 +7,7 @@ import ./panels/bench { Modes }
 import ./panels/controls { Controls }
 import ./panels/legend { Legend }
 import ./panels/masthead { Masthead }
-import ./panels/outlet { Finish, Share }
+import ./panels/outlet { Finish, Share, Tighten }
 import ./panels/strip { Strip }
 import ./panels/supplies { Supplies }
 import ./panels/toolbar { Toolbar }
@@ -15,6 +15,7 @@ import ./state/album
 import ./state/commands
 import ./state/game
 import ./state/ride
+import ./state/workshop
 
 // A trip belongs to one plan, so no handler may change the plan without calling the caboose back.
 claim before album.keep_work(_, _) { ride.recall called }
@@ -44,7 +45,10 @@ view Page() {
           <Supplies/>
           <Toolbar/>
           <Controls/>
-          if game.finished is some(puzzle) { <Share key={game.id} puzzle={puzzle}/> }
+          if game.finished is some(puzzle) {
+            if workshop.can_tighten { <Tighten puzzle={puzzle}/> }
+            <Share key={game.id} puzzle={puzzle}/>
+          }
           if game.is_draft { <Finish/> } else { <Legend/> }
         </div>
         <Strip/>

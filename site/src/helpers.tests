@@ -1,8 +1,11 @@
 // Steps that the page tests share.
-import test_tabs { BrowserTab, css }
+import json
+import test_tabs { BrowserTab, css, open_tab }
 import ./rules/charts { straight_line }
 import ./rules/curve
-import ./rules/level
+import ./rules/level { Plan }
+import ./rules/save { Leaf }
+import ./rules/shelf { OwnMap, Shelf, Source }
 
 pub const map = css("#map")
 
@@ -126,4 +129,28 @@ pub fn win_straight(tab: BrowserTab) {
 // The words of each toast, without its button.
 pub fn toasts_in(tab: BrowserTab) -> List<Text> {
   tab.texts(css(".toast")).map(text => text.replace(" ×", ""))
+}
+
+// The address in the link that Share shows and copies.
+pub fn shared_address(tab: BrowserTab) -> Text {
+  tab.click("Share")
+  shown = tab.value("Link")
+  tab.click("Copy the link")
+  expect shown.starts_with("http") and tab.copied() == shown and tab.is_visible("Copied.")
+  tab.click("Close")
+  (_, code) = shown.cut_text("/#")
+  "/#{code else panic("a link has a code")}"
+}
+
+pub const too_long_notice =
+  "This tour is too long. A finished map's has at most 1,000 rails, which is about 12 km."
+
+// Opens a page whose only one of My maps is this, with this track on it.
+pub fn open_saved(source: Source, plan: Plan) -> BrowserTab {
+  var shelf = Shelf {}
+  shelf.maps["saved"] = OwnMap { source, leaf: Leaf { plan } }
+  tab = open_tab("/")
+  tab.store(:local, "caboose.shelf", json.encode(shelf))
+  open_own_map(tab, 1)
+  tab
 }

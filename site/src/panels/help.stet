@@ -33,6 +33,10 @@ pub view Help(on.close) {
         <b>"Make your own "</b>
         "in My maps. On a draft, Space picks a piece, the arrows move it, + and − resize it, Enter puts it down and Delete removes it. Tour it to finish it, and then share its link."
       </li>
+      <li>
+        <b>"Beat a friend's tour "</b>
+        "with less track, and you can tighten their map into a harder one to send back."
+      </li>
     </ul>
     <shortcuts.Sheet commands={commands.with_keys}/>
     <button class="primary" on.click={on.close()}>"All aboard"</button>

@@ -1,7 +1,8 @@
-// Where a draft is finished, and a finished map is shared.
+// Where a draft is finished, and a finished map is tightened or shared.
 import icons { Icon }
 import widgets/dialog
 import ../rules/puzzle { Puzzle, most_postcards }
+import ../state/game
 import ../state/links
 import ../state/ride
 import ../state/workshop
@@ -20,6 +21,15 @@ pub view Finish() {
     if workshop.can_finish {
       <button class="send" on.click={workshop.finish()}><Icon name={icons.flag}/>"Finish"</button>
     }
+  </div>
+}
+
+pub view Tighten(puzzle: Puzzle) {
+  <div class="outlet">
+    <p role="status">
+      "Your tour is {(puzzle.meters() - game.meters_laid).with_commas()} m shorter than this map's own. Make it the one to beat, on a new map."
+    </p>
+    <button class="send" on.click={workshop.tighten()}><Icon name={icons.shrink}/>"Tighten"</button>
   </div>
 }
 

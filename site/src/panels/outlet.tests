@@ -1,30 +1,14 @@
-import json
-import test_tabs { BrowserTab, css, open_tab }
+import test_tabs { BrowserTab, css, open_tab, wait }
 import ../helpers {
   add_round, add_village, all_stamps, click_at, delete_own_map, draw, earned_stamps,
-  finish_straight, move_piece, my_maps, new_map, open_map, open_own_map, remove_piece, retitle,
-  take_trip, toasts_in, track_laid, verdict, win_straight,
+  finish_straight, move_piece, my_maps, new_map, open_map, open_own_map, open_saved, shared_address,
+  too_long_notice, remove_piece, retitle, take_trip, toasts_in, track_laid, verdict, win_straight,
 }
-import ../rules/charts { chopped_line, straight_line }
+import ../rules/charts { chopped_line, hill_branch, spare_line, straight_line }
+import ../rules/vector { positions }
 import ../rules/design { bare_grass }
-import ../rules/level { Plan }
-import ../rules/save { Leaf }
-import ../rules/shelf { OwnMap, Shelf, Source }
 
 with test_tabs
-
-const too_long_notice =
-  "This tour is too long. A finished map's has at most 1,000 rails, which is about 12 km."
-
-// Opens a page whose only one of My maps is this, with this track on it.
-fn open_saved(source: Source, plan: Plan) -> BrowserTab {
-  var shelf = Shelf {}
-  shelf.maps["saved"] = OwnMap { source, leaf: Leaf { plan } }
-  tab = open_tab("/")
-  tab.store(:local, "caboose.shelf", json.encode(shelf))
-  open_own_map(tab, 1)
-  tab
-}
 
 test "a grand tour finishes a draft, and sets the goals of a map that starts afresh" {
   set_time_limit(120s)
@@ -128,4 +112,154 @@ test "maps that share a title share nothing else, and deleting one leaves the re
   open_own_map(tab, 2)
   tab.reload()
   expect track_laid(tab) == "720 m" and earned_stamps(tab) == all_stamps
+}
+
+// Finishes a new map whose tour is 820 m, and leaves it open.
+fn open_loose_map() -> BrowserTab {
+  tab = open_tab("/")
+  new_map(tab)
+  draw(tab, spare_line)
+  finish_straight(tab)
+  tab
+}
+
+fn allows(tab: BrowserTab, meters: Int) -> Bool {
+  tab.is_visible("Make a tour with no more than {meters.with_commas()} m of track.")
+}
+
+fn listed(meters: Int, stamps: Int) -> Text {
+  "Untitled: Finished, Thrifty {meters} m, {stamps} stamps"
+}
+
+test "a shorter tour tightens a map into a new one, and leaves the first as it was" {
+  set_time_limit(120s)
+  tab = open_loose_map()
+  address = shared_address(tab)
+  draw(tab, straight_line)
+  line = tab.attribute(css(".railway .ballast :nth-child(3)"), "points")
+  expect allows(tab, 840) and not tab.is_visible("Tighten")
+  tab.click("Release the caboose")
+  wait(1s)
+  tab.press("r")
+  expect tab.is_visible("Release the caboose") and not tab.is_visible("Tighten")
+  _ = take_trip(tab)
+  expect tab.has_text(css(".outlet"), "Your tour is 100 m shorter") and not tab.is_visible("Finish")
+  tab.click("Tighten")
+
+  expect track_laid(tab) == "0 m" and earned_stamps(tab).is_empty() and allows(tab, 740)
+  expect tab.texts(css(".goal ol li")) == ["Millbrook"] and not tab.is_visible("Tighten")
+  tab.click("Hint")
+  expect tab.count(css(".hint")) == 1 and tab.attribute(css(".hint"), "points") == line
+  expect my_maps(tab) == ["Untitled: Draft", listed(840, 3), listed(740, 0)]
+  open_own_map(tab, 2)
+  expect track_laid(tab) == "720 m" and earned_stamps(tab) == all_stamps and allows(tab, 840)
+  expect shared_address(tab) == address
+
+  // A draft's tour offers only Finish.
+  open_own_map(tab, 1)
+  expect tab.is_visible("Finish") and not tab.is_visible("Tighten")
+}
+
+test "a tour as long as the map's own can't tighten it, and a tightened map can be tightened" {
+  set_time_limit(120s)
+  tab = open_loose_map()
+  draw(tab, spare_line)
+  win_straight(tab)
+  expect track_laid(tab) == "820 m" and earned_stamps(tab) == all_stamps
+  expect not tab.is_visible("Tighten")
+  tab.click("Clear")
+  draw(tab, "300,100 390,100")
+  win_straight(tab)
+  expect track_laid(tab) == "810 m"
+  tab.click("Tighten")
+  expect allows(tab, 830)
+  win_straight(tab)
+  tab.click("Tighten")
+  expect my_maps(tab) == ["Untitled: Draft", listed(840, 3), listed(830, 3), listed(740, 0)]
+}
+
+test "Tighten is offered only while the track is as it was for the shorter tour" {
+  set_time_limit(120s)
+  tab = open_loose_map()
+  win_straight(tab)
+  tab.reload()
+  expect tab.is_visible("Tighten")
+  draw(tab, "300,500 340,500")
+  expect not tab.is_visible("Tighten")
+  tab.click("Undo")
+  expect tab.is_visible("Tighten")
+
+  // A longer tour doesn't take the shorter one's place.
+  draw(tab, spare_line)
+  _ = take_trip(tab)
+  expect tab.is_visible("A grand tour!") and not tab.is_visible("Tighten")
+  tab.click("Undo")
+  expect tab.is_visible("Tighten")
+
+  tab.click("Clear")
+  draw(tab, "120,300 600,300")
+  _ = take_trip(tab)
+  expect track_laid(tab) == "480 m" and tab.is_visible("∞ An endless loop")
+  expect not tab.is_visible("Tighten")
+}
+
+test "tightening again only opens the map that it made, which can be shared" {
+  set_time_limit(120s)
+  tab = open_loose_map()
+  win_straight(tab)
+  tab.click("Tighten")
+  win_straight(tab)
+  expect not tab.is_visible("Tighten")
+  open_own_map(tab, 2)
+  tab.click("Tighten")
+  expect allows(tab, 740) and track_laid(tab) == "720 m" and earned_stamps(tab) == all_stamps
+  expect my_maps(tab).size == 3
+  expect allows(open_tab(shared_address(tab), browser: "friend"), 740)
+}
+
+test "a tightened map's hint shows the new tour's lines, and the way that its fork starts" {
+  set_time_limit(120s)
+  tab = open_tab("/")
+  new_map(tab)
+  move_piece(tab, "Millbrook at 480,300", 480, 150)
+  tab.click("Draw track")
+  for pegs in [straight_line, hill_branch, "700,100 800,100"] { draw(tab, pegs) }
+  click_at(tab, 252.0, 300.0)
+  _ = take_trip(tab)
+  meters = track_laid(tab).replace(",", "").replace(" m", "").to_int() else panic("it's a length")
+  tab.click("Finish")
+  expect allows(tab, meters + 20)
+  for pegs in [straight_line, hill_branch] { draw(tab, pegs) }
+  click_at(tab, 252.0, 300.0)
+  _ = take_trip(tab)
+  lines = [3, 4].map(n => tab.attribute(css(".railway .ballast :nth-child({n})"), "points"))
+
+  // The offer goes with the fork's setting too.
+  click_at(tab, 252.0, 300.0)
+  expect not tab.is_visible("Tighten")
+  click_at(tab, 252.0, 300.0)
+  tab.click("Tighten")
+
+  expect allows(tab, meters + 20 - 100)
+  tab.click("Hint")
+  expect tab.count(css(".hint")) == 2
+  expect [1, 2].map(n => tab.attribute(css(".hint:nth-of-type({n})"), "points")) == lines
+  arrow = positions(tab.attribute(css(".hinted .shaft"), "points") else "")
+  expect arrow.size > 1 and positions(lines[1] else "").first_items(arrow.size) == arrow
+}
+
+test "Tighten is refused while My maps is full, and works once there's room" {
+  set_time_limit(120s)
+  tab = open_loose_map()
+  for _ in 2..20 { new_map(tab) }
+  open_own_map(tab, 2)
+  win_straight(tab)
+  before = tab.stored(:local, "caboose.shelf")
+  tab.click("Tighten")
+  expect toasts_in(tab) == ["My maps is full, at 20 maps. Delete one to make room."]
+  expect allows(tab, 840) and track_laid(tab) == "720 m" and earned_stamps(tab) == all_stamps
+  expect tab.stored(:local, "caboose.shelf") == before
+  delete_own_map(tab, 3)
+  tab.click("Tighten")
+  expect allows(tab, 740) and my_maps(tab).size == 20
 }

@@ -1,6 +1,7 @@
 // Pieces and charts that the tests of a player's own maps share.
 import random
 import ./design { Amendment, Chart, amended, bare_grass, level_of }
+import ./layout { Allowance }
 import ./level { Plan }
 import ./plans { planned }
 import ./point { Point }
@@ -34,6 +35,20 @@ pub fn recipe_with(changes: [Amendment], strokes: [Text]) -> Recipe {
 pub fn straight_puzzle(title: Str) -> Puzzle {
   Puzzle(recipe_with([:retitle(title)], [straight_line])) catch _ { panic("it's a grand tour") }
 }
+
+pub const spare_line = "300,100 400,100"
+
+// Its tour wastes 100 m.
+pub fn loose_puzzle() -> Puzzle {
+  Puzzle(recipe_with([], [straight_line, spare_line])) catch _ { panic("it's a grand tour") }
+}
+
+// With these, the straight line passes Millbrook and then Pippin, before it comes to any spur.
+pub const two_villages: List<Amendment> = [
+  :replace(millbrook, village_at(:millbrook, 220, 300)),
+  :add(village_at(:pippin, 380, 300)),
+  :allow(Allowance { forks: 5, bridges: 0 }),
+]
 
 // The straight line, cut by hand into so many lines of one rail each.
 pub fn chopped_line(rails: Int) -> Plan {

@@ -16,6 +16,7 @@ const leeway = 20
 pub data Recipe { design: Design, tour: Plan, par_meters: Int, wish: List<Village> }
 
 pub type Flaw = breaks_limit | too_many_rails | unsolved
+pub data NoShorter {}
 
 pub type Puzzle { pub readonly recipe: Recipe }
   // However it came, a finished map has a layout that keeps the rules and earns every stamp.
@@ -78,6 +79,38 @@ pub fn Puzzle.new(recipe: Recipe) -> Puzzle {
 fn rails_in(tour: Plan) -> Int { tour.lines.sum(line => max(line.size - 1, 0)) }
 
 pub fn Puzzle.level(self) -> Level { @recipe.level() }
+
+// The length of the map's own tour.
+pub fn Puzzle.meters(self) -> Int {
+  claim result == @level().meters_drawn(@level().build(@recipe.tour))
+
+  @recipe.par_meters - leeway
+}
+
+// The same puzzle, with a player's shorter tour in place of its own. That has to earn all three
+// stamps too, so one that sends other postcards is refused as unsolved.
+pub fn Puzzle.tightened(self, plan: Plan) -> Puzzle {
+  spec built = @level().build(plan)
+  spec drawn = @level().meters_drawn(built)
+  spec wanted = Recipe {
+    design: @recipe.design,
+    wish: @recipe.wish,
+    tour: @level().laid_part(built, plan),
+    par_meters: drawn + 20,
+  }
+
+  claim succeeds == (drawn < @meters() and wanted.is_sound())
+  claim if succeeds { result.recipe == wanted }
+
+  // What's sent back is always a harder challenge.
+  claim if succeeds { result.level().par_meters < @level().par_meters }
+
+  level = @level()
+  layout = level.build(plan)
+  meters = level.meters_drawn(layout)
+  if meters >= @meters() { fail NoShorter {} }
+  Puzzle(Recipe { ..@recipe, tour: level.laid_part(layout, plan), par_meters: meters + leeway })
+}
 
 // What a plan for a draft would make of it, whether or not it's a tour.
 pub fn recipe_for(chart: Chart, plan: Plan) -> Recipe {

@@ -1,9 +1,8 @@
 import ./charts {
-  charted, chopped_line, chopped_recipe, hill_branch, millbrook, recipe_with, round, straight_line,
-  straight_puzzle, up_the_hill, village_at,
+  charted, chopped_line, chopped_recipe, hill_branch, loose_puzzle, two_villages, millbrook,
+  recipe_with, round, straight_line, straight_puzzle, up_the_hill, village_at,
 }
 import ./design { Amendment, bare_grass }
-import ./layout { Allowance }
 import ./outing { Outing }
 import ./plans { every_setting, planned }
 import ./point { Point, spot }
@@ -58,11 +57,7 @@ test "the order in which pieces were added doesn't make another map" {
 }
 
 test "a grand tour can be finished just if it sends at most 20 postcards" {
-  chart = charted([
-    :replace(millbrook, village_at(:millbrook, 220, 300)),
-    :add(village_at(:pippin, 380, 300)),
-    :allow(Allowance { forks: 5, bridges: 0 }),
-  ])
+  chart = charted(two_villages)
   spurs = [480, 550, 620, 690].map(x => "{x},300 {x + 60},345")
   plan = planned(level_of(chart), [Text(straight_line)] + spurs)
   var sizes = Set<Int>()
@@ -94,4 +89,55 @@ test "a dashed line's rails don't count toward a tour's" {
   dashed: List<Point> = [spot(40, 300), spot(40, 320)]
   plan = Plan { lines: chopped_line(1000).lines + [dashed] }
   expect Puzzle(recipe_for(bare_grass, plan)).recipe.tour == chopped_line(1000)
+}
+
+test "a tightened map is the one that Finish would make of the shorter tour, without dashed lines" {
+  loose = loose_puzzle()
+  plan = planned(loose.level(), [straight_line])
+  dashed: List<Point> = [spot(40, 300), spot(40, 320)]
+  untidy = Plan { lines: [dashed] + plan.lines + plan.lines, thrown: [spot(9, 9)] }
+  expect loose.meters() == 820 and loose.tightened(untidy) == straight_puzzle("Untitled")
+  expect loose.tightened(planned(loose.level(), ["120,300 600,300"])) fails Flaw.unsolved
+  expect loose.tightened(Plan {}) fails Flaw.unsolved
+  expect loose.tightened(chopped_line(1000)).meters() == 720
+  expect loose.tightened(chopped_line(1001)) fails Flaw.too_many_rails
+}
+
+test "a tour is shorter only by whole meters, as they're shown" {
+  loose = loose_puzzle()
+  for (tenths, par) in [(994, some(839)), (996, none), (1000, none), (1100, none)] {
+    spare: List<Point> = [spot(300, 100), spot(350, 100), Point { x: 3000 + tenths, y: 1000 }]
+    plan = Plan { lines: chopped_line(60).lines + [spare] }
+    if par is some(meters) {
+      expect loose.tightened(plan).level().par_meters == meters
+    } else {
+      expect loose.tightened(plan) fails NoShorter {}
+    }
+  }
+}
+
+test "a shorter tour tightens a map just if its trip earns all three stamps there" {
+  chart = charted(two_villages)
+  spurs = [480, 560, 640].map(x => "{x},300 {x + 60},345")
+  own = planned(level_of(chart), [Text(straight_line), "300,100 340,100"] + spurs[..2])
+  puzzle = Puzzle(recipe_for(chart, every_setting(level_of(chart), own)[1]))
+  var outcomes = Set<(Bool, Int)>()
+  for count in 0..=3 {
+    lines = planned(puzzle.level(), [Text(straight_line)] + spurs[..count])
+    for plan in every_setting(puzzle.level(), lines) {
+      stamps = Outing(puzzle.level(), plan).stamps_after(99_999)
+      is_shorter = puzzle.level().meters_drawn(puzzle.level().build(plan)) < puzzle.meters()
+      outcomes.add((is_shorter, stamps.size))
+      if not is_shorter {
+        expect puzzle.tightened(plan) fails NoShorter {}
+      } else if stamps == Stamp.all {
+        tight = puzzle.tightened(plan).recipe
+        expect tight.tour == plan and tight.wish == puzzle.recipe.wish
+      } else {
+        expect puzzle.tightened(plan) fails Flaw.unsolved
+      }
+    }
+  }
+
+  expect outcomes.has((true, 3)) and outcomes.has((true, 2)) and outcomes.has((false, 3))
 }

@@ -85,12 +85,10 @@ fn read_own_map(node: Node) -> (OwnMap?, Bool) {
     is_whole = false
   }
 
-  if source is :draft(_) {
-    {
-      own.toured = member(node, "toured", own_names)?.decode<u32>()
-    } catch _ {
-      is_whole = false
-    }
+  {
+    own.toured = member(node, "toured", own_names)?.decode<u32>()
+  } catch _ {
+    is_whole = false
   }
 
   (own, is_whole)

@@ -119,7 +119,7 @@ fn three_own_maps() -> Shelf {
   maps["a"] = OwnMap { source: :draft(pond), leaf: Leaf { cleared: plan(10) }, toured: 7 }
   for (id, title) in [("b", "Plain"), ("c", "Other")] {
     leaf = Leaf { plan: plan(20), stamps: [:tour] }
-    maps[id] = OwnMap { source: :finished(straight_puzzle(title)), leaf }
+    maps[id] = OwnMap { source: :finished(straight_puzzle(title)), leaf, toured: 8 }
   }
 
   Shelf { maps }

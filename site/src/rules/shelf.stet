@@ -13,7 +13,7 @@ pub const most_maps = 20
 pub type Source = draft(Chart) | finished(Puzzle)
 pub Source is Json
 
-// `toured` is the fingerprint of a draft as it stood for its latest tour that could finish it.
+// `toured` is the fingerprint of the map's work at the latest tour that offered Finish or Tighten.
 pub data OwnMap { source: Source, leaf: Leaf = Leaf {}, toured: u32? = none }
 
 // A map is found by an id of its own, since titles may be shared.
@@ -48,14 +48,13 @@ pub fn Shelf.stamps(self, id: Str) -> List<Stamp> {
 
 data Standing is Json { chart: Chart?, plan: Plan }
 
-// This only decides when Finish is offered. Finishing checks the tour itself.
+// This only decides when Finish or Tighten is offered. Each of them checks the tour itself.
 fn fingerprint(work: Work) -> u32 {
   crc.crc32(0, json.encode(Standing { chart: work.chart, plan: work.plan }))
 }
 
 pub fn Shelf.is_toured(self, id: Str) -> Bool {
-  work = @work(id)
-  work.chart is not none and @maps.get(id)?.toured == fingerprint(work)
+  @maps.get(id)?.toured == fingerprint(@work(id))
 }
 
 spec fn Shelf.keeps_all_but(self, id: Str, before: Shelf) -> Bool {
@@ -114,6 +113,7 @@ pub fn Shelf.keep_work(edit self, id: Str, work: Work) {
 pub fn Shelf.note_tour(edit self, id: Str, work: Work) {
   claim @keeps_all_but(id, old self) and @work(id) == (old self).work(id)
   claim @stamps(id) == (old self).stamps(id)
+  claim @maps.get(id)?.source == (old @maps).get(id)?.source
 
   edit own = @maps.get(id) else return
   own.toured = fingerprint(work)

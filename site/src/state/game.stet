@@ -40,6 +40,7 @@ pub live land = @level.land()
 pub live layout = @level.build(@plan)
 pub live unlaid_lines = @level.unlaid_lines(@layout, @plan)
 pub live own_lines = @level.drawn_lines(@layout) + @unlaid_lines
+pub live meters_laid = @level.meters_drawn(@layout)
 pub live start = @level.start(@layout, @plan)
 pub live can_undo = @journals[@id].can_undo()
 pub live can_redo = @journals[@id].can_redo()

@@ -1,7 +1,7 @@
-import test_tabs { BrowserTab, css, open_tab, wait }
+import test_tabs { css, open_tab, wait }
 import ../helpers {
   all_stamps, click_at, delete_own_map, draw, earned_stamps, finish_straight, move_piece, my_maps,
-  new_map, open_map, take_trip, toasts_in, track_laid, verdict, win_straight,
+  new_map, open_map, shared_address, take_trip, toasts_in, track_laid, verdict, win_straight,
 }
 import ../rules/charts {
   chopped_recipe, hill_branch, recipe_with, round, straight_line, straight_puzzle,
@@ -10,17 +10,6 @@ import ../rules/puzzle { Recipe }
 import ../rules/vector { positions }
 
 with test_tabs
-
-// The address in the link that Share shows and copies.
-fn shared_address(tab: BrowserTab) -> Text {
-  tab.click("Share")
-  shown = tab.value("Link")
-  tab.click("Copy the link")
-  expect shown.starts_with("http") and tab.copied() == shown and tab.is_visible("Copied.")
-  tab.click("Close")
-  (_, code) = shown.cut_text("/#")
-  "/#{code else panic("a link has a code")}"
-}
 
 fn address_of(title: Str) -> Text { "/#{link.share(straight_puzzle(title))}" }
 

@@ -70,11 +70,13 @@ pub fn skip_to_end() {
 task reward_tour {
   run while @is_won
 
-  if not game.is_draft {
-    album.add_stamps(game.id, @stamps_won)
-  } else if @strip.size <= most_postcards {
-    album.note_tour(game.id)
-  }
+  // A save first follows any of another tab's, which can end this trip or close its map. So these
+  // are read before either save, and the tour is noted while the track is still the one it took.
+  (map, stamps, is_draft) = (game.id, copy @stamps_won, game.is_draft)
+  can_finish = is_draft and @strip.size <= most_postcards
+  can_tighten = game.finished is some(puzzle) and game.meters_laid < puzzle.meters()
+  if can_finish or can_tighten { album.note_tour(map) }
+  if not is_draft { album.add_stamps(map, stamps) }
 }
 
 task roll_on {

@@ -3,12 +3,13 @@ import widgets/dialog
 import widgets/toasts
 import ./album
 import ./game
-import ../rules/puzzle { Puzzle, most_rails, recipe_for }
+import ../rules/puzzle { Flaw, NoShorter, Puzzle, most_rails, recipe_for }
 import ../rules/shelf { Source, most_maps }
 
 const too_long_notice = "This tour is too long. A finished map's has at most {most_rails.with_commas()} rails, which is about 12 km."
 
-pub live can_finish = album.is_toured(game.id)
+pub live can_finish = game.is_draft and album.is_toured(game.id)
+pub live can_tighten = game.finished is not none and album.is_toured(game.id)
 
 pub fn finish() {
   draft = game.chart else return
@@ -20,6 +21,20 @@ pub fn finish() {
   }
 
   _ = add_and_open(:finished(finished))
+}
+
+pub fn tighten() {
+  loose = game.finished else return
+  tight = loose.tightened(game.plan) catch error {
+    return refuse(match error {
+      Flaw(:too_many_rails) => too_long_notice
+      Flaw(:unsolved) =>
+        "To tighten this map, your tour has to earn Special delivery too, since the new map keeps that goal."
+      Flaw(:breaks_limit) | NoShorter(_) => "This track isn't a shorter grand tour any more."
+    })
+  }
+
+  _ = add_and_open(:finished(tight))
 }
 
 // Returns false if there was no room.
