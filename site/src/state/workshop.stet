@@ -28,8 +28,7 @@ pub fn tighten() {
   tight = loose.tightened(game.plan) catch error {
     return refuse(match error {
       Flaw(:too_many_rails) => too_long_notice
-      Flaw(:unsolved) =>
-        "To tighten this map, your tour has to earn Special delivery too, since the new map keeps that goal."
+      Flaw(:unsolved) => "To tighten this map, your tour has to earn Special delivery too, since the new map keeps that goal."
       Flaw(:breaks_limit) | NoShorter(_) => "This track isn't a shorter grand tour any more."
     })
   }
