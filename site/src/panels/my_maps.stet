@@ -52,8 +52,9 @@ view Row(id: Text, source: Source, on.open) {
           match source {
             :draft(_) => "Draft"
             :finished(puzzle) => {
-              stamps = album.stamps_for(:own(id)).size.with_noun("stamp", "stamps")
-              "Finished, Thrifty {puzzle.recipe.par_meters.with_commas()} m, {stamps}"
+              "Finished, {album.stamps_for(:own(id)).size.with_noun("stamp", "stamps")}. "
+              <br/>
+              "Thrifty: {puzzle.recipe.par_meters.with_commas()} m"
             }
           }
         </small>

@@ -36,7 +36,7 @@ test "a grand tour finishes a draft, and sets the goals of a map that starts afr
   tab.reload()
   tab.click("Finish")
   expect track_laid(tab) == "720 m" and earned_stamps(tab) == all_stamps
-  expect my_maps(tab) == ["Untitled: Draft", "Untitled: Finished, Thrifty 740 m, 3 stamps"]
+  expect my_maps(tab) == ["Untitled: Draft", "Untitled: Finished, 3 stamps. Thrifty: 740 m"]
 }
 
 test "Finish is offered only for the draft as it stood for a grand tour" {
@@ -103,8 +103,8 @@ test "maps that share a title share nothing else, and deleting one leaves the re
   tab.type("Forks", "3")
   _ = take_trip(tab)
   tab.click("Finish")
-  kept: List<Text> = ["Open Country: Draft", "Open Country: Finished, Thrifty 740 m, 3 stamps"]
-  expect my_maps(tab) == kept + ["Open Country: Finished, Thrifty 740 m, 0 stamps"]
+  kept: List<Text> = ["Open Country: Draft", "Open Country: Finished, 3 stamps. Thrifty: 740 m"]
+  expect my_maps(tab) == kept + ["Open Country: Finished, 0 stamps. Thrifty: 740 m"]
     and track_laid(tab) == "0 m"
   delete_own_map(tab, 3)
   tab.reload()
@@ -128,7 +128,7 @@ fn allows(tab: BrowserTab, meters: Int) -> Bool {
 }
 
 fn listed(meters: Int, stamps: Int) -> Text {
-  "Untitled: Finished, Thrifty {meters} m, {stamps} stamps"
+  "Untitled: Finished, {stamps} stamps. Thrifty: {meters} m"
 }
 
 test "a shorter tour tightens a map into a new one, and leaves the first as it was" {

@@ -49,7 +49,7 @@ test "a link opens its map afresh, and then only opens it again, and a bad one c
   win_straight(tab)
   open_map(tab, 2)
   tab.visit(address)
-  expect my_maps(tab) == ["Untitled: Finished, Thrifty 740 m, 3 stamps"]
+  expect my_maps(tab) == ["Untitled: Finished, 3 stamps. Thrifty: 740 m"]
     and toasts_in(tab).is_empty()
   expect track_laid(tab) == "720 m" and earned_stamps(tab) == all_stamps
 
