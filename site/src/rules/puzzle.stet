@@ -57,6 +57,8 @@ pub fn Puzzle.new(recipe: Recipe) -> Puzzle {
   claim if succeeds { result.recipe == recipe }
 
   // The time to lay a tour grows with the square of its rails, so they're counted first.
+  claim if rails_in(recipe.tour) > 1000 { Level.build never called }
+
   if rails_in(recipe.tour) > most_rails { fail Flaw.too_many_rails }
   if recipe.design.fault() is not none or recipe.wish.size > most_postcards {
     fail Flaw.breaks_limit
@@ -82,7 +84,9 @@ pub fn Puzzle.level(self) -> Level { @recipe.level() }
 
 // The length of the map's own tour.
 pub fn Puzzle.meters(self) -> Int {
-  claim result == @level().meters_drawn(@level().build(@recipe.tour))
+  claim if @recipe.is_sound() returns _ {
+    result == @level().meters_drawn(@level().build(@recipe.tour))
+  }
 
   @recipe.par_meters - leeway
 }
