@@ -107,6 +107,8 @@ It's written in Stet, whose pages are experimental. It has only been tried in Ch
 - Crowding counts at joints. So a plan that's edited by hand can lay one line on another.
 - A very short, steep stroke, of about 30 m or less, may be eased into a stub, which spends a fork.
   What's laid keeps the 30° rule.
+- Every finished map's tour is checked at each visit. With 20 handmade maps, each of 1,000 one-rail lines,
+  the page takes about four seconds to open.
 - Damage that still reads as a sound save can't be noticed, such as one number in place of another. Nor
   can a changed title: what's saved under a title that no map has is kept, but isn't shown.
 
@@ -167,12 +169,17 @@ These are **proved** of My maps:
   the ground and plan from before it, and Redo those from after. Drawing, erasing, setting a fork and
   Clear leave the ground alone.
 - Every finished map keeps the limits, and has a tour that's wholly laid and earns all three stamps, with
-  at most 20 postcards and 20 m to spare. That's because the tour is checked whenever a map is finished,
-  opened from a link or read from a save. The check refuses no map that keeps these rules.
+  at most 1,000 rails, at most 20 postcards and 20 m to spare. That's because the tour is checked whenever
+  a map is finished, tightened, opened from a link or read from a save. The check refuses no map that
+  keeps these rules, and never lays a tour that has too many rails.
 - A finished map has its draft's title, pieces and allowance, and its tour is the lines that were laid.
+- A tightened map's Thrifty allows less than that of the map it came from. It has that map's title, pieces,
+  allowance and Special delivery. Its tour is the lines that were laid, with their forks' settings, and its
+  Thrifty allows their meters plus 20. It's made just when that's shorter and passes the check above.
 - The code in a link opens exactly the map that was shared, and is never refused as damaged or unsound.
-- Adding a map changes no other. It's refused just when there are 20 and it isn't a finished map that's
-  among them. A new one has no track or stamps, and one that's there already is left as it was.
+- Adding a map, such as a tightened one, changes nothing about any other. It's refused just when there are
+  20 and it isn't a finished map that's among them. A new one has no track or stamps, and one that's there
+  already is left as it was. That Tighten does nothing but add its map and open it is only tested.
 - Deleting one of My maps, or saving its work or stamps, changes no other. Saving its work or stamps
   never edits a finished map.
 - No handler deletes a map unless a question was answered yes.
@@ -190,7 +197,10 @@ These are **only tested**:
 - That all three stamps can be earned on every map, and that the arrow keys can make a tour of each.
 - Longer runs of Undo and Redo, and that each goes to the right map. A model checks those over two maps,
   two tabs and reloads, and with a draft's edits.
-- What each edit does to a draft, when Finish is offered, and that a grand tour then passes the check.
+- What each edit does to a draft, when Finish is offered, and that a grand tour within the limits then
+  passes the check.
+- When Tighten is offered, and that a shorter tour passes the check if it earned all three stamps and has
+  at most 1,000 rails.
 - That a damaged link is noticed, that a code gets into the address and back, and that 2,000 m of tour
   drawn with the pen takes under 1,900 characters, besides the site's address.
 - That nothing done to My maps touches the seven.
