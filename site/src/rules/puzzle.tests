@@ -119,7 +119,7 @@ test "a tour is shorter only by whole meters, as they're shown" {
 test "a shorter tour tightens a map just if its trip earns all three stamps there" {
   chart = charted(two_villages)
   spurs = [480, 560, 640].map(x => "{x},300 {x + 60},345")
-  own = planned(level_of(chart), [Text(straight_line), "300,100 340,100"] + spurs[..2])
+  own = planned(level_of(chart), [Text(straight_line), "300,100 360,100"] + spurs[..2])
   puzzle = Puzzle(recipe_for(chart, every_setting(level_of(chart), own)[1]))
   var outcomes = Set<(Bool, Int)>()
   for count in 0..=3 {
