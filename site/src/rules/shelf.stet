@@ -53,9 +53,7 @@ fn fingerprint(work: Work) -> u32 {
   crc.crc32(0, json.encode(Standing { chart: work.chart, plan: work.plan }))
 }
 
-pub fn Shelf.is_toured(self, id: Str) -> Bool {
-  @maps.get(id)?.toured == fingerprint(@work(id))
-}
+pub fn Shelf.is_toured(self, id: Str) -> Bool { @maps.get(id)?.toured == fingerprint(@work(id)) }
 
 spec fn Shelf.keeps_all_but(self, id: Str, before: Shelf) -> Bool {
   every other: Text { other == id or @maps.get(other) == before.maps.get(other) }
