@@ -114,9 +114,13 @@ It's written in Stet, whose pages are experimental. It has only been tried in Ch
 
 ## The rules
 
+A map's **plan** is the lines that you've drawn on it, dashed ones too, and how you've set each fork to
+start. The proofs are about what one tab holds. They don't cover the browser's storage, where two tabs
+that save at the same moment can lose one of the changes (REVIEWS.md).
+
 These are **proved** of the track, for any lines and any saved plan:
 
-- The track that the caboose rides is just the layout's lines, with no rail missing and none added.
+- The caboose's track is exactly the lines that were laid, with no rail missing and none added.
 - No way through any joint turns by more than 30°.
 - A line is laid just when it keeps every rule: it bends and joins gently, at joints that have room, and
   keeps to the limits on ground, crowding, length and allowance. It's laid as it was given, and one
@@ -128,37 +132,40 @@ These are **proved** of the track, for any lines and any saved plan:
   a fork on a bridge.
 - Whether one rail needs a bridge over another doesn't depend on which way either was drawn.
 - Drawing a line, erasing one or setting a fork never takes any other line out of the plan. Each of the
-  plan's lines is either laid, or listed as one that couldn't be.
+  plan's lines is either laid, or listed as one that couldn't be. What those changes do to the forks'
+  settings isn't proved, and erasing can reset the fork of a dashed line (REVIEWS.md).
 
 These are **proved** of a trip:
 
-- It starts on the yard's stub, with each fork as the player set it.
+- It starts on the yard's stub, with each fork as the plan has it.
 - A switch flips once each time the caboose leaves by one of its branches, and at no other time. The
   caboose takes the branch that the switch was set to, and never leaves the rails.
 - Working out a trip always ends. It's said to end in the shed just if the caboose would ever reach this
   map's shed.
 - It's called endless only when position, direction and every switch setting repeat, and at the first
   such repeat.
-- The state that's played back after any number of rails is the one that rolling them would give, past
-  the first repeat too.
+- However long a trip is played back, the caboose and the switches are where rolling on would put them,
+  past the first repeat too.
 - The postcards are in visiting order, and each is from a real visit. Every visit up to the trip's end
-  sends one, unless that village sent the one before. That takes villages too far apart for one rail to
-  reach two, which is only tested.
+  sends one, unless that village sent the one before. This assumes that no rail can reach two villages,
+  which is only tested.
 - The villages that are listed as missed are just those that the caboose would never visit.
 - Grand tour goes to just those trips that visit every village and end in the shed. Of those, Thrifty
-  goes to just the ones whose track measures no more than par, and Special delivery to just the ones
-  whose postcards are the wish. Measuring the track is only tested.
-- No postcard, ending or stamp is given out before its step, and adding stamps never drops an old one.
-- No handler saves a change of plan without calling the caboose back first. That the call stops the
+  goes to just the ones with no more track than it allows, and Special delivery to just the ones that
+  send the postcards it asks for. Measuring the track is only tested.
+- No postcard, ending or stamp is given out before the caboose gets there.
+- Merging a trip's stamps with a map's old ones drops none. That a map's stamps are saved by that merge
+  isn't proved, nor, among the seven, that the other maps' stamps are left alone.
+- The page never saves a change of plan without calling the caboose back first. That the call stops the
   trip is only tested.
 
 These are **proved** of Undo:
 
-- An Undo of a Clear gives back exactly the plan that Clear took, also when it starts from just the
-  map's saved work, as after a reload. Redo then leaves that work as Clear did.
-- A Clear keeps what it took, to be saved. Any other edit drops that, and so does an Undo.
-- Putting one map's plan in the album, as Undo and Redo do, changes no other map and no stamp. Adding
-  stamps changes no map's plan or cleared track.
+- An Undo of a Clear gives back exactly the plan that Clear took, even from just what's kept for a
+  reload. Redo then leaves the map as Clear did.
+- What Clear took is kept for a reload. Any other edit drops it, and so does an Undo.
+- Saving one map's plan, as Undo and Redo do, changes no other map and no stamp. Adding stamps changes
+  no map's plan or cleared track.
 
 These are **proved** of My maps:
 
@@ -175,14 +182,15 @@ These are **proved** of My maps:
 - A finished map has its draft's title, pieces and allowance, and its tour is the lines that were laid.
 - A tightened map's Thrifty allows less than that of the map it came from. It has that map's title, pieces,
   allowance and Special delivery. Its tour is the lines that were laid, with their forks' settings, and its
-  Thrifty allows their meters plus 20. It's made just when that's shorter and passes the check above.
+  Thrifty allows their meters plus 20. A tour can make one just when it's shorter than the map's own and
+  the new map passes the check above.
 - The code in a link opens exactly the map that was shared, and is never refused as damaged or unsound.
 - Adding a map, such as a tightened one, changes nothing about any other. It's refused just when there are
   20 and it isn't a finished map that's among them. A new one has no track or stamps, and one that's there
   already is left as it was. That Tighten does nothing but add its map and open it is only tested.
 - Deleting one of My maps, or saving its work or stamps, changes no other. Saving its work or stamps
   never edits a finished map.
-- No handler deletes a map unless a question was answered yes.
+- The page never deletes a map unless a question was answered yes.
 
 The proofs are about calls that return. A map whose own track broke a rule would panic as it was built.
 The tests build all seven, and drafts that are edited at random.
@@ -191,8 +199,8 @@ These are **only tested**:
 
 - How a stroke is smoothed and snapped, and that a saved plan builds just what the pen previewed.
 - Which fork a click sets, and which line the eraser takes.
-- What the claims take as given: where each map's water, obstacles, yard and shed are, a bridge's length
-  and where its feet are, and the figures in the limits, such as a village's reach.
+- What the claims take as given: where each map's villages, water, obstacles, yard and shed are, a
+  bridge's length and where its feet are, and the figures in the limits, such as a village's reach.
 - Which reason a refusal gives, and where it points.
 - That all three stamps can be earned on every map, and that the arrow keys can make a tour of each.
 - Longer runs of Undo and Redo, and that each goes to the right map. A model checks those over two maps,
