@@ -72,3 +72,83 @@ These were sound:
 
 README.md's limits on handmade links are as it says, and you've accepted them already: one with a square
 corner in under 2 m opens, and so does one with a line laid on another.
+
+## 2027-01-08, a second review, of 8cc0be2
+
+The code is as it was for the review above, so its bugs stand. I looked where it didn't, in Chromium: a
+draft's typed fields, edits under laid track, tracing a finished map's hint, and how a link arrives. Touch
+is Chromium's emulation, at 390 by 800. Places, "the straight line" and the empty start are as above.
+
+These were sound:
+
+- 900 links with bytes changed and the checksum mended. Each opened or got a notice, within a second.
+- A link behind a query or index.html, one with percent escapes, and sharing from a page that isn't HTTPS.
+- One letter changed in each of the 82 names in a save of three of My maps. All but one (bug 3) got a
+  notice, and were kept aside.
+- Double clicks on New map, Finish, Tighten and Delete, shortcuts behind a dialog, a stroke that's let go
+  off the map, a scribble of 1,500 moves, Undo's 100 steps, and gaps of 21 to 80 m in a straight line.
+
+### Bugs, worst first
+
+**1. Tracing a finished map's hint is refused as too sharp, though the pen drew that tour.**
+
+- Input: in a new map, move Millbrook to 480,220. Draw the straight line, and a spur from 400,300 to
+  450,240. Click the fork, tour and finish. There, show the hint, draw the straight line, and trace the
+  hint's spur exactly. It runs from 408,300, by about 429,291 and 438,271, to 450,240.
+- Right: it's laid. The hint is legal track, and is all that a friend has to go by. README.md allows a hint
+  that can't be drawn only in a handmade link.
+- Seen: "Too sharp! Bend and join at a gentle slant", from either end. With up to 2 m of wobble, 16 tries
+  in 20 were refused. The maker's straight stroke is still laid, but that isn't what the hint shows. Of 24
+  random finished maps with branches, 5 had a line that was refused when it was traced exactly.
+
+**2. By touch, what's typed in a draft's field is applied late, and so to the wrong thing.**
+
+- Input: in a new map, by touch, and without pressing Enter:
+  - (a) Type the title "Phone", draw the straight line, and tap Undo.
+  - (b) Tap Add lake, type a radius of 100, tap the map at 700,120, and tap Draw track.
+  - (c) With lakes of radius 50 at 300,120 and 700,120, tap the first, type a radius of 90, tap the second,
+    and tap Apply.
+- Right: as with a mouse. In (a) Undo takes the line, and the title is Phone. In (b) the lake's radius is
+  100. In (c) the second lake is unchanged, since nothing was typed for it.
+- Seen: in (a) the 720 m stay, and the map is Untitled while its field says Phone. In (b) the radius is 50.
+  In (c) the second lake's radius becomes 90.
+
+**3. Damage to a finished map's fork settings changes the map, with no notice.**
+
+- Input: on a new map, draw the straight line and a spur from 300,300 to 360,345. Click the fork, tour and
+  finish, and keep the link. In `caboose.shelf`, change `"thrown"` to `"throwm"` in the finished map's tour.
+  Reload, and draw a line.
+- Right: a notice names the map, and the text is kept aside. README.md counts a part that's "missing beside
+  a name that the page doesn't know" as damage, and the same slip in a player's plan is reported.
+- Seen: there's no notice, and no `caboose.shelf.unread`. Hint shows the fork the other way, and Share gives
+  another link. The first link then adds a second map, which looks the same in My maps.
+
+**4. A stroke across a 10 m gap lays track that doesn't close it.**
+
+- Input: on a new map, draw the straight line, and move the yard one step, to 50,300. Draw from 80,300 to
+  160,300, over the gap between the stub and the line.
+- Right: the two are joined, as they are with the yard at 40,300. The stroke starts and finishes on track,
+  dead in line with both. Failing that, it's refused.
+- Seen: it lays 12 m, from 108,300 to 120,300, which lies over the stub's end and isn't joined to it. There's
+  no message, and the trip is endless. The same stroke again is "Too sharp!" The first stroke fails from
+  its other end too, and so does one from 800,300 to 900,300 with the shed at 910,300.
+
+**5. A title that's too long is thrown away without its reason.**
+
+- Input: in a new map, type the title "The Long Way Round the Three Lakes". Without pressing Enter, click
+  Add lake, Edit the map, Draw track or Release the caboose.
+- Right: the page says "A title has 1 to 30 characters", as it does after Enter. README.md says that an edit
+  that breaks a limit is refused with its reason.
+- Seen: the map is still Untitled, and once the click is over nothing says why.
+
+### For the owner to decide
+
+- **A link that's opened out of sight, with My maps full, leaves no trace.** Its notice goes after 10 s,
+  even in a hidden tab, and the link is gone from the address. So the player finds some other map open, and
+  no reason. A damaged link's notice stays until it's dismissed. Should this one?
+- **Naming a map last costs its tour.** Tour a draft, go back to the yard, type a title and click Finish.
+  The button vanishes under the click, and no map is added until the trip is run again. That's by the rule,
+  but a title can't change a trip. Should it withdraw Finish?
+- **A drag drops a change that hasn't been applied.** Pick Millbrook and choose the name Pippin, so that the
+  map labels it Pippin. Drag it, and it's put down as Millbrook. A typed radius goes the same way. Should
+  putting the piece down keep them?
