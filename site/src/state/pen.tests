@@ -1,5 +1,8 @@
 import test_tabs { css, open_tab, wait }
-import ../helpers { branch, draw, line_count, map, open_map, supplies, take_trip, trace_pegs }
+import ../helpers {
+  branch, draw, line_count, map, new_map, open_map, supplies, take_trip, trace_pegs, track_laid,
+}
+import ../rules/charts { straight_line }
 import ../rules/vector { positions }
 
 with test_tabs
@@ -103,4 +106,43 @@ test "a stroke may start on a buffer's red bar, or just beyond it" {
   open_map(tab, 7)
   draw(tab, each("115,306", "122,296") + " 300,300")
   expect take_trip(tab) == ["Millbrook"]
+}
+
+const on_top: List<Text> = ["That runs on top of other track."]
+
+test "a drag along the yard's stub lays nothing and says why, and the hint can still be traced" {
+  tab = open_tab("/")
+  trace_pegs(tab, "60,500 120,500")
+
+  // It may yet turn off the track, so there's nothing to complain of until it's let go.
+  expect tab.count(css(".complaint")) == 0 and supplies(tab) == ["1", "1", "0 m"]
+  tab.pointer_up()
+  expect tab.texts(css(".complaint")) == on_top
+  expect supplies(tab) == ["1", "1", "0 m"] and tab.is_disabled("Undo")
+  draw(tab, branch)
+  expect line_count(tab) == 4 and supplies(tab)[0] == "0"
+}
+
+test "drawing over a line spends nothing and is no step, until the stroke turns off it" {
+  set_time_limit(120s)
+  tab = open_tab("/")
+  new_map(tab)
+  draw(tab, straight_line)
+  for pegs in [straight_line, "200,300 500,300", "500,300 200,300", "300,300 360,300"] {
+    draw(tab, pegs)
+    expect supplies(tab) == ["2", "1", "720 m"] and tab.texts(css(".complaint")) == on_top
+  }
+
+  tab.click("Undo")
+  expect track_laid(tab) == "0 m"
+  tab.click("Redo")
+  draw(tab, "300,300 500,300 560,270 600,220")
+  expect line_count(tab) == 4 and supplies(tab)[0] == "1"
+}
+
+test "a stroke along a line and on past its end extends it" {
+  tab = open_tab("/")
+  new_map(tab)
+  for pegs in ["120,300 300,300", "60,300 480,300"] { draw(tab, pegs) }
+  expect supplies(tab) == ["2", "1", "360 m"]
 }
