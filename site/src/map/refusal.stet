@@ -3,8 +3,8 @@ import ./svg
 import ../rules/design { Fault }
 import ../rules/layout { Reason, Refusal }
 import ../rules/point { Point, map_height, map_width }
+import ../rules/stroke { Reject }
 import ../rules/vector { Vector }
-import ../state/pen { Reject }
 
 table explanation(reason: Reason) -> Str {
   :too_sharp     => "Too sharp! Bend and join at a gentle slant."

@@ -3,16 +3,11 @@ import ./game
 import ./ride
 import ../rules/arrows
 import ../rules/curve
-import ../rules/layout { Layout, Refusal }
 import ../rules/point { Point }
-import ../rules/sketch
+import ../rules/stroke { Reject, outcome }
 import ../rules/vector { Vector }
 
 const eraser_reach = 30
-
-pub data Reject { line: List<Point>, refusal: Refusal }
-
-type Draft = nothing | fits(line: List<Point>, layout: Layout) | refused(Reject)
 
 // This is empty while the pen is up.
 var stroke: List<Vector> = []
@@ -31,7 +26,7 @@ pub var position = Vector(480, 300)
 // The eraser takes up one line, and then turns back into the pen.
 pub var is_erasing = false
 
-live draft = drafted(sketch.fit(@stroke, game.layout, game.land, @reach))
+live draft = outcome(@stroke, game.layout, game.land, @reach)
 
 pub live is_down = not @stroke.is_empty()
 
@@ -45,13 +40,6 @@ pub live doomed_line = if @is_erasing { line_near(@position.point()) } else { no
 fn line_near(at: Point) -> List<Point>? {
   close = game.own_lines.filter(line => line.any(joint => joint.is_within(eraser_reach, at)))
   close.min_by(line => line.map(joint => joint.squared_distance(at)).min() else 0)
-}
-
-fn drafted(line: [Point]) -> Draft {
-  if line.is_empty() { return :nothing }
-  var layout = game.layout
-  layout.lay(line, game.land) catch refusal { return :refused(Reject { line, refusal }) }
-  :fits(line, layout)
 }
 
 pub fn press(at: Vector, snap_within: F64) {
