@@ -21,6 +21,10 @@ It's written in Stet, whose pages are experimental. It has only been tried in Ch
 
 - **Drag on the map** to draw track. Start or finish on other track, at a slant, to join it. Back up
   along a stroke to shorten it. With a keyboard, the arrows move the pen and Enter lowers and lifts it.
+- **A stroke follows a line while it keeps within 8 m of it**, which is as far as the ballast goes. One that
+  follows track all the way lays nothing, spends nothing and adds no Undo step, and the page says why.
+  Nor is a line laid if snapping to track would leave all of it that close. A gap between two buffers
+  isn't track, so a stroke can still close one. A press that moves less than about 18 m is a click.
 - **Click a fork**, or its arrow, to choose which way it points at the start, and then **release the
   caboose**.
 - There are seven maps. Each has a stamp for a full tour, one for a short tour, and one for sending a
@@ -105,8 +109,8 @@ It's written in Stet, whose pages are experimental. It has only been tried in Ch
   square corner in under 2 m. A handmade link may hold such curves, which are too tight for the pen. Its
   map has a layout that earns all three stamps, but you may not be able to draw it.
 - Crowding counts at joints. So a plan that's edited by hand can lay one line on another.
-- A very short, steep stroke, of about 30 m or less, may be eased into a stub, which spends a fork.
-  What's laid keeps the 30° rule.
+- A very short, steep stroke, of about 30 m or less, may be eased into a stub, which spends a fork. That
+  stub reaches beyond the ballast, and keeps the 30° rule.
 - Every finished map's tour is checked at each visit. With 20 handmade maps, each of 1,000 one-rail lines,
   the page takes about four seconds to open.
 - Damage that still reads as a sound save can't be noticed, such as one number in place of another. Nor
@@ -198,6 +202,7 @@ The tests build all seven, and drafts that are edited at random.
 These are **only tested**:
 
 - How a stroke is smoothed and snapped, and that a saved plan builds just what the pen previewed.
+- That a stroke along track changes nothing.
 - Which fork a click sets, and which line the eraser takes.
 - What the claims take as given: where each map's villages, water, obstacles, yard and shed are, a
   bridge's length and where its feet are, and the figures in the limits, such as a village's reach.

@@ -33,6 +33,7 @@ pub live is_down = not @stroke.is_empty()
 // The layout as it would be if the pen were lifted now.
 pub live preview = if @draft is :fits(_, layout) { layout } else { game.layout }
 
+// A stroke that's still along track may yet turn off it, so that isn't refused until it's let go.
 pub live reject = if @draft is :refused(current) { some(current) } else { @last_reject }
 
 pub live doomed_line = if @is_erasing { line_near(@position.point()) } else { none }
@@ -71,7 +72,7 @@ pub fn lift() {
   @stroke = []
   match finished {
     :fits(line, _) => game.make(:draw(line))
-    :refused(refused) => linger(refused)
+    :refused(refused) | :along_track(refused) => linger(refused)
     :nothing => if @is_click { tap(at.point()) }
   }
 }
