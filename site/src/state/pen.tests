@@ -1,6 +1,7 @@
-import test_tabs { css, open_tab, wait }
+import test_tabs { BrowserTab, css, open_tab, wait }
 import ../helpers {
-  branch, draw, line_count, map, new_map, open_map, supplies, take_trip, trace_pegs, track_laid,
+  all_stamps, branch, click_at, draw, earned_stamps, line_count, map, new_map, open_map, supplies,
+  take_trip, trace_pegs, track_laid, verdict,
 }
 import ../rules/charts { straight_line }
 import ../rules/vector { positions }
@@ -145,4 +146,61 @@ test "a stroke along a line and on past its end extends it" {
   new_map(tab)
   for pegs in ["120,300 300,300", "60,300 480,300"] { draw(tab, pegs) }
   expect supplies(tab) == ["2", "1", "360 m"]
+}
+
+// Drags straight from each position to the next.
+fn follow(tab: BrowserTab, path: [Vector]) {
+  for i, at in path {
+    tab.point_at(map, at.x, at.y)
+    if i == 0 { tab.pointer_down() }
+  }
+
+  tab.pointer_up()
+}
+
+// This was shared before a hint could be traced. Its tour is the straight line, and a spur that was
+// drawn from 400,300 to 450,240.
+const old_link = "/#h_EkbC3fMOFULXrYx2HNoQKLrfiyGfAPGbgLSFVudGl0bGVk6gNWSwEAdgIAAKYNAQAZMwOCq3pr7wIBogL0YQGdGrgmt1h4eAB4AHgAeAB4AHgAeAB4AHgAeAB4AHgAeAB4AHgAeAB4AHgAeAB4AHgAeAB4AHgAeAB4AHgAeAB4AHgAeAB4AHgAeAB4AHgAeAB4AHgAeAB4AHgAeAB4AHgAeAB4AHgAeAB4AHgAeAB4AHgAeAB4AHgAeAB4AHgAG7iabgLsDnThX8g5oCGWG5MkljigYcAAvYCZTfQ"
+
+test "the spur of a friend's hint can be traced from either end, though the hint isn't showing" {
+  set_time_limit(120s)
+  spur = positions(
+    "408,300 419.6,296.9 429.1,291.3 434.8,281.7 438.1,271.1 440.8,260.2 444.4,249.6 450,240"
+  )
+  tab = open_tab(old_link)
+  expect tab.is_visible("Make a tour with no more than 819 m of track.")
+  for path in [spur, spur.reversed()] {
+    draw(tab, straight_line)
+    follow(tab, path)
+    expect tab.texts(css(".complaint")).is_empty() and track_laid(tab) == "799 m"
+    click_at(tab, 408.0, 300.0)
+    _ = take_trip(tab)
+    expect verdict(tab).last() == "Stamps: Grand tour, Thrifty, Special delivery."
+    tab.click("Clear")
+  }
+}
+
+test "each line that a finished map's hint shows can be traced" {
+  set_time_limit(120s)
+  tab = open_tab("/")
+  new_map(tab)
+  for pegs in [straight_line, "430,300 478,361"] { draw(tab, pegs) }
+  _ = take_trip(tab)
+  tab.click("Finish")
+  tab.click("Hint")
+  for n in [1, 2] {
+    follow(tab, positions(tab.attribute(css(".hint:nth-of-type({n})"), "points") else ""))
+    expect line_count(tab) == 2 + n
+  }
+
+  _ = take_trip(tab)
+  expect earned_stamps(tab) == all_stamps
+}
+
+test "a square join is refused on a new map too" {
+  tab = open_tab("/")
+  new_map(tab)
+  for pegs in [straight_line, "400,300 400,180"] { draw(tab, pegs) }
+  expect tab.is_visible("Too sharp! Bend and join at a gentle slant.")
+  expect track_laid(tab) == "720 m"
 }
