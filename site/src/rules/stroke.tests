@@ -1,8 +1,9 @@
 import random
 import ./atlas
 import ./curve
+import ./design { bare_grass, level_of }
 import ./layout { Allowance }
-import ./level { Level }
+import ./level { Level, Plan }
 import ./plans { planned }
 import ./point { spot }
 import ./vector { positions }
@@ -76,4 +77,65 @@ test "a gap of one rail can be closed, but only by a stroke that crosses it" {
   expect outcome(positions("370,300 442,300"), layout, Land {}, 20.0) is :fits(line, _)
     and line == [spot(400, 300), spot(412, 300)]
   expect outcome(positions("340,300 400,300"), layout, Land {}, 20.0) is not :fits(_, _)
+}
+
+const open_field = Level { ..level_of(bare_grass), allowance: Allowance { forks: 5, bridges: 7 } }
+
+// The pointer keeps 10 m inside the map, and the pen hears of it every 3 m or more.
+fn penned(path: [Vector]) -> List<Vector> {
+  var stroke = List<Vector>()
+  for wanted in path {
+    at = Vector(wanted.x.clamp(10.0, 950.0), wanted.y.clamp(10.0, 590.0))
+    if stroke.last() is some(last) and last.distance(at) < 3.0 { continue }
+    curve.continue_stroke(edit stroke, at)
+  }
+
+  stroke
+}
+
+// Most start on track. They may be stubs or long and winding, and some end on track too.
+fn any_stroke(edit dice: random.Rng, layout: Layout) -> List<Vector> {
+  joints = layout.track.joints.keys().map(joint => Vector.at(joint))
+  anywhere = Vector(dice.float() * 960.0, dice.float() * 600.0)
+  var pegs: List<Vector> = [
+    if dice.below(5) == 0 { anywhere } else { joints[dice.below(joints.size)] },
+  ]
+  var heading = dice.float() * 360.0
+  for i in 0..=dice.below(5) {
+    pegs.push(pegs[i] + Vector.facing(heading) * (15.0 + dice.float() * dice.float() * 200.0))
+    heading += dice.float() * 200.0 - 100.0
+  }
+
+  if dice.below(4) == 0 { pegs.push(joints[dice.below(joints.size)]) }
+  penned(curve.through(pegs))
+}
+
+fn any_tour(edit dice: random.Rng) -> List<List<Point>> {
+  var layout = open_field.build(planned(open_field, ["120,300 840,300"]))
+  for _ in 0..40 {
+    stroke = any_stroke(edit dice, layout)
+    reach = 20.0 + dice.float() * 12.0
+    if outcome(stroke, layout, open_field.land(), reach) is :fits(_, more) { layout = more }
+  }
+
+  open_field.drawn_lines(layout)
+}
+
+test "whatever the pen has drawn is laid again by tracing it, from either end and a little off" {
+  set_time_limit(120s)
+  var dice = random.new(each(0..30))
+  tour = any_tour(edit dice)
+  expect tour.size > 3
+  for wobble in [0.0, 0.0, 3.0] {
+    var layout = open_field.build(Plan {})
+    for line in tour {
+      joints = unsteady(edit dice, line.map(joint => Vector.at(joint)), wobble)
+      stroke = penned(if dice.below(2) == 0 { joints } else { joints.reversed() })
+      traced = outcome(stroke, layout, open_field.land(), 20.0)
+      :fits(_, more) = traced else panic("tracing {line.size} joints laid nothing")
+      layout = more
+    }
+
+    expect open_field.drawn_lines(layout) == tour
+  }
 }
