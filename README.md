@@ -10,12 +10,15 @@ through every village and into the shed, and it sends you postcards on the way.
 
 It's written in Stet, whose pages are experimental. It has only been tried in Chromium.
 
-## Open question
+## Open questions
 
 - What should Tighten do with a shorter grand tour that sends other postcards than Special delivery asks
   for? The new map has to keep that goal and take the tour as its hint, but a finished map's tour always
   earns all three stamps, and this one wouldn't. So Tighten is offered, and then refuses and says why. The
   other way would be to let such a tour set a new Special delivery, which makes it another puzzle.
+- Should tracing lay a hint's line that lies wholly within 8 m of earlier track? The pen used to draw
+  those, so an older map may have one. A hint can be traced, but a stroke that never leaves track changes
+  nothing, and here that second rule wins. Such a map opens as before, and saved track keeps such lines.
 
 ## How to play
 
@@ -56,6 +59,9 @@ It's written in Stet, whose pages are experimental. It has only been tried in Ch
   which can't be edited, and opens it. The draft stays.
 - The tour, without its dashed lines, sets the finished map's goals. Thrifty allows its meters plus 20,
   Special delivery asks for its postcards, and Hint shows its lines and how each fork starts.
+- **Tracing a line of that hint** lays that very line, from either end, whether or not the hint is showing.
+  The stroke has to follow all of it, within the 8 m above, and otherwise only track. Any other stroke is
+  smoothed as usual. So is one whose hinted line would be refused, or end loose beside a line of your own.
 - **Tighten** is offered on a finished map while its track and forks are just as they were for its latest
   grand tour with fewer whole meters than the map's own tour. That too outlasts a reload, and an Undo can
   bring it back. It adds a finished map and opens it, with no track or stamps. The first map stays as it was.
@@ -106,7 +112,7 @@ It's written in Stet, whose pages are experimental. It has only been tried in Ch
 
 - Undo goes back 100 steps on each map. No step outlasts a reload but a map's last Clear, as above.
 - There's no tightest curve beyond the 30° at each joint. So a plan that's edited by hand can turn a
-  square corner in under 2 m. A handmade link may hold such curves, which are too tight for the pen. Its
+  square corner in under 2 m. A handmade link may hold such curves, or lines too short to trace. Its
   map has a layout that earns all three stamps, but you may not be able to draw it.
 - Crowding counts at joints. So a plan that's edited by hand can lay one line on another.
 - A very short, steep stroke, of about 30 m or less, may be eased into a stub, which spends a fork. That
@@ -202,7 +208,7 @@ The tests build all seven, and drafts that are edited at random.
 These are **only tested**:
 
 - How a stroke is smoothed and snapped, and that a saved plan builds just what the pen previewed.
-- That a stroke along track changes nothing.
+- That a stroke along track changes nothing, and that tracing a tour that the pen drew lays it.
 - Which fork a click sets, and which line the eraser takes.
 - What the claims take as given: where each map's villages, water, obstacles, yard and shed are, a
   bridge's length and where its feet are, and the figures in the limits, such as a village's reach.

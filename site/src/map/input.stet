@@ -1,13 +1,11 @@
 // Turns what the pointer and the keys do on the map into movements of the pen, or of a piece
 // while a draft is being edited.
 import ../rules/piece { grid }
-import ../rules/point { map_height, map_width }
+import ../rules/point { map_width }
+import ../rules/stroke { on_map }
 import ../rules/vector { Vector }
 import ../state/editor
 import ../state/pen
-
-// The pen stays this far inside the map, so that track is never half off it.
-const margin = 10.0
 
 // How far an arrow key moves the pen, and from how far a stroke snaps to track, in map units.
 const key_step = 15.0
@@ -18,10 +16,6 @@ const most_reach = 32.0
 var holder: Int? = none
 
 pub var is_using_keys = false
-
-fn on_map(at: Vector) -> Vector {
-  Vector(at.x.clamp(margin, F64(map_width) - margin), at.y.clamp(margin, F64(map_height) - margin))
-}
 
 fn units_per_pixel(event: PointerEvent) -> F64 { F64(map_width) / max(event.width, 1.0) }
 

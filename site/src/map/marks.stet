@@ -9,7 +9,7 @@ pub view Hint() {
     for pegs in game.level.hint {
       <polyline class="hint" points={svg.outline(level.stroke(pegs))}/>
     }
-    for i, line in game.finished?.recipe.tour.lines else [] key i {
+    for i, line in game.tour_lines key i {
       <polyline class="hint" points={svg.points(line)}/>
     }
   }

@@ -2,9 +2,13 @@
 import ./curve
 import ./land { Land }
 import ./layout { Layout, Refusal }
-import ./point { Point }
+import ./level { Level }
+import ./point { Point, map_height, map_width }
 import ./sketch
 import ./vector { Vector }
+
+// The pen stays this far inside the map, so that track is seldom half off it.
+const margin = 10.0
 
 // A stroke follows a line while it's within this many meters, which is as far as the ballast goes.
 const leeway = 8
@@ -20,12 +24,55 @@ pub type Outcome =
   | refused(Reject)
   | along_track(Reject)
 
-pub fn outcome(stroke: [Vector], layout: Layout, land: Land, reach: F64) -> Outcome {
-  line = sketch.fit(stroke, layout, land, reach)
+pub fn on_map(at: Vector) -> Vector {
+  Vector(at.x.clamp(margin, F64(map_width) - margin), at.y.clamp(margin, F64(map_height) - margin))
+}
+
+// `hint` has the lines of a finished map's tour. The pen can't be relied on to fit its own curves a
+// second time, so a stroke that traces one lays that very line.
+pub fn outcome(
+  stroke: [Vector],
+  level: Level,
+  layout: Layout,
+  hint: [List<Point>],
+  reach: F64,
+) -> Outcome {
+  (drawn, land) = (stroke.map(at => at.point()), level.land())
+  others = level.drawn_lines(layout).filter(line => not hint.has(line))
+  for line in hint {
+    if not traces(drawn, line, layout) or misses_join(line, others, layout, reach) { continue }
+    traced = attempt(drawn, line, layout, land)
+    if traced is :fits(_, _) { return traced }
+  }
+
+  attempt(drawn, sketch.fit(stroke, layout, land, reach), layout, land)
+}
+
+// Whether the stroke follows all of a line that isn't laid yet, and otherwise only track. A click
+// doesn't, even on a line that's short enough to be wholly within the leeway.
+fn traces(drawn: [Point], line: List<Point>, layout: Layout) -> Bool {
+  if layout.lines.has(line) { return false }
+
+  // Smoothing can swing a line out into the margin, where the pen can't follow it.
+  course = line.map(joint => on_map(Vector.at(joint)).point())
+  curve.meters(drawn) > curve.meters(course) / 2.0
+    and keeps_to(course, [drawn])
+    and keeps_to(drawn, layout.lines + [course])
+}
+
+// Whether a hint's line would end loose beside one of the others, which the pen would have joined.
+fn misses_join(line: [Point], others: [List<Point>], layout: Layout, reach: F64) -> Bool {
+  ends(line).any(end => {
+    not layout.track.joints.has(end) and others.any(other => {
+      other.any(joint => Vector.at(joint).distance(Vector.at(end)) <= reach + F64(leeway))
+    })
+  })
+}
+
+fn attempt(drawn: [Point], line: [Point], layout: Layout, land: Land) -> Outcome {
   if line.is_empty() { return :nothing }
 
   // The pen pulls a stroke onto track from further off, so its line may be hidden though it isn't.
-  drawn = stroke.map(at => at.point())
   is_hidden = keeps_to(drawn, layout.lines) or keeps_to(line, layout.lines)
   if is_hidden and not closes_gap(drawn, line, layout) {
     at = drawn[drawn.size - 1]
@@ -37,9 +84,11 @@ pub fn outcome(stroke: [Vector], layout: Layout, land: Land, reach: F64) -> Outc
   :fits(line, extended)
 }
 
+fn ends(line: [Point]) -> List<Point> { line.first_items(1) + line.last_items(1) }
+
 // A stroke that goes from one buffer to another has left the track, however close they are.
 fn closes_gap(drawn: [Point], line: [Point], layout: Layout) -> Bool {
-  [line[0], line[line.size - 1]].all(end => layout.track.is_buffer(end)) and keeps_to(line, [drawn])
+  ends(line).all(end => layout.track.is_buffer(end)) and keeps_to(line, [drawn])
 }
 
 // Whether every part of the path is within the leeway of one of the lines.

@@ -47,7 +47,7 @@ test "no stroke that stays on the ballast lays anything, wherever it goes" {
   var dice = random.new(number)
   for _ in 0..60 {
     stroke = unsteady(edit dice, wander(edit dice, layout), 7.0)
-    expect outcome(stroke, layout, level.land(), 20.0) is not :fits(_, _)
+    expect outcome(stroke, level, layout, [], 20.0) is not :fits(_, _)
   }
 }
 
@@ -60,7 +60,7 @@ test "however loosely a stroke follows track, what it lays can be seen" {
   var dice = random.new(number), laid = 0
   for _ in 0..60 {
     stroke = unsteady(edit dice, wander(edit dice, layout), 30.0)
-    :fits(line, _) = outcome(stroke, layout, level.land(), 32.0) else continue
+    :fits(line, _) = outcome(stroke, level, layout, [], 32.0) else continue
     expect dotted(line).any(at => old_track.all(other => other.distance(at) > 7.5))
     laid += 1
   }
@@ -74,9 +74,9 @@ test "a gap of one rail can be closed, but only by a stroke that crosses it" {
     layout.lay(List.filled_by(10, i => spot(start + i * 12, 300)), Land {})
   }
 
-  expect outcome(positions("370,300 442,300"), layout, Land {}, 20.0) is :fits(line, _)
+  expect outcome(positions("370,300 442,300"), open_field, layout, [], 20.0) is :fits(line, _)
     and line == [spot(400, 300), spot(412, 300)]
-  expect outcome(positions("340,300 400,300"), layout, Land {}, 20.0) is not :fits(_, _)
+  expect outcome(positions("340,300 400,300"), open_field, layout, [], 20.0) is not :fits(_, _)
 }
 
 const open_field = Level { ..level_of(bare_grass), allowance: Allowance { forks: 5, bridges: 7 } }
@@ -115,7 +115,7 @@ fn any_tour(edit dice: random.Rng) -> List<List<Point>> {
   for _ in 0..40 {
     stroke = any_stroke(edit dice, layout)
     reach = 20.0 + dice.float() * 12.0
-    if outcome(stroke, layout, open_field.land(), reach) is :fits(_, more) { layout = more }
+    if outcome(stroke, open_field, layout, [], reach) is :fits(_, more) { layout = more }
   }
 
   open_field.drawn_lines(layout)
@@ -131,11 +131,61 @@ test "whatever the pen has drawn is laid again by tracing it, from either end an
     for line in tour {
       joints = unsteady(edit dice, line.map(joint => Vector.at(joint)), wobble)
       stroke = penned(if dice.below(2) == 0 { joints } else { joints.reversed() })
-      traced = outcome(stroke, layout, open_field.land(), 20.0)
+      traced = outcome(stroke, open_field, layout, tour, 20.0)
       :fits(_, more) = traced else panic("tracing {line.size} joints laid nothing")
       layout = more
     }
 
     expect open_field.drawn_lines(layout) == tour
   }
+}
+
+// Draws these in turn on a map with this hint, and gives the lines that were laid.
+fn laid_by(strokes: [Str], hint: [List<Point>]) -> List<List<Point>> {
+  var layout = open_field.build(Plan {})
+  for pegs in strokes {
+    if outcome(penned(positions(pegs)), open_field, layout, hint, 20.0) is :fits(_, more) {
+      layout = more
+    }
+  }
+
+  open_field.drawn_lines(layout)
+}
+
+fn level_line(from: Int, rails: Int, y: Int) -> List<Point> {
+  List.filled_by(rails + 1, i => spot(from + 12 * i, y))
+}
+
+test "a hint's line is laid by a stroke within 8 m of all of it, which may also follow track" {
+  hint = [level_line(120, 60, 300)]
+  for pegs in ["120,308 840,292", "832,300 128,300", "60,300 900,300"] {
+    expect laid_by([pegs], hint) == hint
+  }
+
+  for pegs in ["120,300 480,309 840,300", "120,300 700,300", "120,300 840,300 880,260"] {
+    expect laid_by([pegs], hint) == laid_by([pegs], []) and laid_by([pegs], []) != hint
+  }
+}
+
+test "a hint's line is laid where it runs closer to the edge than the pen can go" {
+  hint = [level_line(300, 10, 0)]
+  expect laid_by(["300,0 420,0"], hint) == hint
+}
+
+test "a hint's line of one rail is laid by tracing it, and not by a click" {
+  hint = [level_line(120, 1, 300)]
+  expect laid_by(["120,300 132,300"], hint) == hint
+  expect laid_by([each("127,300", "126,300 130,300")], hint).is_empty()
+}
+
+test "a stroke over the hint still joins a line of the player's own" {
+  hint = [level_line(120, 20, 300), level_line(360, 40, 300)]
+  own = each(["120,300 240,330 355,303", "360,300 840,300"], ["365,303 600,350", "120,300 360,300"])
+  expect laid_by(own, hint) == laid_by(own, []) and laid_by(own, hint).size == 2
+}
+
+test "an older tour's line that's hidden under its track isn't laid by a stroke along that" {
+  hidden: List<Point> = [spot(408, 300), spot(420, 302), spot(432, 300)]
+  hint = [level_line(120, 60, 300), hidden]
+  expect laid_by(["120,300 840,300", "408,300 420,302 432,300"], hint) == hint[..1]
 }

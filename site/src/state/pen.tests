@@ -194,6 +194,7 @@ test "each line that a finished map's hint shows can be traced" {
   }
 
   _ = take_trip(tab)
+  tab.click("Back to the yard")
   expect earned_stamps(tab) == all_stamps
 }
 
