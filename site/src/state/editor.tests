@@ -163,6 +163,50 @@ test "a finger can place a piece and move it, on a phone" {
   expect listed(tab) == bare + ["Gull Point at 500,100"]
 }
 
+fn open_phone_draft() -> BrowserTab {
+  tab = open_draft()
+  tab.resize(390, 800)
+  tab
+}
+
+// A swipe from a place to itself is a tap.
+fn swipe(tab: BrowserTab, from: (F64, F64), to: (F64, F64)) {
+  tab.finger_down(map, from.0, from.1)
+  if to != from { tab.finger_move(map, to.0, to.1) }
+  tab.finger_up()
+}
+
+test "by touch, a title that's typed before a line is drawn is the earlier step" {
+  set_time_limit(120s)
+  tab = open_phone_draft()
+  tab.type("Title", "Phone")
+  swipe(tab, (120.0, 300.0), (840.0, 300.0))
+  expect track_laid(tab) == "720 m"
+  tab.tap("Undo")
+  expect track_laid(tab) == "0 m" and tab.texts(css("h2")) == ["Phone"]
+}
+
+test "by touch, a new lake has the radius that was typed" {
+  set_time_limit(120s)
+  tab = open_phone_draft()
+  tab.tap("Add lake")
+  tab.type("Radius", "100")
+  swipe(tab, (700.0, 120.0), (700.0, 120.0))
+  tab.tap("Draw track")
+  expect listed(tab) == bare + ["Lake at 700,120, radius 100"]
+}
+
+test "by touch, a radius that's typed for one lake doesn't go to another" {
+  set_time_limit(120s)
+  tab = open_phone_draft()
+  for x in [300, 700] { add_round(tab, "lake", 50, x, 120) }
+  swipe(tab, (300.0, 120.0), (300.0, 120.0))
+  tab.type("Radius", "90")
+  swipe(tab, (700.0, 120.0), (700.0, 120.0))
+  tab.tap("Apply")
+  expect listed(tab) == bare + ["Lake at 300,120, radius 50", "Lake at 700,120, radius 50"]
+}
+
 test "a release ends the editing, so that track can be drawn after the trip" {
   set_time_limit(120s)
   tab = open_draft()
