@@ -1,9 +1,12 @@
+import json
 import test_tabs { BrowserTab, css, open_tab }
 import ../helpers {
   add_round, add_village, click_at, draw, map, move_piece, new_map, open_map, open_own_map,
   remove_piece, retitle, supplies, take_trip, track_laid,
 }
-import ../rules/charts { straight_line }
+import ../rules/charts { charted, round, straight_line }
+import ../rules/design { Amendment }
+import ../rules/shelf { Shelf }
 
 with test_tabs
 
@@ -205,6 +208,45 @@ test "by touch, a radius that's typed for one lake doesn't go to another" {
   swipe(tab, (700.0, 120.0), (700.0, 120.0))
   tab.tap("Apply")
   expect listed(tab) == bare + ["Lake at 300,120, radius 50", "Lake at 700,120, radius 50"]
+}
+
+// What's in hand while a field is typed in: the pen, a new lake, or the first of two old ones.
+table Typing | field: Str | text: Str {
+  pen_title  | "Title"    | "Phone"
+  new_title  | "Title"    | "Phone"
+  new_radius | "Radius"   | "100"
+  old_title  | "Title"    | "Phone"
+  old_across | "Across"   | "200"
+  old_down   | "Down"     | "480"
+  old_radius | "Radius"   | "90"
+}
+
+// All that the draft shows after the typing and a gesture on the map, and then after an Undo.
+fn shown_after(typing: Typing, to: (F64, F64), is_touch: Bool) -> List<Text> {
+  lakes = [300, 700].map(x => Amendment.add(round(:lake, 50, x, 120)))
+  var shelf = Shelf {}
+  _ = shelf.add("saved", :draft(charted(lakes)))
+  tab = open_tab("/", browser: if is_touch { "phone" } else { "desk" })
+  tab.store(:local, "caboose.shelf", json.encode(shelf))
+  open_own_map(tab, 1)
+  match typing {
+    :pen_title => {}
+    :new_title | :new_radius => tab.click("Add lake")
+    else => tab.type("Piece", "Lake at 300,120, radius 50")
+  }
+
+  tab.type(typing.field, typing.text)
+  if is_touch { swipe(tab, (700.0, 120.0), to) } else { drag_piece(tab, (700.0, 120.0), to) }
+  if tab.is_visible("Apply") { tab.click("Apply") }
+  shown = [tab.screen(), tab.value("Title")] + listed(tab)
+  if tab.is_enabled("Undo") { tab.click("Undo") }
+  shown + [tab.screen()] + listed(tab)
+}
+
+test "a finger does just what the mouse does, whichever field was being typed in" {
+  set_time_limit(120s)
+  (typing, to) = (each(Typing.all), each((700.0, 120.0), (840.0, 100.0)))
+  expect shown_after(typing, to, true) == shown_after(typing, to, false)
 }
 
 test "a release ends the editing, so that track can be drawn after the trip" {
