@@ -43,6 +43,7 @@ It's written in Stet, whose pages are experimental. It has only been tried in Ch
 - **Edit the map** makes a drag move a piece, or resize it by the knob on its rim. On the map, Space picks
   the next piece, the arrows move it, + and − resize it, Enter puts it down and Delete removes it. Its
   place can also be typed below the map. Any of these is one edit, made when the piece is put down.
+  A press on the map, by mouse or by touch, first ends the typing in any field.
 - A draft has a yard and a shed, which turn by quarter turns, and one to six villages, each name at most
   once. It has up to 20 round lakes, islands and crags, of radius 30 to 300 m, whose middles are on the
   map. It allows 0 to 5 forks and 0 to 7 bridges. Its title has 1 to 30 characters, counted as Unicode

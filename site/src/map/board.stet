@@ -1,4 +1,5 @@
 // The whole map, layer by layer.
+import browser
 import ./handles { Handles }
 import ./input
 import ./marks
@@ -24,6 +25,7 @@ pub view Board() {
       role="application"
       aria-label="Map"
       tabindex="0"
+      on.mount={input.take_focus_before_presses(element)}
       on.keydown={input.key_down(event)}
       on.blur={input.lose_focus()}
       on.pointerdown={input.pointer_down(event)}

@@ -1,5 +1,6 @@
 // Turns what the pointer and the keys do on the map into movements of the pen, or of a piece
 // while a draft is being edited.
+import browser
 import ../rules/piece { grid }
 import ../rules/point { map_width }
 import ../rules/stroke { on_map }
@@ -28,6 +29,12 @@ fn is_pressed() -> Bool { pen.is_down or editor.is_dragging }
 fn is_held_by_pointer() -> Bool { is_pressed() and @holder is not none }
 
 fn is_intruder(event: PointerEvent) -> Bool { is_pressed() and @holder != event.id }
+
+// A field is applied as it loses the focus, which a mouse's press takes but a finger's doesn't.
+// This can't go in pointer_down, since the field's handler would then run after the press.
+pub fn take_focus_before_presses(map: Element) {
+  map.on_pointerdown(_ => map.focus(focus_visible: false, prevent_scroll: true), capture: true)
+}
 
 pub fn pointer_down(event: PointerEvent) {
   if event.button != 0 or (is_held_by_pointer() and is_intruder(event)) { return }
