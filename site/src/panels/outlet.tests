@@ -263,3 +263,38 @@ test "Tighten is refused while My maps is full, and works once there's room" {
   tab.click("Tighten")
   expect allows(tab, 740) and my_maps(tab).size == 20
 }
+
+test "Finish and Tighten come back when a fork is set as it was, whichever was set first" {
+  set_time_limit(120s)
+  tab = open_tab("/")
+  new_map(tab)
+  for offer in ["Finish", "Tighten"] {
+    for pegs in [straight_line, "300,300 360,345", "600,300 660,345"] { draw(tab, pegs) }
+    if offer == "Finish" { draw(tab, spare_line) }
+    for x in [300.0, 600.0] { click_at(tab, x, 300.0) }
+    _ = take_trip(tab)
+    expect tab.is_visible(offer)
+    click_at(tab, 300.0, 300.0)
+    expect not tab.is_visible(offer)
+    click_at(tab, 300.0, 300.0)
+    expect tab.is_visible(offer)
+    tab.reload()
+    tab.click(offer)
+  }
+
+  expect my_maps(tab).size == 3
+}
+
+test "Finish comes back when a lake is put back as it was, though a crag was added after it" {
+  set_time_limit(120s)
+  tab = open_tab("/")
+  new_map(tab)
+  add_round(tab, "lake", 50, 300, 120)
+  add_round(tab, "crag", 50, 700, 120)
+  tab.click("Draw track")
+  win_straight(tab)
+  remove_piece(tab, "Lake at 300,120, radius 50")
+  expect not tab.is_visible("Finish")
+  add_round(tab, "lake", 50, 300, 120)
+  expect tab.is_visible("Finish")
+}
