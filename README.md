@@ -57,7 +57,8 @@ It's written in Stet, whose pages are experimental. It has only been tried in Ch
   Clear takes only the track and the fork settings.
 - **Finish** is offered while the draft and its track are just as they were for its latest grand tour of
   at most 20 postcards. That outlasts a reload, and an Undo can bring it back. It adds a finished map,
-  which can't be edited, and opens it. The draft stays.
+  which can't be edited, and opens it. The draft stays. The order in which forks were set or pieces were
+  added makes no difference to this offer, or to Tighten's.
 - The tour, without its dashed lines, sets the finished map's goals. Thrifty allows its meters plus 20,
   Special delivery asks for its postcards, and Hint shows its lines and how each fork starts.
 - **Tracing a line of that hint** lays that very line, from either end, whether or not the hint is showing.

@@ -129,14 +129,19 @@ pub fn recipe_for(chart: Chart, plan: Plan) -> Recipe {
   level = level_of(chart)
   layout = level.build(plan)
   Recipe {
-    design: Design { ..chart, pieces: chart.pieces.sorted_by(place_in_order) },
+    design: in_order(chart),
     tour: level.laid_part(layout, plan),
     par_meters: level.meters_drawn(layout) + leeway,
     wish: postcards(level.release(layout, plan).states, level.stops).map(card => card.village),
   }
 }
 
-// The order in which pieces were added doesn't make another map. No two sites share a place.
+// The order in which pieces were added doesn't make another map.
+pub fn in_order(design: Design) -> Design {
+  Design { ..design, pieces: design.pieces.sorted_by(place_in_order) }
+}
+
+// No two sites share a place.
 fn place_in_order(piece: Piece) -> (Int, Int, Int, Int) {
   terrain = if piece.kind is :round(own, _) { Int(own) } else { -1 }
   (terrain, piece.y, piece.x, piece.radius())

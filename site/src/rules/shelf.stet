@@ -1,10 +1,10 @@
 // My maps, as the browser keeps them: each draft or finished map, with its own work and stamps.
 import crc
 import json { Json }
-import ./design { Chart, level_of }
+import ./design { Chart, Design, level_of }
 import ./journal { Work }
 import ./level { Level, Plan }
-import ./puzzle { Puzzle }
+import ./puzzle { Puzzle, in_order }
 import ./save { Leaf }
 import ./stamps { Stamp, collected }
 
@@ -46,14 +46,25 @@ pub fn Shelf.stamps(self, id: Str) -> List<Stamp> {
   if @maps.get(id) is some(own) and own.source is :finished(_) { own.leaf.stamps } else { [] }
 }
 
-data Standing is Json { chart: Chart?, plan: Plan }
+data Standing is Json { chart: Design?, plan: Plan }
+
+fn Standing.checksum(self) -> u32 { crc.crc32(0, json.encode(self)) }
 
 // This only decides when Finish or Tighten is offered. Each of them checks the tour itself.
 fn fingerprint(work: Work) -> u32 {
-  crc.crc32(0, json.encode(Standing { chart: work.chart, plan: work.plan }))
+  Standing {
+    chart: work.chart.map(chart => in_order(chart)),
+    plan: Plan { ..work.plan, thrown: work.plan.thrown.sorted_by(fork => (fork.x, fork.y)) },
+  }.checksum()
 }
 
-pub fn Shelf.is_toured(self, id: Str) -> Bool { @maps.get(id)?.toured == fingerprint(@work(id)) }
+// An older page's fingerprint has the forks and the pieces in the order that they came.
+pub fn Shelf.is_toured(self, id: Str) -> Bool {
+  toured = @maps.get(id)?.toured else return false
+  work = @work(id)
+  toured == fingerprint(work)
+    or toured == Standing { chart: work.chart, plan: work.plan }.checksum()
+}
 
 spec fn Shelf.keeps_all_but(self, id: Str, before: Shelf) -> Bool {
   every other: Text { other == id or @maps.get(other) == before.maps.get(other) }
@@ -101,6 +112,9 @@ pub fn Shelf.keep_work(edit self, id: Str, work: Work) {
   claim if (old @maps).get(id) is some(own) and own.source is :finished(_) {
     @maps.get(id)?.source == own.source
   }
+
+  // This brings an older page's fingerprint up to date, before the order that it needs is lost.
+  if @is_toured(id) { @note_tour(id, @work(id)) }
 
   edit own = @maps.get(id) else return
   own.leaf.plan = work.plan
