@@ -1,8 +1,8 @@
 import json
 import test_tabs { css, open_tab }
 import ../helpers {
-  all_stamps, branch, delete_own_map, draw, earned_stamps, open_saved, my_maps, open_map,
-  open_own_map, new_map, supplies, take_trip, toasts_in, track_laid, verdict,
+  all_stamps, branch, delete_own_map, draw, earned_stamps, finish_straight, open_saved, my_maps,
+  open_map, open_own_map, new_map, supplies, take_trip, toasts_in, track_laid, verdict,
 }
 import ../rules/charts { charted, chopped_line, loose_puzzle, straight_line, two_villages }
 import ../rules/design { level_of }
@@ -103,6 +103,18 @@ test "damage to My maps is reported and kept aside, and costs the seven nothing"
   expect toasts_in(tab).is_empty() and tab.stored(:local, "caboose.shelf.unread") == damaged
   open_map(tab, 1)
   expect track_laid(tab) == "300 m"
+}
+
+test "when only the seven's save can't be read, the notice says so, and My maps are intact" {
+  set_time_limit(120s)
+  tab = open_tab("/")
+  new_map(tab)
+  finish_straight(tab)
+  tab.store(:local, "caboose.album", "\{", is_heard: false)
+  tab.reload()
+  expect toasts_in(tab)
+    == ["Your save is damaged, and nothing could be read. The seven maps start empty."]
+  expect my_maps(tab) == ["Untitled: Draft", "Untitled: Finished, 0 stamps. Thrifty: 740 m"]
 }
 
 test "a shorter tour that misses Special delivery can't tighten a map, and the page says why" {
