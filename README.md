@@ -97,7 +97,7 @@ It's written in Stet, whose pages are experimental. It has only been tried in Ch
 
 - A map whose track or fork settings can't be read starts bare, and keeps its stamps. A stamp that can't
   be read is dropped alone, and cleared track that can't be read costs only that Undo.
-- If the save can't be read at all, as when it's cut short or isn't JSON, every map starts empty.
+- If the save can't be read at all, as when it's cut short or isn't JSON, the seven maps start empty.
 - A notice names the maps that lost something, or says that nothing could be read. It stays until it's
   dismissed, and comes back at each visit until the page has saved afresh. Before that save, the damaged
   text is copied to `caboose.album.unread`, if the browser has room.

@@ -102,7 +102,7 @@ fn readable_shelf(text: Str) -> Shelf? { salvage.read_shelf(text).shelf }
 
 fn album_notice(text: Str) -> Text? {
   match try salvage.read(text).loss {
-    :everything => "Your save is damaged, and nothing could be read. Every map starts empty."
+    :everything => "Your save is damaged, and nothing could be read. The seven maps start empty."
     :from_maps(titles) => "Your save is damaged. Something was lost from {titles.join(", ")}."
   }
 }

@@ -186,13 +186,13 @@ test "a sound save gets no notice, and an unknown stamp is dropped alone" {
   expect holdings(tab, 7) == ["50 m", "Grand tour"] and notices(tab) == [open_country_notice]
 }
 
-test "a save that's cut short leaves every map empty, and says so" {
+test "a save that's cut short leaves the seven empty, and says so" {
   tab = open_with(damaged.replace(`"oops"`, "4500"))
   tab.store(:local, "caboose.album", damaged.first_bytes(100))
   if each(true, false) { tab.reload() }
   for number in 1..=7 { expect holdings(tab, number) == ["0 m"] }
   expect notices(tab)
-    == ["Your save is damaged, and nothing could be read. Every map starts empty."]
+    == ["Your save is damaged, and nothing could be read. The seven maps start empty."]
 }
 
 // Each part of a map's leaf, and what the map has left once that part is damaged.
