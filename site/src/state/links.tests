@@ -1,4 +1,4 @@
-import test_tabs { css, open_tab, wait }
+import test_tabs { BrowserTab, css, open_blank_tab, open_tab, wait }
 import ../helpers {
   all_stamps, click_at, delete_own_map, draw, earned_stamps, finish_straight, move_piece, my_maps,
   new_map, open_map, shared_address, take_trip, toasts_in, track_laid, verdict, win_straight,
@@ -115,4 +115,76 @@ test "a link whose tour has 1,000 rails opens, and one with more changes nothing
     wait(1s)
     expect tab.texts(css("h2")) == ["Untitled"] and tab.stored(:local, "caboose.shelf") == before
   }
+}
+
+fn shelf_text(tab: BrowserTab) -> Text? { tab.stored(:local, "caboose.shelf") }
+
+// Opens a link in a tab that still has this earlier save of My maps, as one that loads while
+// another is saving does.
+fn open_unaware(title: Str, earlier: Text?) -> BrowserTab {
+  tab = open_blank_tab()
+  tab.store(:local, "caboose.shelf", earlier, is_heard: false)
+  tab.visit(address_of(title))
+  tab
+}
+
+fn shown_map(tab: BrowserTab) -> Text { tab.texts(css("h2")).join("") }
+
+// The titles of the finished maps in My maps, sorted.
+fn finished_titles(tab: BrowserTab) -> List<Text> {
+  my_maps(tab).filter(row => row.contains("Finished")).map(row => Text(row.cut(':').0)).sorted()
+}
+
+test "two links that are opened at once are both kept, until one is deleted" {
+  set_time_limit(120s)
+  tabs = [open_tab(address_of("A")), open_unaware("B", none)]
+  expect tabs.map(shown_map) == ["A", "B"]
+  for tab in tabs {
+    expect finished_titles(tab) == ["A", "B"] and toasts_in(tab).is_empty()
+  }
+
+  deleter = tabs[each(0, 1)]
+  deleter.click("My maps")
+  for button in ["Delete A", "Delete", "Close"] { deleter.click(button) }
+  wait(1m)
+  expect tabs.map(shown_map) == ["Once Around", "B"]
+  for tab in tabs {
+    expect finished_titles(tab) == ["B"]
+    tab.reload()
+    expect finished_titles(tab) == ["B"] and toasts_in(tab).is_empty()
+  }
+}
+
+test "of two links opened at once with room for one, the other says so until it's tried again" {
+  set_time_limit(120s)
+  first = open_tab("/")
+  for _ in 0..19 { new_map(first) }
+  earlier = shelf_text(first)
+  first.visit(address_of("A"))
+  second = open_unaware("B", earlier)
+  for _ in 0..2 {
+    wait(10m)
+    expect toasts_in(first)
+      == ["“A” wasn't added, since My maps is full. Delete a map to make room. Try again"]
+    first.click("Try again")
+  }
+
+  delete_own_map(second, 1)
+  wait(1s)
+  first.click("Try again")
+  wait(1s)
+  expect [first, second].map(shown_map) == ["A", "B"] and toasts_in(first).is_empty()
+  expect finished_titles(second) == ["A", "B"]
+}
+
+test "a link whose map can't be saved says so until it's tried again" {
+  tab = open_tab("/")
+  tab.set_storage_full(true)
+  tab.visit(address_of("A"))
+  wait(10m)
+  expect toasts_in(tab) == ["“A” wasn't added, since this browser couldn't save it. Try again"]
+  tab.set_storage_full(false)
+  tab.click("Try again")
+  tab.reload()
+  expect finished_titles(tab) == ["A"]
 }
