@@ -1,3 +1,4 @@
+import random
 import test_tabs { BrowserTab, css, open_blank_tab, open_tab, wait }
 import ../helpers {
   all_stamps, click_at, delete_own_map, draw, earned_stamps, finish_straight, move_piece, my_maps,
@@ -187,4 +188,31 @@ test "a link whose map can't be saved says so until it's tried again" {
   tab.click("Try again")
   tab.reload()
   expect finished_titles(tab) == ["A"]
+}
+
+test "however tabs overwrite each other, a link's map is kept just until it's deleted" {
+  set_time_limit(120s)
+  var dice = random.new(each(0..12)), wanted = Set<Text>()
+  var tabs: List<BrowserTab> = [open_tab("/")], shown: List<Text> = ["Once Around"]
+
+  // The saves that a tab which is loading may have read. None is from before a deletion.
+  var recent: List<Text?> = [none]
+  for _ in 0..6 {
+    title = Text(["A", "B", "C"][dice.below(3)])
+    if wanted.has(title) and dice.below(2) == 0 {
+      deleter = tabs[dice.below(tabs.size)]
+      for button in ["My maps", "Delete {title}", "Delete", "Close"] { deleter.click(button) }
+      _ = wanted.swap_remove(title)
+      shown = shown.map(other => if other == title { "Once Around" } else { other })
+      recent = []
+    } else {
+      tabs.push(open_unaware(title, recent[dice.below(recent.size)]))
+      wanted.add(title)
+      shown.push(title)
+    }
+
+    wait(1s)
+    recent.push(shelf_text(tabs[0]))
+    expect tabs.map(shown_map) == shown and finished_titles(tabs[0]) == wanted.keys().sorted()
+  }
 }
