@@ -6,6 +6,7 @@ through every village and into the shed, and it sends you postcards on the way.
 
     stet run --watch    # serves the page, and prints its address
     stet test           # the page tests need Chromium
+    stet test --scripts # also runs test/, which needs Python
     stet prove
 
 It's written in Stet, whose pages are experimental. It has only been tried in Chromium.
@@ -81,6 +82,12 @@ It's written in Stet, whose pages are experimental. It has only been tried in Ch
   another order.
 - The page takes whatever follows the # in its address as a link, and then removes it, so a reload doesn't
   open it again.
+- Links that are opened at the same moment are all kept, and each tab shows its own. If another tab's save
+  overwrites a link's map, the link's tab adds it again. It can tell that from a deletion by a receipt under
+  `caboose.receipt/`, which only deleting the map removes.
+- If there's then no room for the map, or if the browser can't save a link's map, a notice says so and offers
+  Try again, until it's dismissed. A link that finds My maps full from the start gets the usual notice,
+  which fades.
 - If the open map is deleted, here or in another tab, the first map opens.
 
 ## Undo and Redo
@@ -128,7 +135,8 @@ It's written in Stet, whose pages are experimental. It has only been tried in Ch
 
 A map's **plan** is the lines that you've drawn on it, dashed ones too, and how you've set each fork to
 start. The proofs are about what one tab holds. They don't cover the browser's storage, where two tabs
-that save at the same moment can lose one of the changes (REVIEWS.md).
+that save at the same moment can lose one of the changes. Only a link's map is put back, and only while
+its tab is open.
 
 These are **proved** of the track, for any lines and any saved plan:
 
@@ -224,6 +232,9 @@ These are **only tested**:
   at most 1,000 rails.
 - That a damaged link is noticed, that a code gets into the address and back, and that 2,000 m of tour
   drawn with the pen takes under 1,900 characters, besides the site's address.
+- That links which are opened at once are all kept, and that a deleted map stays deleted. A script in test/
+  opens them in a real Chromium.
+- That a touch on the map does what the mouse does, in Chromium's emulation and not on a real phone.
 - That nothing done to My maps touches the seven.
 - Writing a save and reading it back, what damage costs, and the notice.
 - All that the page shows and saves: that it draws the layout's lines, counts the rails as it plays a
@@ -252,7 +263,7 @@ These are **only tested**:
 In site/src, rules/ has no vars or views, and holds every claim but the two in app.stet. Start with
 track.stet, caboose.stet, trip.stet and outing.stet. Undo is in journal.stet, and what's saved is in
 save.stet, shelf.stet and salvage.stet. A draft is in design.stet, a finished map in puzzle.stet, and its
-link in link.stet. The longer proofs are in rules/proofs/. state/ has the plan, the pen, the editor and the
+link in link.stet. What comes of a stroke is in stroke.stet. The longer proofs are in rules/proofs/. state/ has the plan, the pen, the editor and the
 ride, map/ draws the map, and panels/ draws the rest.
 
 A finished map is checked against the track's rules as it's read. So a stricter rule could cost people

@@ -1,8 +1,11 @@
 // My maps, and the work and the stamps for every map, which the browser keeps between visits.
+import crc
+import json
 import page
 import storage
 import ./damage
 import ./game
+import ./links
 import ../rules/atlas
 import ../rules/journal { Work }
 import ../rules/salvage
@@ -29,7 +32,7 @@ live shelved = storage.slot(
   shelf_key,
   Shelf {},
   from_text: readable_shelf,
-  on.outside_change: game.follow_save(),
+  on.outside_change: follow_shelf(),
 )
 
 live album_lookout = damage.lookout(album_key, album_notice)
@@ -39,6 +42,12 @@ const atlas_ids = List.filled_by(atlas.levels.size, number => MapId.atlas(number
 
 pub live own_maps = @shelved.value.maps
 pub live ids = atlas_ids + @own_maps.keys().map(id => MapId.own(id))
+pub live is_shelf_unsaved = @shelved.has_failed
+
+fn follow_shelf() {
+  links.restore_overwritten()
+  game.follow_save()
+}
 
 pub fn work_for(map: MapId) -> Work {
   match map {
@@ -81,7 +90,22 @@ pub fn add(source: Source) -> MapId {
   :own(change_shelf(it => it.add(new_id, source)))
 }
 
-pub fn remove(id: Str) { change_shelf(it => it.remove(id)) }
+// The receipt goes first, so that no tab finds it once the map has gone.
+pub fn remove(id: Str) {
+  if @own_maps.get(id) is some(own) { _ = Storage.set(:local, receipt_key(own.source), none) }
+  change_shelf(it => it.remove(id))
+}
+
+// Tabs that save at the same moment don't see each other's saves, and only one of those is kept. A
+// receipt tells that from a deletion. It has a key to itself, so no other save can take it away.
+fn receipt_key(source: Source) -> Text { "caboose.receipt/{crc.crc32(0, json.encode(source))}" }
+
+pub fn keep_receipt(source: Source) { _ = Storage.set(:local, receipt_key(source), "") }
+
+// This is for a map that had a receipt, and has gone from My maps.
+pub fn was_overwritten(source: Source) -> Bool {
+  Storage.get(:local, receipt_key(source)) is not none and not @shelf_lookout.finds_damage()
+}
 
 fn change_album(make_change: pure fn(edit Album)) {
   @album_lookout.before_saving()

@@ -13,10 +13,14 @@ pub helper lookout(key: Str, notice_for: fn(Str) -> Text?) {
 
   task look_on_opening { look() }
 
+  pub fn finds_damage() -> Bool {
+    look()
+    @is_damaged
+  }
+
   // A slot takes every text as readable, so it's up to this to keep a damaged one aside.
   pub fn before_saving() {
-    look()
-    if @is_damaged { _ = Storage.set(:local, "{key}.unread", @known_text) }
+    if finds_damage() { _ = Storage.set(:local, "{key}.unread", @known_text) }
   }
 
   // A save that failed leaves the text as it was.

@@ -11,7 +11,7 @@ import ../rules/level { Edit }
 const last_opened_key = "caboose.map"
 const first_map = MapId.atlas(0)
 
-var chosen = last_opened()
+pub var chosen = last_opened()
 
 // Each map has its own Undo and Redo.
 var journals = Map.of(album.ids, map => (map, Journal(album.work_for(map))))

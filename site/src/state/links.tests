@@ -1,3 +1,4 @@
+import json
 import random
 import test_tabs { BrowserTab, css, open_blank_tab, open_tab, wait }
 import ../helpers {
@@ -8,6 +9,7 @@ import ../rules/charts {
   chopped_recipe, hill_branch, recipe_with, round, straight_line, straight_puzzle,
 }
 import ../rules/puzzle { Recipe }
+import ../rules/shelf { Shelf }
 import ../rules/vector { positions }
 
 with test_tabs
@@ -121,10 +123,13 @@ test "a link whose tour has 1,000 rails opens, and one with more changes nothing
 fn shelf_text(tab: BrowserTab) -> Text? { tab.stored(:local, "caboose.shelf") }
 
 // Opens a link in a tab that still has this earlier save of My maps, as one that loads while
-// another is saving does.
+// another is saving does. A test's tabs always see the latest, so this writes that tab's save for
+// it.
 fn open_unaware(title: Str, earlier: Text?) -> BrowserTab {
   tab = open_blank_tab()
-  tab.store(:local, "caboose.shelf", earlier, is_heard: false)
+  var shelf = json.decode<Shelf>(earlier else `{"maps":{}}`)
+  _ = shelf.add("tab {tab.number}", :finished(straight_puzzle(title)))
+  tab.store(:local, "caboose.shelf", json.encode(shelf))
   tab.visit(address_of(title))
   tab
 }
@@ -215,4 +220,21 @@ test "however tabs overwrite each other, a link's map is kept just until it's de
     recent.push(shelf_text(tabs[0]))
     expect tabs.map(shown_map) == shown and finished_titles(tabs[0]) == wanted.keys().sorted()
   }
+}
+
+test "a map that's put back isn't opened over another, even if a save is the first to miss it" {
+  tab = open_tab(address_of("A"))
+  open_map(tab, 2)
+  is_heard = each(true, false)
+  tab.store(:local, "caboose.shelf", `{"maps":{}}`, is_heard: is_heard)
+  if not is_heard { new_map(tab) }
+  expect shown_map(tab) == (if is_heard { "There and Back" } else { "Untitled" })
+  tab.reload()
+  expect finished_titles(tab) == ["A"] and my_maps(tab).size == (if is_heard { 1 } else { 2 })
+}
+
+test "damage costs a link's map as it does any other" {
+  tab = open_tab(address_of("A"))
+  tab.store(:local, "caboose.shelf", "\{")
+  expect my_maps(tab).is_empty() and shelf_text(tab) == "\{" and toasts_in(tab).size == 1
 }
