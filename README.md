@@ -28,7 +28,8 @@ It's written in Stet, whose pages are experimental. It has only been tried in Ch
 - **A stroke follows a line while it keeps within 8 m of it**, which is as far as the ballast goes. One that
   follows track all the way lays nothing, spends nothing and adds no Undo step, and the page says why.
   Nor is a line laid if snapping to track would leave all of it that close. A gap between two buffers
-  isn't track, so a stroke can still close one. A press that moves less than about 18 m is a click.
+  isn't track, so a stroke can still close one. A press that moves less than about 18 m is a click, unless
+  it traces a line of a finished map's hint.
 - **Click a fork**, or its arrow, to choose which way it points at the start, and then **release the
   caboose**.
 - There are seven maps. Each has a stamp for a full tour, one for a short tour, and one for sending a
@@ -65,6 +66,7 @@ It's written in Stet, whose pages are experimental. It has only been tried in Ch
 - **Tracing a line of that hint** lays that very line, from either end, whether or not the hint is showing.
   The stroke has to follow all of it, within the 8 m above, and otherwise only track. Any other stroke is
   smoothed as usual. So is one whose hinted line would be refused, or end loose beside a line of your own.
+  So a branch is only sure to be laid if the line that it leaves was traced too.
 - **Tighten** is offered on a finished map while its track and forks are just as they were for its latest
   grand tour with fewer whole meters than the map's own tour. That too outlasts a reload, and an Undo can
   bring it back. It adds a finished map and opens it, with no track or stamps. The first map stays as it was.
@@ -263,8 +265,8 @@ These are **only tested**:
 In site/src, rules/ has no vars or views, and holds every claim but the two in app.stet. Start with
 track.stet, caboose.stet, trip.stet and outing.stet. Undo is in journal.stet, and what's saved is in
 save.stet, shelf.stet and salvage.stet. A draft is in design.stet, a finished map in puzzle.stet, and its
-link in link.stet. What comes of a stroke is in stroke.stet. The longer proofs are in rules/proofs/. state/ has the plan, the pen, the editor and the
-ride, map/ draws the map, and panels/ draws the rest.
+link in link.stet. What comes of a stroke is in stroke.stet. The longer proofs are in rules/proofs/. state/
+has the plan, the pen, the editor and the ride, map/ draws the map, and panels/ draws the rest.
 
 A finished map is checked against the track's rules as it's read. So a stricter rule could cost people
 their maps and links, and saved/ has a copy of those rules for `stet check` to compare.

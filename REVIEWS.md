@@ -1,5 +1,8 @@
 # Reviews
 
+Still open are the first review's bug 3, and the second's bugs 3 and 5. The stroke in the second's bug 4 is now
+refused, and still doesn't close its gap. The other bugs are mended.
+
 ## 2027-01-08, of f6a56a2
 
 I tried the built page in Chromium, by mouse, keys and touch. Places are in the map's meters, and each

@@ -72,7 +72,7 @@ fn misses_join(line: [Point], others: [List<Point>], layout: Layout, reach: F64)
 fn attempt(drawn: [Point], line: [Point], layout: Layout, land: Land) -> Outcome {
   if line.is_empty() { return :nothing }
 
-  // The pen pulls a stroke onto track from further off, so its line may be hidden though it isn't.
+  // The pen snaps to track from beyond the leeway, so a looser stroke can make a hidden line too.
   is_hidden = keeps_to(drawn, layout.lines) or keeps_to(line, layout.lines)
   if is_hidden and not closes_gap(drawn, line, layout) {
     at = drawn[drawn.size - 1]

@@ -28,12 +28,8 @@ live saved = storage.slot(
   on.outside_change: game.follow_save(),
 )
 
-live shelved = storage.slot(
-  shelf_key,
-  Shelf {},
-  from_text: readable_shelf,
-  on.outside_change: follow_shelf(),
-)
+live shelved =
+  storage.slot(shelf_key, Shelf {}, from_text: readable_shelf, on.outside_change: follow_shelf())
 
 live album_lookout = damage.lookout(album_key, album_notice)
 live shelf_lookout = damage.lookout(shelf_key, shelf_notice)
