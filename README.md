@@ -11,16 +11,6 @@ through every village and into the shed, and it sends you postcards on the way.
 
 It's written in Stet, whose pages are experimental. It has only been tried in Chromium.
 
-## Open questions
-
-- What should Tighten do with a shorter grand tour that sends other postcards than Special delivery asks
-  for? The new map has to keep that goal and take the tour as its hint, but a finished map's tour always
-  earns all three stamps, and this one wouldn't. So Tighten is offered, and then refuses and says why. The
-  other way would be to let such a tour set a new Special delivery, which makes it another puzzle.
-- Should tracing lay a hint's line that lies wholly within 8 m of earlier track? The pen used to draw
-  those, so an older map may have one. A hint can be traced, but a stroke that never leaves track changes
-  nothing, and here that second rule wins. Such a map opens as before, and saved track keeps such lines.
-
 ## How to play
 
 - **Drag on the map** to draw track. Start or finish on other track, at a slant, to join it. Back up
@@ -28,7 +18,7 @@ It's written in Stet, whose pages are experimental. It has only been tried in Ch
 - **A stroke follows a line while it keeps within 8 m of it**, which is as far as the ballast goes. One that
   follows track all the way lays nothing, spends nothing and adds no Undo step, and the page says why.
   Nor is a line laid if snapping to track would leave all of it that close. A gap between two buffers
-  isn't track, so a stroke can still close one. A press that moves less than about 18 m is a click, unless
+  isn't track, so this doesn't stop a stroke from closing one. A press that moves less than about 18 m is a click, unless
   it traces a line of a finished map's hint.
 - **Click a fork**, or its arrow, to choose which way it points at the start, and then **release the
   caboose**.
@@ -66,13 +56,14 @@ It's written in Stet, whose pages are experimental. It has only been tried in Ch
 - **Tracing a line of that hint** lays that very line, from either end, whether or not the hint is showing.
   The stroke has to follow all of it, within the 8 m above, and otherwise only track. Any other stroke is
   smoothed as usual. So is one whose hinted line would be refused, or end loose beside a line of your own.
-  So a branch is only sure to be laid if the line that it leaves was traced too.
+  So a branch is only sure to be laid if the line that it leaves was traced too. A hint's line
+  that's hidden under track, as an older map's may be, isn't laid.
 - **Tighten** is offered on a finished map while its track and forks are just as they were for its latest
   grand tour with fewer whole meters than the map's own tour. That too outlasts a reload, and an Undo can
   bring it back. It adds a finished map and opens it, with no track or stamps. The first map stays as it was.
 - A tightened map has the same title, ground, allowance and Special delivery. Its tour is yours, without
   its dashed lines, and sets Thrifty and Hint as above. Tighten says why, and changes nothing, if there's
-  no room for the map, or if your tour didn't earn Special delivery.
+  no room for the map, or if your tour didn't earn Special delivery. It's offered even then.
 - A finished map's tour has at most 1,000 rails, over all its lines, which is about 12 km with the pen.
   Finish and Tighten refuse a longer one, and say why. A link with more is refused, and a saved map with
   more is dropped as damaged.
@@ -133,6 +124,13 @@ It's written in Stet, whose pages are experimental. It has only been tried in Ch
 - Damage that still reads as a sound save can't be noticed, such as one number in place of another. Nor
   can a changed title: what's saved under a title that no map has is kept, but isn't shown.
 
+These four bugs are known, and aren't mended yet:
+
+- With the yard or the shed moved back 10 m from a line, a stroke can't close the gap.
+- Erasing one line resets the fork of another that's dashed.
+- A title that's too long is dropped with no reason, if its field is left by a click on some buttons.
+- A misspelled "thrown" in a saved finished map changes its hint and its link, with no notice.
+
 ## The rules
 
 A map's **plan** is the lines that you've drawn on it, dashed ones too, and how you've set each fork to
@@ -155,7 +153,7 @@ These are **proved** of the track, for any lines and any saved plan:
 - Whether one rail needs a bridge over another doesn't depend on which way either was drawn.
 - Drawing a line, erasing one or setting a fork never takes any other line out of the plan. Each of the
   plan's lines is either laid, or listed as one that couldn't be. What those changes do to the forks'
-  settings isn't proved, and erasing can reset the fork of a dashed line (REVIEWS.md).
+  settings isn't proved, and erasing can reset the fork of a dashed line.
 
 These are **proved** of a trip:
 
