@@ -1,5 +1,5 @@
 import test_tabs { css, open_tab }
-import ./helpers { branch, draw, line_count, map, open_map, supplies, take_trip }
+import ./helpers { branch, draw, line_count, map, open_map, supplies, take_trip, verdict }
 import ./rules/atlas
 import ./rules/vector { positions }
 
@@ -9,6 +9,21 @@ test "the first map shows its villages" {
   tab = open_tab("/")
   expect tab.texts(css("h2")) == ["Once Around"]
   expect tab.texts(css(".name")) == ["Millbrook", "St Agnes", "Pippin", "Merry End"]
+}
+
+// README.md gives this as its example.
+test "the first map is won by tracing its hint, which then shows only when it's asked for" {
+  tab = open_tab("/")
+  expect tab.count(css(".hint")) == 1
+  draw(tab, atlas.levels[0].hint[0])
+  expect take_trip(tab) == ["Millbrook", "St Agnes", "Pippin", "Merry End"]
+  expect verdict(tab).last() == "Stamps: Grand tour."
+  tab.reload()
+  expect tab.count(css(".hint")) == 0
+  tab.press("h")
+  expect tab.count(css(".hint")) == 1
+  for number in [2, 1] { open_map(tab, number) }
+  expect tab.count(css(".hint")) == 0
 }
 
 test "each map keeps its own track, and a trip or an undo doesn't follow to the next" {

@@ -90,6 +90,39 @@ test "Finish refuses a tour of over 1,000 rails, and says why" {
   expect toasts_in(tab) == [too_long_notice] and my_maps(tab) == ["Untitled: Draft"]
 }
 
+test "with My maps full, Finish opens a map that's there, and is refused for a new one" {
+  set_time_limit(120s)
+  tab = open_tab("/")
+  new_map(tab)
+  finish_straight(tab)
+  for _ in 2..20 { new_map(tab) }
+  open_own_map(tab, 1)
+  tab.click("Finish")
+  expect tab.is_visible("Share") and toasts_in(tab).is_empty()
+  open_own_map(tab, 1)
+  tab.type("Forks", "3")
+  _ = take_trip(tab)
+  tab.click("Finish")
+  expect toasts_in(tab) == ["My maps is full, at 20 maps. Delete one to make room."]
+  expect tab.is_visible("Edit the map") and tab.is_visible("Finish") and my_maps(tab).size == 20
+}
+
+test "Finish outlasts a title that changes nothing, and comes back with the Undo of a Clear" {
+  set_time_limit(120s)
+  tab = open_tab("/")
+  new_map(tab)
+  win_straight(tab)
+  retitle(tab, " Untitled ")
+  expect tab.is_visible("Finish")
+  tab.click("Undo")
+  expect track_laid(tab) == "0 m"
+  for tool in ["Redo", "Clear"] { tab.click(tool) }
+  tab.reload()
+  expect not tab.is_visible("Finish")
+  tab.click("Undo")
+  expect track_laid(tab) == "720 m" and tab.is_visible("Finish")
+}
+
 test "maps that share a title share nothing else, and deleting one leaves the rest" {
   set_time_limit(120s)
   tab = open_tab("/")

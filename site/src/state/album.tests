@@ -1,7 +1,7 @@
 import json
 import test_tabs { BrowserTab, css, open_tab, wait }
 import ../helpers {
-  branch, click_at, draw, line_count, map, open_map, supplies, take_trip, track_laid,
+  branch, click_at, draw, line_count, map, new_map, open_map, supplies, take_trip, track_laid,
 }
 
 with test_tabs
@@ -274,6 +274,27 @@ test "cleared track that can't be read costs only that Undo" {
   open_map(tab, 1)
   tab.click("Undo")
   expect holdings(tab, 1) == ["12 m", "Grand tour"]
+}
+
+test "each damaged save has its own notice, and is kept aside only when it's saved afresh" {
+  set_time_limit(120s)
+  tab = open_tab("/")
+  tab.store(:local, "caboose.album", "\{", is_heard: false)
+  tab.store(:local, "caboose.shelf", "[", is_heard: false)
+  tab.reload()
+  about_my_maps = "Your save of My maps is damaged, and nothing could be read. It starts empty."
+  expect notices(tab) == [
+    about_my_maps,
+    "Your save is damaged, and nothing could be read. The seven maps start empty.",
+  ]
+  draw(tab, "500,60 800,60")
+  tab.reload()
+  expect track_laid(tab) == "300 m" and notices(tab) == [about_my_maps]
+  expect tab.stored(:local, "caboose.album.unread") == "\{"
+  expect tab.stored(:local, "caboose.shelf.unread") is none
+  new_map(tab)
+  tab.reload()
+  expect notices(tab).is_empty() and tab.stored(:local, "caboose.shelf.unread") == "["
 }
 
 test "a notice covers neither the map nor its controls, on a desk or a phone" {

@@ -145,6 +145,37 @@ test "the keys add, move, resize and remove a piece, and Escape drops one" {
   expect listed(tab).size == 3 and held_label(tab).is_empty()
 }
 
+test "the eraser's key drops a new piece, and ends the editing" {
+  set_time_limit(120s)
+  tab = open_draft()
+  draw(tab, straight_line)
+  tab.click("Add lake")
+  tab.press("e")
+  expect held_label(tab).is_empty() and tab.attribute("Draw track", "aria-pressed") == "true"
+  click_at(tab, 300.0, 300.0)
+  expect track_laid(tab) == "0 m" and listed(tab) == bare
+}
+
+test "each new village takes the next name that's free, and a seventh is refused" {
+  set_time_limit(120s)
+  tab = open_draft()
+  for x in [100.0, 280.0, 460.0, 640.0, 820.0] {
+    tab.click("Add village")
+    click_at(tab, x, 80.0)
+  }
+
+  tab.click("Add village")
+  click_at(tab, 480.0, 500.0)
+  expect objection(tab) == "A map has at most six villages."
+  expect listed(tab)[3..] == [
+    "Gull Point at 100,80",
+    "St Agnes at 280,80",
+    "High Keep at 460,80",
+    "Pippin at 640,80",
+    "Merry End at 820,80",
+  ]
+}
+
 test "Space reaches a piece that was added between two that are alike" {
   tab = open_draft()
   for terrain in ["lake", "island", "lake"] { add_round(tab, terrain, 50, 300, 100) }

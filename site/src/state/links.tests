@@ -3,7 +3,8 @@ import random
 import test_tabs { BrowserTab, css, open_blank_tab, open_tab, wait }
 import ../helpers {
   all_stamps, click_at, delete_own_map, draw, earned_stamps, finish_straight, move_piece, my_maps,
-  new_map, open_map, shared_address, take_trip, toasts_in, track_laid, verdict, win_straight,
+  new_map, open_map, retitle, shared_address, take_trip, toasts_in, track_laid, verdict,
+  win_straight,
 }
 import ../rules/charts {
   chopped_recipe, hill_branch, recipe_with, round, straight_line, straight_puzzle,
@@ -75,6 +76,32 @@ test "a link opens its map afresh, and then only opens it again, and a bad one c
     expect track_laid(tab) == "720 m" and earned_stamps(tab) == all_stamps
     expect tab.stored(:local, "caboose.shelf") == before
   }
+}
+
+test "the straight line's link under the title A is the one that test/links_at_once.py has" {
+  set_time_limit(120s)
+  tab = open_tab("/")
+  new_map(tab)
+  retitle(tab, "A")
+  finish_straight(tab)
+  expect shared_address(tab)
+    == "/#h_EkbC3fMOFULXrYx2HNYEFB6gN2AgAAXksBAKYNAQAZ5AKCq3pr7wIBoQL0YQGdGrgmt1h4eAB4AHgAeAB4AHgAeAB4AHgAeAB4AHgAeAB4AHgAeAB4AHgAeAB4AHgAeAB4AHgAeAB4AHgAeAB4AHgAeAB4AHgAeAB4AHgAeAB4AHgAeAB4AHgAeAB4AHgAeAB4AHgAeAB4AHgAeAB4AHgAeAB4AHgAeAB4AHgAYcAAvXAOaEY"
+}
+
+test "deleting a link's map takes its receipt, and the link then opens it afresh" {
+  set_time_limit(120s)
+  tab = open_tab(address_of("A"))
+  win_straight(tab)
+  expect earned_stamps(tab) == all_stamps and receipt_count(tab) == 1
+  delete_own_map(tab, 1)
+  expect shown_map(tab) == "Once Around" and receipt_count(tab) == 0
+  tab.visit(address_of("A"))
+  expect shown_map(tab) == "A" and track_laid(tab) == "0 m" and earned_stamps(tab).is_empty()
+  expect my_maps(tab).size == 1
+}
+
+fn receipt_count(tab: BrowserTab) -> Int {
+  tab.stored_keys(:local).count(key => key.starts_with("caboose.receipt/"))
 }
 
 test "a link that's followed in an open page opens its map each time, but a reload doesn't" {
@@ -231,6 +258,18 @@ test "a map that's put back isn't opened over another, even if a save is the fir
   expect shown_map(tab) == (if is_heard { "There and Back" } else { "Untitled" })
   tab.reload()
   expect finished_titles(tab) == ["A"] and my_maps(tab).size == (if is_heard { 1 } else { 2 })
+}
+
+test "of two links' maps that are overwritten together, the one that was open is open again" {
+  set_time_limit(120s)
+  tab = open_tab(address_of("A"))
+  tab.visit(address_of("B"))
+  title = each("A", "B")
+  tab.visit(address_of(title))
+  tab.store(:local, "caboose.shelf", `{"maps":{}}`)
+  expect shown_map(tab) == title and finished_titles(tab) == ["A", "B"]
+  tab.reload()
+  expect shown_map(tab) == title
 }
 
 test "damage costs a link's map as it does any other" {

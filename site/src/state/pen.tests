@@ -1,7 +1,7 @@
 import test_tabs { BrowserTab, css, open_tab, wait }
 import ../helpers {
-  all_stamps, branch, click_at, draw, earned_stamps, line_count, map, new_map, open_map, supplies,
-  take_trip, trace_pegs, track_laid, verdict,
+  all_stamps, branch, click_at, draw, earned_stamps, finish_straight, line_count, map, new_map,
+  open_map, supplies, take_trip, trace_pegs, track_laid, verdict,
 }
 import ../rules/charts { straight_line }
 import ../rules/vector { positions }
@@ -196,6 +196,30 @@ test "each line that a finished map's hint shows can be traced" {
   _ = take_trip(tab)
   tab.click("Back to the yard")
   expect earned_stamps(tab) == all_stamps
+}
+
+// How far down the map the middle of the newest line is.
+fn middle_of_last_line(tab: BrowserTab) -> F64 {
+  joints = positions(tab.attribute(css(".railway .steel polyline:last-child"), "points") else "")
+  joints[joints.size / 2].y
+}
+
+test "a stroke beside a hint lays the hint's own line only on a finished map, and within 8 m" {
+  set_time_limit(120s)
+  tab = open_tab("/")
+  new_map(tab)
+  draw(tab, "120,306 840,306")
+  expect middle_of_last_line(tab) == 306.0
+  tab.click("Clear")
+  finish_straight(tab)
+  draw(tab, "120,306 840,306")
+  expect middle_of_last_line(tab) == 300.0 and track_laid(tab) == "720 m"
+  tab.click("Undo")
+  draw(tab, "120,312 840,312")
+  expect middle_of_last_line(tab) == 312.0
+  open_map(tab, 6)
+  draw(tab, "130,305 855,305")
+  expect middle_of_last_line(tab) == 305.0
 }
 
 test "a square join is refused on a new map too" {
