@@ -14,7 +14,7 @@ pub view MyMaps(on.close) {
       <h2>"My maps " <small>"{album.own_maps.size} of {most_maps}"</small></h2>
       <button
         class="primary"
-        on.click={if workshop.add_and_open(:draft(bare_grass)) { on.close() }}
+        on.click={if workshop.add_or_refuse(:draft(bare_grass)) is not none { on.close() }}
       >
         <Icon name={icons.plus}/>"New map"
       </button>

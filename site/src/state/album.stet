@@ -1,6 +1,4 @@
 // My maps, and the work and the stamps for every map, which the browser keeps between visits.
-import crc
-import json
 import page
 import storage
 import ./damage
@@ -28,8 +26,12 @@ live saved = storage.slot(
   on.outside_change: game.follow_save(),
 )
 
-live shelved =
-  storage.slot(shelf_key, Shelf {}, from_text: readable_shelf, on.outside_change: follow_shelf())
+live shelved = storage.slot(
+  shelf_key,
+  Shelf {},
+  from_text: readable_shelf,
+  on.outside_change: links.put_back_overwritten(game.follow_save()),
+)
 
 live album_lookout = damage.lookout(album_key, album_notice)
 live shelf_lookout = damage.lookout(shelf_key, shelf_notice)
@@ -40,10 +42,7 @@ pub live own_maps = @shelved.value.maps
 pub live ids = atlas_ids + @own_maps.keys().map(id => MapId.own(id))
 pub live is_shelf_unsaved = @shelved.has_failed
 
-fn follow_shelf() {
-  links.restore_overwritten()
-  game.follow_save()
-}
+pub fn is_shelf_damaged() -> Bool { @shelf_lookout.finds_damage() }
 
 pub fn work_for(map: MapId) -> Work {
   match map {
@@ -83,24 +82,14 @@ pub fn note_tour(map: MapId) {
 // Fails if My maps is full.
 pub fn add(source: Source) -> MapId {
   new_id = page.uuid()
-  :own(change_shelf(it => it.add(new_id, source)))
+  id = change_shelf(it => it.add(new_id, source))
+  game.follow_save()
+  :own(id)
 }
 
-// The receipt goes first, so that no tab finds it once the map has gone.
 pub fn remove(id: Str) {
-  if @own_maps.get(id) is some(own) { _ = Storage.set(:local, receipt_key(own.source), none) }
   change_shelf(it => it.remove(id))
-}
-
-// Tabs that save at the same moment don't see each other's saves, and only one of those is kept. A
-// receipt tells that from a deletion. It has a key to itself, so no other save can take it away.
-fn receipt_key(source: Source) -> Text { "caboose.receipt/{crc.crc32(0, json.encode(source))}" }
-
-pub fn keep_receipt(source: Source) { _ = Storage.set(:local, receipt_key(source), "") }
-
-// This is for a map that had a receipt, and has gone from My maps.
-pub fn was_overwritten(source: Source) -> Bool {
-  Storage.get(:local, receipt_key(source)) is not none and not @shelf_lookout.finds_damage()
+  game.follow_save()
 }
 
 fn change_album(make_change: pure fn(edit Album)) {

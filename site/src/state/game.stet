@@ -11,7 +11,7 @@ import ../rules/level { Edit }
 const last_opened_key = "caboose.map"
 const first_map = MapId.atlas(0)
 
-pub var chosen = last_opened()
+var chosen = last_opened()
 
 // Each map has its own Undo and Redo.
 var journals = Map.of(album.ids, map => (map, Journal(album.work_for(map))))
@@ -73,8 +73,10 @@ fn last_opened() -> MapId {
 }
 
 // The maps are saved together, so a save may have changed, added or deleted any of them, or none.
-pub fn follow_save() {
-  if @id != @chosen { open(@id) }
+// If the open map has gone, this closes it and says which it was.
+pub fn follow_save() -> ignorable MapId? {
+  closed = if @id != @chosen { some(copy @chosen) } else { none }
+  open(@id)
   known = @journals[@id].work()
   if @plan != known.plan or @chart != known.chart { interrupt() }
   @journals = Map.of(album.ids, map => {
@@ -84,6 +86,8 @@ pub fn follow_save() {
       if @journals.get(map) is some(kept) and kept.work() == saved { kept } else { Journal(saved) },
     )
   })
+
+  closed
 }
 
 // A trip, a stroke and a held piece belong to the plan that they began on.

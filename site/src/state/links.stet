@@ -1,9 +1,13 @@
-// Makes the link to a finished map, and opens one that the page is given.
+// Makes the link to a finished map, and sees one that the page is given safely into My maps.
+//
+// Tabs that save at the same moment don't see each other's saves, and only one of those is kept. So
+// a tab watches over its links' maps, and puts back any that goes without being deleted.
 import browser
+import crc
+import json
 import router
 import widgets/toasts
 import ./album { MapId }
-import ./game
 import ./workshop
 import ../rules/link
 import ../rules/puzzle { Flaw, Puzzle, most_rails }
@@ -37,32 +41,34 @@ task open_link {
   }
 
   source = Source.finished(puzzle)
-  if workshop.add_and_open(source) { watch_over(game.id, source) }
+  if workshop.add_or_refuse(source) is some(map) { watch_over(map, source) }
 }
+
+// A receipt tells an overwritten map from a deleted one. It has a key to itself, so no other save
+// can take it away.
+fn receipt_key(source: Source) -> Text { "caboose.receipt/{crc.crc32(0, json.encode(source))}" }
 
 fn watch_over(map: MapId, source: Source) {
   if album.is_shelf_unsaved { return offer_retry(source, "this browser couldn't save it.") }
-  album.keep_receipt(source)
+  _ = Storage.set(:local, receipt_key(source), "")
   @arrivals[map] = source
 }
 
-// This has to come before the game follows the save, which would leave a map that has gone.
-pub fn restore_overwritten() {
+pub fn drop_receipt(source: Source) { _ = Storage.set(:local, receipt_key(source), none) }
+
+// `closed` is the map that was open until another tab's save took it, if one did.
+pub fn put_back_overwritten(closed: MapId?) {
   for map, source in copy @arrivals {
     if album.ids.has(map) { continue }
     _ = @arrivals.swap_remove(map)
-    if album.was_overwritten(source) { add_again(source, game.chosen == map) }
+    has_receipt = Storage.get(:local, receipt_key(source)) is not none
+    if has_receipt and not album.is_shelf_damaged() { put_back(source, closed == map) }
   }
 }
 
-fn add_again(source: Source, should_open: Bool) {
-  map = album.add(source) catch _ {
+fn put_back(source: Source, should_open: Bool) {
+  map = workshop.add(source, should_open: should_open) catch _ {
     return offer_retry(source, "My maps is full. Delete a map to make room.")
-  }
-
-  if should_open {
-    game.follow_save()
-    game.open(map)
   }
 
   watch_over(map, source)
@@ -73,6 +79,6 @@ action offer_retry(source: Source, reason: Text) {
 
   notice = "“{source.title()}” wasn't added, since {reason}"
   if await toasts.show_with_button(notice, "Try again", kind: :error, duration: 0s) {
-    add_again(source, true)
+    put_back(source, true)
   }
 }

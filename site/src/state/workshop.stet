@@ -1,8 +1,9 @@
 // Adds to My maps, and deletes from it.
 import widgets/dialog
 import widgets/toasts
-import ./album
+import ./album { MapId }
 import ./game
+import ./links
 import ../rules/puzzle { Flaw, NoShorter, Puzzle, most_rails, recipe_for }
 import ../rules/shelf { Source, most_maps }
 
@@ -20,7 +21,7 @@ pub fn finish() {
     })
   }
 
-  _ = add_and_open(:finished(finished))
+  _ = add_or_refuse(:finished(finished))
 }
 
 pub fn tighten() {
@@ -33,19 +34,22 @@ pub fn tighten() {
     })
   }
 
-  _ = add_and_open(:finished(tight))
+  _ = add_or_refuse(:finished(tight))
 }
 
-// Returns false if there was no room.
-pub fn add_and_open(source: Source) -> Bool {
-  map = album.add(source) catch _ {
-    refuse("My maps is full, at {most_maps} maps. Delete one to make room.")
-    return false
-  }
+// Every map comes into My maps this way. It fails if there's no room.
+pub fn add(source: Source, should_open: Bool = true) -> MapId {
+  map = album.add(source)
+  if should_open { game.open(map) }
+  map
+}
 
-  game.follow_save()
-  game.open(map)
-  true
+// Adds a map and opens it, or tells the player that there's no room and gives none.
+pub fn add_or_refuse(source: Source) -> MapId? {
+  add(source) catch _ {
+    refuse("My maps is full, at {most_maps} maps. Delete one to make room.")
+    none
+  }
 }
 
 fn refuse(reason: Str) { toasts.show(reason, kind: :error, duration: 10s) }
@@ -60,6 +64,8 @@ pub action ask_to_delete(id: Text, title: Text) {
     is_destructive: true,
   )
   if not is_sure { return }
+
+  // The receipt goes first, or a link's tab could find it once the map has gone, and put that back.
+  if album.own_maps.get(id) is some(own) { links.drop_receipt(own.source) }
   album.remove(id)
-  game.follow_save()
 }
