@@ -1,5 +1,5 @@
 // Reads a save a part at a time, so that damage costs only the part that it's in.
-import json { Node }
+import json { Json, Node }
 import ./design { amended, bare_grass, longest_title }
 import ./level { Plan }
 import ./point { Point }
@@ -10,8 +10,10 @@ import ./stamps { Stamp }
 pub type Loss = everything | from_maps(titles: List<Text>)
 
 // `loss` is none if the save is sound.
-pub data Salvage { album: Album, loss: Loss? }
-pub data ShelfSalvage { shelf: Shelf, loss: Loss? }
+pub data Salvage<T> { kept: T, loss: Loss? }
+
+// What can be read of one part of a save, and whether that's all of it.
+data Part<T> { kept: T, is_whole: Bool }
 
 const own_names: [Str] = ["source", "leaf", "toured"]
 const leaf_names: [Str] = ["plan", "stamps", "cleared"]
@@ -20,78 +22,75 @@ const plan_names: [Str] = ["lines", "thrown"]
 // A repeated name or deep nesting is damage to one part, and mustn't stop the rest being read.
 const tolerant = json.Options { allow_duplicates: true, keep_deeper_raw: true }
 
-pub fn read(text: Str) -> Salvage {
+pub fn read_album(text: Str) -> Salvage<Album> { read(text, Album {}, read_leaves) }
+
+pub fn read_shelf(text: Str) -> Salvage<Shelf> { read(text, Shelf {}, read_own_maps) }
+
+// `read_maps` gives what it can read, and the titles of the maps that lost something.
+fn read<T: Json + Owned>(
+  text: Str,
+  take empty: T,
+  read_maps: fn(Node) -> (T, List<Text>) fails json.Error,
+) -> Salvage<T> {
   // Decoding alone would pass over some damage, such as a misspelled name.
-  if json.try_decode<Album>(text) is some(album) and json.encode(album) == text {
-    return Salvage { album, loss: none }
+  if json.try_decode<T>(text) is some(kept) and json.encode(kept) == text {
+    return Salvage { kept, loss: none }
   }
 
-  read_album(json.parse_with(text, tolerant).root()) catch _ {
-    Salvage { album: Album {}, loss: :everything }
+  (kept, damaged) = read_maps(json.parse_with(text, tolerant).root()) catch _ {
+    return Salvage { kept: empty, loss: :everything }
   }
+
+  Salvage { kept, loss: if damaged.is_empty() { none } else { :from_maps(damaged) } }
 }
 
-fn read_album(node: Node) -> Salvage {
+// A part that can't be read is replaced by `empty`.
+fn read_part<T: Owned>(take empty: T, read_whole: fn() -> T fails json.Error) -> Part<T> {
+  kept = read_whole() catch _ { return Part { kept: empty, is_whole: false } }
+  Part { kept, is_whole: true }
+}
+
+fn read_leaves(node: Node) -> (Album, List<Text>) {
   var album = Album {}, damaged = Set<Text>()
-  if member(node, "leaves", ["leaves"]) is some(leaves) {
-    for entry in leaves.entries() {
-      (leaf, is_whole) = read_leaf(entry.value)
-      if not is_whole or album.leaves.has(entry.name) { damaged.add(entry.name) }
-      _ = album.leaves.get_or_insert(entry.name, leaf)
+  if member(node, "leaves", ["leaves"]) is some(saved) {
+    for entry in saved.entries() {
+      leaf = read_leaf(entry.value)
+      if not leaf.is_whole or album.leaves.has(entry.name) { damaged.add(entry.name) }
+      _ = album.leaves.get_or_insert(entry.name, leaf.kept)
     }
   }
 
-  Salvage { album, loss: if damaged.is_empty() { none } else { :from_maps(damaged.keys()) } }
+  (album, damaged.keys())
 }
 
-pub fn read_shelf(text: Str) -> ShelfSalvage {
-  if json.try_decode<Shelf>(text) is some(shelf) and json.encode(shelf) == text {
-    return ShelfSalvage { shelf, loss: none }
-  }
-
-  read_own_maps(json.parse_with(text, tolerant).root()) catch _ {
-    ShelfSalvage { shelf: Shelf {}, loss: :everything }
-  }
-}
-
-fn read_own_maps(node: Node) -> ShelfSalvage {
+fn read_own_maps(node: Node) -> (Shelf, List<Text>) {
   var maps = Map<Text, OwnMap>(), damaged = List<Text>()
   if member(node, "maps", ["maps"]) is some(saved) {
     for entry in saved.entries() {
-      (found, is_whole) = read_own_map(entry.value)
       has_room = maps.size < most_maps and not maps.has(entry.name)
-      if has_room and found is some(own) { maps[entry.name] = own }
-      if not has_room or not is_whole { damaged.push(title_in(entry.value) else "a nameless map") }
+      own = if has_room { read_own_map(entry.value) } else { none }
+      if own?.is_whole != true { damaged.push(title_in(entry.value) else "a nameless map") }
+      if own is some(found) { maps[entry.name] = found.kept }
     }
   }
 
-  ShelfSalvage {
-    shelf: Shelf { maps },
-    loss: if damaged.is_empty() { none } else { :from_maps(damaged) },
+  (Shelf { maps }, damaged)
+}
+
+// Gives none if the map has to be dropped.
+fn read_own_map(node: Node) -> Part<OwnMap>? {
+  sound = member(node, "source", own_names)?.decode<Source>() catch _ { none }
+  source = sound else try bare_draft(node)
+  leaf = read_own_leaf(node) catch _ { Part { kept: Leaf {}, is_whole: false } }
+  toured = read_part(none, () => member(node, "toured", own_names)?.decode<u32>())
+  Part {
+    kept: OwnMap { source, leaf: leaf.kept, toured: toured.kept },
+    is_whole: sound is not none and leaf.is_whole and toured.is_whole,
   }
 }
 
-fn read_own_map(node: Node) -> (OwnMap?, Bool) {
-  sound = member(node, "source", own_names)?.decode<Source>() catch _ { none }
-  source = sound else bare_draft(node) else return (none, false)
-  var own = OwnMap { source }, is_whole = sound is not none
-  {
-    if member(node, "leaf", own_names) is some(saved) {
-      (leaf, has_all) = read_leaf(saved)
-      own.leaf = leaf
-      if not has_all { is_whole = false }
-    }
-  } catch _ {
-    is_whole = false
-  }
-
-  {
-    own.toured = member(node, "toured", own_names)?.decode<u32>()
-  } catch _ {
-    is_whole = false
-  }
-
-  (own, is_whole)
+fn read_own_leaf(own: Node) -> Part<Leaf> {
+  read_leaf(member(own, "leaf", own_names) else return Part { kept: Leaf {}, is_whole: true })
 }
 
 // A draft can do without its ground. A finished map can't, nor without its tour.
@@ -106,21 +105,17 @@ fn title_in(own: Node) -> Text? {
   design.at("title").text(1, longest_title) catch _ { none }
 }
 
-// Gives what can be read, and whether that's all of it.
-fn read_leaf(node: Node) -> (Leaf, Bool) {
-  var leaf = Leaf {}, is_whole = true
-  { leaf.plan = read_plan(node, "plan") else Plan {} } catch _ { is_whole = false }
-
+fn read_leaf(node: Node) -> Part<Leaf> {
+  plan = read_part(Plan {}, () => read_plan(node, "plan") else Plan {})
   stamps = read_stamps(node) catch _ { [none] }
-  leaf.stamps = stamps.filter_map(stamp => stamp)
-  if stamps.has(none) { is_whole = false }
 
   // A map with track on it has no cleared track to miss.
-  if leaf.plan == Plan {} or node.get("cleared") is not none {
-    { leaf.cleared = read_plan(node, "cleared") } catch _ { is_whole = false }
+  may_have_cleared = plan.kept == Plan {} or node.get("cleared") is not none
+  cleared = read_part(none, () => if may_have_cleared { read_plan(node, "cleared") } else { none })
+  Part {
+    kept: Leaf { plan: plan.kept, stamps: stamps.filter_map(it => it), cleared: cleared.kept },
+    is_whole: plan.is_whole and not stamps.has(none) and cleared.is_whole,
   }
-
-  (leaf, is_whole)
 }
 
 // Each stamp that can't be read is a none.

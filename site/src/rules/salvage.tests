@@ -17,7 +17,9 @@ fn three_maps() -> Album {
 
 test "whatever the page saves reads back whole, at once or a part at a time" (album: Album) {
   text = json.encode(album)
-  expect [text, json.pretty(text)].all(form => read(form) == Salvage { album, loss: none })
+  expect [text, json.pretty(text)].all(
+    form => read_album(form) == Salvage { kept: album, loss: none }
+  )
 }
 
 test "parts may be left out, and a later version's extra ones are skipped" {
@@ -26,14 +28,14 @@ test "parts may be left out, and a later version's extra ones are skipped" {
     `{"leaves":{"1":{},"2":{"plan":{}}},"version":2}`,
     `{"leaves":{"1":{"plan":{"lines":[[]],"thrown":[],"color":1},"stamps":["tour"],"note":{}}}}`,
   )
-  expect read(text) == Salvage { album: json.decode<Album>(text), loss: none }
+  expect read_album(text) == Salvage { kept: json.decode<Album>(text), loss: none }
 }
 
 test "a save that's cut short anywhere, or isn't an album, is wholly lost" {
   text = json.encode(three_maps())
   cuts = List.filled_by(text.size, size => Text(text.first_bytes(size)))
   for bad in cuts + ["null", "[]", `{"leaves":7}`, `{"leaves":null}`, `{"leavez":{}}`] {
-    expect read(bad) == Salvage { album: Album {}, loss: :everything }
+    expect read_album(bad) == Salvage { kept: Album {}, loss: :everything }
   }
 }
 
@@ -77,17 +79,17 @@ test "a bad value anywhere in a map costs just the plan, the stamp or the Undo t
     }
 
     text = damaged_at(title, path, json.parse(bad).tree())
-    expect read(text) == Salvage { album, loss: :from_maps([title]) }
+    expect read_album(text) == Salvage { kept: album, loss: :from_maps([title]) }
   }
 }
 
 test "no value in one map's part costs another anything, or is dropped in silence" (value: Sample) {
   for path in leaf_paths("2") {
     text = damaged_at("2", path, value.tree())
-    found = read(text)
-    expect ["1", "3"].all(title => found.album.leaves.get(title) == three_maps().leaves.get(title))
+    found = read_album(text)
+    expect ["1", "3"].all(title => found.kept.leaves.get(title) == three_maps().leaves.get(title))
     expect found.loss == :from_maps(["2"])
-      or (found.loss is none and json.try_decode<Album>(text) == found.album)
+      or (found.loss is none and json.try_decode<Album>(text) == found.kept)
   }
 }
 
@@ -101,15 +103,15 @@ test "a name that's damaged or repeated is reported, for each map that has one" 
     ("cleared", "3"),
   )
   key = "\"{name}\":"
-  found = read(json.encode(three_maps()).replace(key, each(`"z":`, "{key}[],{key}")))
+  found = read_album(json.encode(three_maps()).replace(key, each(`"z":`, "{key}[],{key}")))
   expect found.loss is some(:from_maps(named)) and named.join(" ") == titles
 }
 
 test "a title that's repeated, or deep nesting, costs the other maps nothing" {
   deep = "[".repeat(20_000) + "]".repeat(20_000)
   extra = each(`"3":{}`, `"4":{"plan":{"lines":` + deep + "}}")
-  found = read(json.encode(three_maps()).replace("}}}}", "}},{extra}}}"))
-  expect three_maps().leaves.all((title, leaf) => found.album.leaves.get(title) == leaf)
+  found = read_album(json.encode(three_maps()).replace("}}}}", "}},{extra}}}"))
+  expect three_maps().leaves.all((title, leaf) => found.kept.leaves.get(title) == leaf)
   expect found.loss == :from_maps([extra[1..2]])
 }
 
@@ -129,11 +131,11 @@ test "my maps read back whole, or are wholly lost if they're cut short" {
   shelf = three_own_maps()
   text = json.encode(shelf)
   for form in [text, json.pretty(text)] {
-    expect read_shelf(form) == ShelfSalvage { shelf, loss: none }
+    expect read_shelf(form) == Salvage { kept: shelf, loss: none }
   }
 
   for bad in [text.first_bytes(text.size - 1), "", `{"maps":null}`, `{"mapz":{}}`] {
-    expect read_shelf(bad) == ShelfSalvage { shelf: Shelf {}, loss: :everything }
+    expect read_shelf(bad) == Salvage { kept: Shelf {}, loss: :everything }
   }
 }
 
@@ -163,16 +165,16 @@ test "a bad value anywhere in one of my maps costs just the part that it's in, a
     }
 
     loss: Loss = :from_maps([if has_title { title } else { "a nameless map" }])
-    expect read_shelf(tree.json()) == ShelfSalvage { shelf: Shelf { maps }, loss }
+    expect read_shelf(tree.json()) == Salvage { kept: Shelf { maps }, loss }
   }
 }
 
 test "a saved map that breaks a limit, or can't be solved any more, is damaged" {
   text = json.encode(three_own_maps())
   unsolved = read_shelf(text.replace(`"x":480,"y":300`, `"x":480,"y":100`))
-  expect unsolved.shelf.maps.keys() == ["a"] and unsolved.loss == :from_maps(["Plain", "Other"])
+  expect unsolved.kept.maps.keys() == ["a"] and unsolved.loss == :from_maps(["Plain", "Other"])
   flooded = read_shelf(text.replace(`["lake",50]`, `["lake",200]`))
-  expect flooded.shelf.work("a") == Work { cleared: plan(10), chart: charted([:retitle("Pond")]) }
+  expect flooded.kept.work("a") == Work { cleared: plan(10), chart: charted([:retitle("Pond")]) }
   expect flooded.loss == :from_maps(["Pond"])
 }
 
@@ -184,7 +186,7 @@ test "a saved map whose tour has over 1,000 rails is dropped as damaged" {
   }
 
   found = read_shelf(tree.json())
-  expect found.shelf.maps.keys() == ["a", "c"] and found.loss == :from_maps(["Plain"])
+  expect found.kept.maps.keys() == ["a", "c"] and found.loss == :from_maps(["Plain"])
 }
 
 test "a map whose id is repeated, or that's past the twentieth, is reported" {
@@ -195,6 +197,6 @@ test "a map whose id is repeated, or that's past the twentieth, is reported" {
   entry = own[`{"maps":{"a":`.size..own.size - 2]
   for (ids, kept) in [(List.filled(2, 0), 1), (List.filled_by(21, i => i), 20)] {
     found = read_shelf(`{"maps":{` + ids.map(id => "\"{id}\":{entry}").join(",") + "}}")
-    expect found.shelf.maps.size == kept and found.loss == :from_maps(["Untitled"])
+    expect found.kept.maps.size == kept and found.loss == :from_maps(["Untitled"])
   }
 }

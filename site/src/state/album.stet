@@ -105,12 +105,12 @@ fn change_shelf<R: Owned, E>(make_change: pure fn(edit Shelf) -> R fails E) -> R
   outcome
 }
 
-fn readable_album(text: Str) -> Album? { salvage.read(text).album }
+fn readable_album(text: Str) -> Album? { salvage.read_album(text).kept }
 
-fn readable_shelf(text: Str) -> Shelf? { salvage.read_shelf(text).shelf }
+fn readable_shelf(text: Str) -> Shelf? { salvage.read_shelf(text).kept }
 
 fn album_notice(text: Str) -> Text? {
-  match try salvage.read(text).loss {
+  match try salvage.read_album(text).loss {
     :everything => "Your save is damaged, and nothing could be read. The seven maps start empty."
     :from_maps(titles) => "Your save is damaged. Something was lost from {titles.join(", ")}."
   }
