@@ -262,7 +262,7 @@ These are **only tested**:
 
 In site/src, rules/ has no vars or views, and holds every claim but the two in app.stet. Start with
 track.stet, caboose.stet, trip.stet and outing.stet. Undo is in journal.stet, and what's saved is in
-save.stet, shelf.stet and salvage.stet. A draft is in design.stet, a finished map in puzzle.stet, and its
+album.stet, shelf.stet and salvage.stet. A draft is in design.stet, a finished map in puzzle.stet, and its
 link in link.stet. What comes of a stroke is in stroke.stet. The longer proofs are in rules/proofs/. state/
 has the plan, the pen, the editor and the ride, map/ draws the map, and panels/ draws the rest.
 

@@ -11,17 +11,17 @@ import ./panels/outlet { Finish, Share, Tighten }
 import ./panels/strip { Strip }
 import ./panels/supplies { Supplies }
 import ./panels/toolbar { Toolbar }
-import ./state/album
 import ./state/commands
 import ./state/game
 import ./state/ride
+import ./state/saves
 import ./state/workshop
 
 // A trip belongs to one plan, so no handler may change the plan without calling the caboose back.
-claim before album.keep_work(_, _) { ride.recall called }
+claim before saves.keep_work(_, _) { ride.recall called }
 
 // No map is deleted without asking.
-claim before album.remove(_) { dialog.confirm returned true }
+claim before saves.remove(_) { dialog.confirm returned true }
 
 view Page() {
   var listener = shortcuts.Listener()

@@ -1,10 +1,10 @@
 // Steps that the page tests share.
 import json
 import test_tabs { BrowserTab, css, open_tab }
+import ./rules/album { Leaf }
 import ./rules/charts { straight_line }
 import ./rules/curve
 import ./rules/level { Plan }
-import ./rules/save { Leaf }
 import ./rules/shelf { OwnMap, Shelf, Source }
 
 pub const map = css("#map")

@@ -1,13 +1,13 @@
 // The stamps that this map offers, and which of them have been earned.
 import icons { Icon }
 import ../rules/stamps { Stamp }
-import ../state/album
 import ../state/game
+import ../state/saves
 
 pub view Goals() {
   <ul class="goals" aria-label="Stamps to earn">
     for stamp in Stamp.all {
-      <Goal stamp={stamp} is_earned={album.stamps_for(game.id).has(stamp)}/>
+      <Goal stamp={stamp} is_earned={saves.stamps_for(game.id).has(stamp)}/>
     }
   </ul>
 }

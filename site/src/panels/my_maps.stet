@@ -4,14 +4,14 @@ import widgets/dialog
 import ../map/thumbnail { Thumbnail }
 import ../rules/design { bare_grass }
 import ../rules/shelf { Source, most_maps }
-import ../state/album
 import ../state/game
+import ../state/saves
 import ../state/workshop
 
 pub view MyMaps(on.close) {
   <dialog.Dialog class="my-maps" aria-label="My maps" on.close={on.close()}>
     <header>
-      <h2>"My maps " <small>"{album.own_maps.size} of {most_maps}"</small></h2>
+      <h2>"My maps " <small>"{saves.own_maps.size} of {most_maps}"</small></h2>
       <button
         class="primary"
         on.click={if workshop.add_or_refuse(:draft(bare_grass)) is not none { on.close() }}
@@ -22,13 +22,13 @@ pub view MyMaps(on.close) {
         <Icon name={icons.x}/>
       </button>
     </header>
-    if album.own_maps.is_empty() {
+    if saves.own_maps.is_empty() {
       <p class="empty">
         "Make a puzzle of your own, or open a link from a friend, and it's kept here."
       </p>
     }
     <ul tabindex="-1">
-      for id, own in album.own_maps key id {
+      for id, own in saves.own_maps key id {
         <Row id={id} source={own.source} on.open={on.close()}/>
       }
     </ul>
@@ -52,7 +52,7 @@ view Row(id: Text, source: Source, on.open) {
           match source {
             :draft(_) => "Draft"
             :finished(puzzle) => {
-              "Finished, {album.stamps_for(:own(id)).size.with_noun("stamp", "stamps")}. "
+              "Finished, {saves.stamps_for(:own(id)).size.with_noun("stamp", "stamps")}. "
               <br/>
               "Thrifty: {puzzle.recipe.par_meters.with_commas()} m"
             }

@@ -2,8 +2,8 @@
 import widgets/tabs
 import ../rules/atlas
 import ../rules/stamps { Stamp }
-import ../state/album
 import ../state/game
+import ../state/saves
 
 pub view Picker() {
   <tabs.Tabs
@@ -16,7 +16,7 @@ pub view Picker() {
   >
     view label(number) {
       <span class="number">{number + 1}</span>
-      earned = album.stamps_for(:atlas(number))
+      earned = saves.stamps_for(:atlas(number))
       <span class="pips">
         for stamp in Stamp.all { <i class.lit={earned.has(stamp)}></i> }
       </span>

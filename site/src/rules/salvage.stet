@@ -1,9 +1,9 @@
 // Reads a save a part at a time, so that damage costs only the part that it's in.
 import json { Json, Node }
+import ./album { Album, Leaf }
 import ./design { amended, bare_grass, longest_title }
 import ./level { Plan }
 import ./point { Point }
-import ./save { Album, Leaf }
 import ./shelf { OwnMap, Shelf, Source, most_maps }
 import ./stamps { Stamp }
 

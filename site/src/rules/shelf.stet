@@ -1,11 +1,11 @@
 // My maps, as the browser keeps them: each draft or finished map, with its own work and stamps.
 import crc
 import json { Json }
+import ./album { Leaf }
 import ./design { Chart, Design, level_of }
 import ./journal { Work }
 import ./level { Level, Plan }
 import ./puzzle { Puzzle, in_order }
-import ./save { Leaf }
 import ./stamps { Stamp, collected }
 
 pub const most_maps = 20

@@ -1,8 +1,8 @@
 // The map that's open, and the player's plan for it.
-import ./album { MapId }
 import ./editor
 import ./pen
 import ./ride
+import ./saves { MapId }
 import ../rules/atlas
 import ../rules/design { Chart }
 import ../rules/journal { Journal }
@@ -14,15 +14,15 @@ const first_map = MapId.atlas(0)
 var chosen = last_opened()
 
 // Each map has its own Undo and Redo.
-var journals = Map.of(album.ids, map => (map, Journal(album.work_for(map))))
+var journals = Map.of(saves.ids, map => (map, Journal(saves.work_for(map))))
 
 // This is none until the player has asked to see the hint, or to hide it.
 var wants_hint: Bool? = none
 
 // Another tab may delete the chosen map at any time.
-pub live id = if album.ids.has(@chosen) { @chosen } else { first_map }
+pub live id = if saves.ids.has(@chosen) { @chosen } else { first_map }
 
-live source = if @id is :own(own) { album.own_maps.get(own)?.source } else { none }
+live source = if @id is :own(own) { saves.own_maps.get(own)?.source } else { none }
 
 pub live level = match @id {
   :atlas(number) => atlas.levels[number]
@@ -30,7 +30,7 @@ pub live level = match @id {
 }
 
 // This is none unless the open map is a draft.
-pub live chart = album.work_for(@id).chart
+pub live chart = saves.work_for(@id).chart
 
 // This is none unless the open map is a finished one.
 pub live finished = if @source is some(:finished(puzzle)) { some(puzzle) } else { none }
@@ -38,7 +38,7 @@ pub live finished = if @source is some(:finished(puzzle)) { some(puzzle) } else 
 // The lines of a finished map's hint.
 pub live tour_lines = @finished?.recipe.tour.lines else []
 
-pub live plan = album.work_for(@id).plan
+pub live plan = saves.work_for(@id).plan
 pub live layout = @level.build(@plan)
 pub live unlaid_lines = @level.unlaid_lines(@layout, @plan)
 pub live own_lines = @level.drawn_lines(@layout) + @unlaid_lines
@@ -49,7 +49,7 @@ pub live can_redo = @journals[@id].can_redo()
 pub live is_draft = @chart is not none
 
 // The first map is the tutorial, so its hint shows by itself until it has been won.
-pub live shows_hint = @wants_hint else (@id == first_map and album.stamps_for(@id).is_empty())
+pub live shows_hint = @wants_hint else (@id == first_map and saves.stamps_for(@id).is_empty())
 
 pub fn open(map: MapId) {
   if map == @chosen { return }
@@ -69,7 +69,7 @@ fn remembered_as(map: MapId) -> Text {
 
 fn last_opened() -> MapId {
   name = Storage.get(:local, last_opened_key)
-  album.ids.first_where(map => remembered_as(map) == name) else first_map
+  saves.ids.first_where(map => remembered_as(map) == name) else first_map
 }
 
 // The maps are saved together, so a save may have changed, added or deleted any of them, or none.
@@ -79,8 +79,8 @@ pub fn follow_save() -> ignorable MapId? {
   open(@id)
   known = @journals[@id].work()
   if @plan != known.plan or @chart != known.chart { interrupt() }
-  @journals = Map.of(album.ids, map => {
-    saved = album.work_for(map)
+  @journals = Map.of(saves.ids, map => {
+    saved = saves.work_for(map)
     (
       map,
       if @journals.get(map) is some(kept) and kept.work() == saved { kept } else { Journal(saved) },
@@ -128,6 +128,6 @@ pub fn toggle_hint() { @wants_hint = not @shows_hint }
 fn adopt(take changed: Journal) {
   map = @id
   interrupt()
-  album.keep_work(map, changed.work())
+  saves.keep_work(map, changed.work())
   @journals[map] = changed
 }

@@ -7,7 +7,7 @@ import crc
 import json
 import router
 import widgets/toasts
-import ./album { MapId }
+import ./saves { MapId }
 import ./workshop
 import ../rules/link
 import ../rules/puzzle { Flaw, Puzzle, most_rails }
@@ -49,7 +49,7 @@ task open_link {
 fn receipt_key(source: Source) -> Text { "caboose.receipt/{crc.crc32(0, json.encode(source))}" }
 
 fn watch_over(map: MapId, source: Source) {
-  if album.is_shelf_unsaved { return offer_retry(source, "this browser couldn't save it.") }
+  if saves.is_shelf_unsaved { return offer_retry(source, "this browser couldn't save it.") }
   _ = Storage.set(:local, receipt_key(source), "")
   @arrivals[map] = source
 }
@@ -59,10 +59,10 @@ pub fn drop_receipt(source: Source) { _ = Storage.set(:local, receipt_key(source
 // `closed` is the map that was open until another tab's save took it, if one did.
 pub fn put_back_overwritten(closed: MapId?) {
   for map, source in copy @arrivals {
-    if album.ids.has(map) { continue }
+    if saves.ids.has(map) { continue }
     _ = @arrivals.swap_remove(map)
     has_receipt = Storage.get(:local, receipt_key(source)) is not none
-    if has_receipt and not album.is_shelf_damaged() { put_back(source, closed == map) }
+    if has_receipt and not saves.is_shelf_damaged() { put_back(source, closed == map) }
   }
 }
 

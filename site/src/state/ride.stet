@@ -1,9 +1,9 @@
 // Plays a trip back. The whole trip is worked out at the release, so the frame rate can't change
 // it.
-import ./album
 import ./editor
 import ./game
 import ./pen
+import ./saves
 import ../rules/outing { Outing }
 import ../rules/puzzle { most_postcards }
 
@@ -75,8 +75,8 @@ task reward_tour {
   (map, stamps, is_draft) = (game.id, copy @stamps_won, game.is_draft)
   can_finish = is_draft and @strip.size <= most_postcards
   can_tighten = game.finished is some(puzzle) and game.meters_laid < puzzle.meters()
-  if can_finish or can_tighten { album.note_tour(map) }
-  if not is_draft { album.add_stamps(map, stamps) }
+  if can_finish or can_tighten { saves.note_tour(map) }
+  if not is_draft { saves.add_stamps(map, stamps) }
 }
 
 task roll_on {

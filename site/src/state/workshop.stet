@@ -1,16 +1,16 @@
 // Adds to My maps, and deletes from it.
 import widgets/dialog
 import widgets/toasts
-import ./album { MapId }
 import ./game
 import ./links
+import ./saves { MapId }
 import ../rules/puzzle { Flaw, NoShorter, Puzzle, most_rails, recipe_for }
 import ../rules/shelf { Source, most_maps }
 
 const too_long_notice = "This tour is too long. A finished map's has at most {most_rails.with_commas()} rails, which is about 12 km."
 
-pub live can_finish = game.is_draft and album.is_toured(game.id)
-pub live can_tighten = game.finished is not none and album.is_toured(game.id)
+pub live can_finish = game.is_draft and saves.is_toured(game.id)
+pub live can_tighten = game.finished is not none and saves.is_toured(game.id)
 
 pub fn finish() {
   draft = game.chart else return
@@ -39,7 +39,7 @@ pub fn tighten() {
 
 // Every map comes into My maps this way. It fails if there's no room.
 pub fn add(source: Source, should_open: Bool = true) -> MapId {
-  map = album.add(source)
+  map = saves.add(source)
   if should_open { game.open(map) }
   map
 }
@@ -66,6 +66,6 @@ pub action ask_to_delete(id: Text, title: Text) {
   if not is_sure { return }
 
   // The receipt goes first, or a link's tab could find it once the map has gone, and put that back.
-  if album.own_maps.get(id) is some(own) { links.drop_receipt(own.source) }
-  album.remove(id)
+  if saves.own_maps.get(id) is some(own) { links.drop_receipt(own.source) }
+  saves.remove(id)
 }

@@ -1,13 +1,14 @@
-// My maps, and the work and the stamps for every map, which the browser keeps between visits.
+// The two saves that the browser keeps between visits: the album for the seven maps, and the shelf
+// for My maps.
 import page
 import storage
 import ./damage { Wording }
 import ./game
 import ./links
+import ../rules/album { Album }
 import ../rules/atlas
 import ../rules/journal { Work }
 import ../rules/salvage
-import ../rules/save { Album }
 import ../rules/shelf { Shelf, Source }
 import ../rules/stamps { Stamp }
 

@@ -1,4 +1,5 @@
-// What the browser keeps between visits: the work and the stamps for each map.
+// The seven maps, as the browser keeps them: the work and the stamps for each. My maps are in
+// shelf.stet.
 import json { Json }
 import ./journal { Work }
 import ./level { Plan }
