@@ -13,9 +13,9 @@ import ./panels/supplies { Supplies }
 import ./panels/toolbar { Toolbar }
 import ./state/commands
 import ./state/game
+import ./state/offers
 import ./state/ride
 import ./state/saves
-import ./state/workshop
 
 // A trip belongs to one plan, so no handler may change the plan without calling the caboose back.
 claim before saves.keep_work(_, _) { ride.recall called }
@@ -46,7 +46,7 @@ view Page() {
           <Toolbar/>
           <Controls/>
           if game.finished is some(puzzle) {
-            if workshop.can_tighten { <Tighten puzzle={puzzle}/> }
+            if offers.can_tighten { <Tighten puzzle={puzzle}/> }
             <Share key={game.id} puzzle={puzzle}/>
           }
           if game.is_draft { <Finish/> } else { <Legend/> }

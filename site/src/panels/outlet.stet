@@ -4,13 +4,13 @@ import widgets/dialog
 import ../rules/puzzle { Puzzle, most_postcards }
 import ../state/game
 import ../state/links
+import ../state/offers
 import ../state/ride
-import ../state/workshop
 
 pub view Finish() {
   <div class="outlet">
     <p role="status">
-      if workshop.can_finish {
+      if offers.can_finish {
         "Your grand tour shows that this map can be solved, and will set its goals."
       } else if ride.is_won {
         "That tour sent {ride.strip.size} postcards. To finish this map, make one that sends at most {most_postcards}."
@@ -18,8 +18,8 @@ pub view Finish() {
         "To finish this map, make a grand tour of it as it now stands: every village and then the shed, with at most {most_postcards} postcards."
       }
     </p>
-    if workshop.can_finish {
-      <button class="send" on.click={workshop.finish()}><Icon name={icons.flag}/>"Finish"</button>
+    if offers.can_finish {
+      <button class="send" on.click={offers.finish()}><Icon name={icons.flag}/>"Finish"</button>
     }
   </div>
 }
@@ -29,7 +29,7 @@ pub view Tighten(puzzle: Puzzle) {
     <p role="status">
       "Your tour is {(puzzle.meters() - game.meters_laid).with_commas()} m shorter than this map's own. Make it the one to beat, on a new map."
     </p>
-    <button class="send" on.click={workshop.tighten()}><Icon name={icons.shrink}/>"Tighten"</button>
+    <button class="send" on.click={offers.tighten()}><Icon name={icons.shrink}/>"Tighten"</button>
   </div>
 }
 

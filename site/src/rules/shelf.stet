@@ -1,11 +1,11 @@
 // My maps, as the browser keeps them: each draft or finished map, with its own work and stamps.
-import crc
 import json { Json }
 import ./album { Leaf }
-import ./design { Chart, Design, level_of }
+import ./design { Chart, level_of }
 import ./journal { Work }
-import ./level { Level, Plan }
-import ./puzzle { Puzzle, in_order }
+import ./level { Level }
+import ./offer
+import ./puzzle { Puzzle }
 import ./stamps { Stamp, collected }
 
 pub const most_maps = 20
@@ -46,24 +46,8 @@ pub fn Shelf.stamps(self, id: Str) -> List<Stamp> {
   if @maps.get(id) is some(own) and own.source is :finished(_) { own.leaf.stamps } else { [] }
 }
 
-data Standing is Json { chart: Design?, plan: Plan }
-
-fn Standing.checksum(self) -> u32 { crc.crc32(0, json.encode(self)) }
-
-// This only decides when Finish or Tighten is offered. Each of them checks the tour itself.
-fn fingerprint(work: Work) -> u32 {
-  Standing {
-    chart: work.chart.map(chart => in_order(chart)),
-    plan: Plan { ..work.plan, thrown: work.plan.thrown.sorted_by(fork => (fork.x, fork.y)) },
-  }.checksum()
-}
-
-// An older page's fingerprint has the forks and the pieces in the order that they came.
 pub fn Shelf.is_toured(self, id: Str) -> Bool {
-  toured = @maps.get(id)?.toured else return false
-  work = @work(id)
-  toured == fingerprint(work)
-    or toured == Standing { chart: work.chart, plan: work.plan }.checksum()
+  @maps.get(id)?.toured is some(toured) and offer.stands(toured, @work(id))
 }
 
 spec fn Shelf.keeps_all_but(self, id: Str, before: Shelf) -> Bool {
@@ -113,10 +97,9 @@ pub fn Shelf.keep_work(edit self, id: Str, work: Work) {
     @maps.get(id)?.source == own.source
   }
 
-  // This brings an older page's fingerprint up to date, before the order that it needs is lost.
-  if @is_toured(id) { @note_tour(id, @work(id)) }
-
+  toured = @maps.get(id)?.toured.map(it => offer.carried_over(it, @work(id)))
   edit own = @maps.get(id) else return
+  own.toured = toured
   own.leaf.plan = work.plan
   own.leaf.cleared = work.cleared
   if own.source is :draft(_) and work.chart is some(chart) { own.source = :draft(chart) }
@@ -128,7 +111,7 @@ pub fn Shelf.note_tour(edit self, id: Str, work: Work) {
   claim @maps.get(id)?.source == (old @maps).get(id)?.source
 
   edit own = @maps.get(id) else return
-  own.toured = fingerprint(work)
+  own.toured = offer.fingerprint(work)
 }
 
 pub fn Shelf.add_stamps(edit self, id: Str, earned: [Stamp]) {

@@ -1,8 +1,6 @@
-import random
-import ./charts { charted, recipe_with, round, straight_line, straight_puzzle }
-import ./design { amended, bare_grass }
+import ./charts { charted, recipe_with, straight_line, straight_puzzle }
+import ./design { bare_grass }
 import ./layout { Allowance }
-import ./point { spot }
 
 test "the very same finished map is found again, even on a full shelf, but no other map is" {
   var shelf = Shelf {}
@@ -43,43 +41,4 @@ test "only a draft can be edited, and only a finished map has stamps" {
   expect shelf.maps.values().map(own => Text(own.source.title())) == ["Edited", "Plain"]
   expect shelf.stamps("draft").is_empty() and shelf.stamps("done") == [:tour]
   expect json.try_decode<Shelf>(json.encode(shelf)) == shelf
-}
-
-// An older page saved this after a tour, with a crag added before a lake, and the right fork set
-// before the left.
-const older_save = `{"maps":{"map":{"source":{"draft":{"title":"Untitled","pieces":[{"kind":{"yard":"east"},"x":60,"y":300},{"kind":{"shed":"west"},"x":900,"y":300},{"kind":{"village":"millbrook"},"x":480,"y":300},{"kind":{"round":["crag",50]},"x":700,"y":120},{"kind":{"round":["lake",50]},"x":300,"y":120}],"allowance":{"forks":2,"bridges":1}}},"leaf":{"plan":{"lines":[],"thrown":[{"x":6000,"y":3000},{"x":3000,"y":3000}]},"stamps":[]},"toured":3370171487}}}`
-
-test "a tour stands just while the same forks are set and the same pieces are there" {
-  var dice = random.new(each(0..40)), shelf = json.decode<Shelf>(older_save)
-  forks = [spot(300, 300), spot(600, 300), spot(300, 400)]
-  pieces = [
-    round(:crag, 50, 700, 120), round(:lake, 50, 300, 120), round(:lake, 60, 300, 120),
-    round(:island, 50, 300, 120),
-  ]
-
-  // Whether each fork is set, and then whether each piece is there.
-  var model: List<Bool> = [true, true, false, true, true, false, false]
-  var toured = model, last = 0
-  for _ in 0..100 {
-    expect shelf.is_toured("map") == (model == toured)
-    var work = shelf.work("map")
-    if dice.below(8) == 0 {
-      shelf.note_tour("map", work)
-      toured = model
-    }
-
-    // A step is often taken back at once, since a long walk would seldom return.
-    step = if dice.below(2) == 0 { last } else { dice.below(model.size) }
-    chart = work.chart else panic("it's a draft")
-    if step < forks.size {
-      work.plan = level_of(chart).edited(work.plan, :flip(forks[step]))
-    } else {
-      piece = pieces[step - forks.size]
-      work.chart = amended(chart, if model[step] { :remove(piece) } else { :add(piece) })
-    }
-
-    shelf.keep_work("map", work)
-    model[step] = not model[step]
-    last = step
-  }
 }

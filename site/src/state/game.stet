@@ -22,7 +22,8 @@ var wants_hint: Bool? = none
 // Another tab may delete the chosen map at any time.
 pub live id = if saves.ids.has(@chosen) { @chosen } else { first_map }
 
-live source = if @id is :own(own) { saves.own_maps.get(own)?.source } else { none }
+// This is none on one of the seven.
+pub live source = if @id is :own(own) { saves.own_maps.get(own)?.source } else { none }
 
 pub live level = match @id {
   :atlas(number) => atlas.levels[number]

@@ -2,10 +2,10 @@
 // it.
 import ./editor
 import ./game
+import ./offers
 import ./pen
 import ./saves
 import ../rules/outing { Outing }
-import ../rules/puzzle { most_postcards }
 
 pub table Speed | label: Str | rails_a_second: F64 {
   amble         | "1×"       | 18.0
@@ -73,9 +73,7 @@ task reward_tour {
   // A save first follows any of another tab's, which can end this trip or close its map. So these
   // are read before either save, and the tour is noted while the track is still the one it took.
   (map, stamps, is_draft) = (game.id, copy @stamps_won, game.is_draft)
-  can_finish = is_draft and @strip.size <= most_postcards
-  can_tighten = game.finished is some(puzzle) and game.meters_laid < puzzle.meters()
-  if can_finish or can_tighten { saves.note_tour(map) }
+  offers.consider_tour(@strip.size)
   if not is_draft { saves.add_stamps(map, stamps) }
 }
 

@@ -4,38 +4,7 @@ import widgets/toasts
 import ./game
 import ./links
 import ./saves { MapId }
-import ../rules/puzzle { Flaw, NoShorter, Puzzle, most_rails, recipe_for }
 import ../rules/shelf { Source, most_maps }
-
-const too_long_notice = "This tour is too long. A finished map's has at most {most_rails.with_commas()} rails, which is about 12 km."
-
-pub live can_finish = game.is_draft and saves.is_toured(game.id)
-pub live can_tighten = game.finished is not none and saves.is_toured(game.id)
-
-pub fn finish() {
-  draft = game.chart else return
-  finished = Puzzle(recipe_for(draft, game.plan)) catch flaw {
-    return refuse(match flaw {
-      :too_many_rails => too_long_notice
-      :breaks_limit | :unsolved => "This track isn't a grand tour any more."
-    })
-  }
-
-  _ = add_or_refuse(:finished(finished))
-}
-
-pub fn tighten() {
-  loose = game.finished else return
-  tight = loose.tightened(game.plan) catch error {
-    return refuse(match error {
-      Flaw(:too_many_rails) => too_long_notice
-      Flaw(:unsolved) => "To tighten this map, your tour has to earn Special delivery too, since the new map keeps that goal."
-      Flaw(:breaks_limit) | NoShorter(_) => "This track isn't a shorter grand tour any more."
-    })
-  }
-
-  _ = add_or_refuse(:finished(tight))
-}
 
 // Every map comes into My maps this way. It fails if there's no room.
 pub fn add(source: Source, should_open: Bool = true) -> MapId {
@@ -52,7 +21,7 @@ pub fn add_or_refuse(source: Source) -> MapId? {
   }
 }
 
-fn refuse(reason: Str) { toasts.show(reason, kind: :error, duration: 10s) }
+pub fn refuse(reason: Str) { toasts.show(reason, kind: :error, duration: 10s) }
 
 pub action ask_to_delete(id: Text, title: Text) {
   skip if running

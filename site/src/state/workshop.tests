@@ -8,6 +8,7 @@ import ../rules/charts { charted, chopped_line, loose_puzzle, straight_line, two
 import ../rules/design { level_of }
 import ../rules/journal { Work }
 import ../rules/plans { every_setting, planned }
+import ../rules/puzzle { Puzzle, recipe_for }
 import ../rules/shelf { Shelf }
 
 with test_tabs
