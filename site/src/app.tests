@@ -1,6 +1,7 @@
 import test_tabs { css, open_tab }
 import ./helpers { branch, draw, line_count, map, open_map, supplies, take_trip, verdict }
 import ./rules/atlas
+import ./rules/plans { hint_pegs }
 import ./rules/vector { positions }
 
 with test_tabs
@@ -15,7 +16,7 @@ test "the first map shows its villages" {
 test "the first map is won by tracing its hint, which then shows only when it's asked for" {
   tab = open_tab("/")
   expect tab.count(css(".hint")) == 1
-  draw(tab, atlas.levels[0].hint[0])
+  draw(tab, hint_pegs(atlas.levels[0])[0])
   expect take_trip(tab) == ["Millbrook", "St Agnes", "Pippin", "Merry End"]
   expect verdict(tab).last() == "Stamps: Grand tour."
   tab.reload()
@@ -42,7 +43,7 @@ test "every map's hint can be traced by hand" {
   number = each(0..atlas.levels.size)
   tab = open_tab("/")
   open_map(tab, number + 1)
-  for pegs in atlas.levels[number].hint {
+  for pegs in hint_pegs(atlas.levels[number]) {
     before = line_count(tab)
     draw(tab, pegs)
     expect line_count(tab) == before + 1

@@ -14,7 +14,7 @@ pub const branch = "390,468 500,425 590,290 670,175 780,175 850,290 860,460"
 
 // Drags along a curve through the pegs, and keeps the button down.
 pub fn trace_pegs(tab: BrowserTab, pegs: Str) {
-  for i, at in curve.evenly_spaced(level.stroke(pegs), 30.0) {
+  for i, at in curve.evenly_spaced(curve.from_pegs(pegs), 30.0) {
     tab.point_at(map, at.x, at.y)
     if i == 0 { tab.pointer_down() }
   }

@@ -82,8 +82,8 @@ view Layers() {
   for stop in @stops key stop.at {
     <scenery.Name stop={stop} is_visited={ride.strip.has(stop.village)}/>
   }
-  if game.shows_hint and game.finished is some(puzzle) {
-    <HintedSwitches level={game.level} tour={puzzle.recipe.tour}/>
+  if game.shows_hint and game.level.hint is :tour(tour) {
+    <HintedSwitches level={game.level} tour={tour}/>
   }
   <Switches track={pen.preview.track} settings={ride.now.switches}/>
   <RepeatMark/>

@@ -1,16 +1,12 @@
 // Pencil marks on the map.
 import ./svg
-import ../rules/level
 import ../state/game
 import ../state/pen
 
 pub view Hint() {
   if game.shows_hint {
-    for pegs in game.level.hint {
-      <polyline class="hint" points={svg.outline(level.stroke(pegs))}/>
-    }
-    for i, line in game.tour_lines key i {
-      <polyline class="hint" points={svg.points(line)}/>
+    for i, path in game.level.hint.paths() key i {
+      <polyline class="hint" points={svg.outline(path)}/>
     }
   }
 }

@@ -1,6 +1,7 @@
 import test_tabs { css, open_tab }
 import ../helpers { branch, click_at, draw, open_map, take_trip, verdict }
 import ../rules/atlas
+import ../rules/plans { hint_pegs }
 
 with test_tabs
 
@@ -41,7 +42,7 @@ test "three switches in a row count in binary, as Clockwork's special delivery a
     "Gull Point", "Millbrook", "Gull Point", "High Keep", "Gull Point", "Millbrook", "Gull Point",
   ]
   expect tab.texts(css(".goal ol li")) == count
-  for pegs in atlas.levels[4].hint { draw(tab, pegs) }
+  for pegs in hint_pegs(atlas.levels[4]) { draw(tab, pegs) }
   for x in [135.0, 400.0, 690.0] { click_at(tab, x, 455.0) }
   expect take_trip(tab) == count and verdict(tab).last() == "Stamps: Grand tour, Special delivery."
 }

@@ -1,6 +1,6 @@
 import ./atlas { levels }
 import ./curve
-import ./plans { every_setting, planned }
+import ./plans { every_setting, hint_pegs, planned }
 import ./point { spot }
 
 // Places along the middle of an arrow as it's drawn, from its knob to its tip.
@@ -13,7 +13,7 @@ fn places_on(track: Track, fork: Point, setting: Setting) -> List<Vector> {
 
 test "a click anywhere on an arrow sets its own fork, unless another is drawn there too" {
   level = levels[each(0..levels.size)]
-  for plan in every_setting(level, planned(level, level.hint)) {
+  for plan in every_setting(level, planned(level, hint_pegs(level))) {
     layout = level.build(plan)
     (track, settings) = (layout.track, level.start(layout, plan).switches)
     places = List.filled_by(settings.size, i => places_on(track, track.forks[i], settings[i]))

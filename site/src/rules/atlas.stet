@@ -35,7 +35,7 @@ const once_around = Level {
   allowance: Allowance { forks: 2, bridges: 1 },
   par_meters: 600,
   wish: [:millbrook, :st_agnes, :merry_end, :pippin],
-  hint: ["390,468 500,425 590,290 670,175 780,175 850,290 860,460"],
+  hint: :sketch(["390,468 500,425 590,290 670,175 780,175 850,290 860,460"]),
 }
 
 const there_and_back = Level {
@@ -54,10 +54,10 @@ const there_and_back = Level {
   allowance: Allowance { forks: 1, bridges: 1 },
   par_meters: 1060,
   wish: [:high_keep, :pippin, :gull_point, :pippin, :high_keep],
-  hint: [
+  hint: :sketch([
     "120,130 280,135 360,210 450,290 560,300 730,300",
     "470,294 390,340 330,440 240,480 130,480",
-  ],
+  ]),
 }
 
 const far_shore = Level {
@@ -81,10 +81,10 @@ const far_shore = Level {
     :millbrook, :st_agnes, :high_keep, :merry_end, :millbrook, :merry_end, :high_keep, :st_agnes,
     :millbrook,
   ],
-  hint: [
+  hint: :sketch([
     "110,190 170,230 260,295 400,300 500,300 560,288 620,230 690,135 810,170 870,300 810,440 700,465 625,370 570,318 515,301",
     "265,297 190,345 160,395 120,420",
-  ],
+  ]),
 }
 
 const stepping_stones = Level {
@@ -102,11 +102,11 @@ const stepping_stones = Level {
   allowance: Allowance { forks: 2, bridges: 3 },
   par_meters: 1370,
   wish: [:gull_point, :st_agnes, :merry_end],
-  hint: [
+  hint: :sketch([
     "90,110 115,200 190,280 300,300 470,300 590,255 770,115",
     "490,297 590,345 770,480",
     "260,298 160,345 100,430 90,485",
-  ],
+  ]),
 }
 
 const clockwork = Level {
@@ -125,12 +125,12 @@ const clockwork = Level {
   allowance: Allowance { forks: 3, bridges: 3 },
   par_meters: 1650,
   wish: [:gull_point, :millbrook, :gull_point, :high_keep, :gull_point, :millbrook, :gull_point],
-  hint: [
+  hint: :sketch([
     "100,450 400,450 700,470 840,500",
     "135,450 205,390 200,260 170,115",
     "400,450 480,380 500,260 500,115",
     "690,469 790,410 825,270 830,115",
-  ],
+  ]),
 }
 
 const archipelago = Level {
@@ -156,13 +156,13 @@ const archipelago = Level {
   allowance: Allowance { forks: 4, bridges: 7 },
   par_meters: 1620,
   wish: [:gull_point, :st_agnes, :merry_end, :pippin],
-  hint: [
+  hint: :sketch([
     "130,300 855,300",
     "290,300 370,250 395,170 400,80",
     "400,300 325,350 302,430 300,510",
     "620,300 690,255 720,170 730,80",
     "550,300 610,350 628,430 630,510",
-  ],
+  ]),
 }
 
 const open_country = Level {
@@ -182,9 +182,9 @@ const open_country = Level {
     :millbrook, :high_keep, :millbrook, :pippin, :millbrook, :high_keep, :millbrook, :st_agnes,
     :merry_end, :gull_point,
   ],
-  hint: [
+  hint: :sketch([
     "105,300 150,260 130,170 190,95 350,70 520,95 520,230 400,290 260,305 170,400 195,500 350,535 520,500 640,370 760,302 845,300",
-  ],
+  ]),
 }
 
 fn stop(village: Village, x: Int, y: Int) -> Stop { Stop { village, at: spot(x, y) } }

@@ -1,7 +1,7 @@
 import random
 import ./layout { longest_rail }
-import ./level { Plan, stroke }
-import ./plans { every_setting, planned, typed }
+import ./level { Plan }
+import ./plans { every_setting, hint_pegs, planned, typed }
 import ./sketch
 import ./tour { is_full_tour, postcards }
 import ./village { village_radius }
@@ -13,27 +13,28 @@ test "no map is won before anything is drawn" {
 
 test "each map's hint makes a full tour, with some setting of its switches" {
   level = levels[each(0..levels.size)]
-  plans = every_setting(level, planned(level, level.hint))
+  plans = every_setting(level, planned(level, hint_pegs(level)))
   expect plans.any(plan => is_full_tour(level.release(level.build(plan), plan), level.stops))
 }
 
 test "each hint can be traced by a hand that shakes, and is a little off" {
   level = levels[each(0..levels.size)]
   var layout = level.build(Plan {}), dice = random.new(each(0..15))
-  for pegs in level.hint {
+  for pegs in hint_pegs(level) {
     off = wobble(edit dice, 8.0)
-    shaky = curve.evenly_spaced(stroke(pegs), 8.0).map(at => at + off + wobble(edit dice, 4.0))
+    shaky =
+      curve.evenly_spaced(curve.from_pegs(pegs), 8.0).map(at => at + off + wobble(edit dice, 4.0))
     layout.lay(sketch.fit(shaky, layout, level.land(), 20.0), level.land())
   }
 
-  expect layout.forks_left() == level.build(planned(level, level.hint)).forks_left()
+  expect layout.forks_left() == level.build(planned(level, hint_pegs(level))).forks_left()
 }
 
 test "each map can be won by tracing its hint with the arrow keys" {
   level = levels[each(0..levels.size)]
   var layout = level.build(Plan {})
-  for pegs in level.hint {
-    layout.lay(sketch.fit(typed(stroke(pegs)), layout, level.land(), 20.0), level.land())
+  for pegs in hint_pegs(level) {
+    layout.lay(sketch.fit(typed(curve.from_pegs(pegs)), layout, level.land(), 20.0), level.land())
   }
 
   plans = every_setting(level, Plan { lines: level.drawn_lines(layout) })
@@ -65,7 +66,7 @@ test "the outer stepping stones are too far apart to bridge, as their map says" 
 }
 
 test "the first map's hint goes once round the ring, and then takes the branch" {
-  plan = planned(once_around, once_around.hint)
+  plan = planned(once_around, hint_pegs(once_around))
   trip = once_around.release(once_around.build(plan), plan)
   expect is_full_tour(trip, once_around.stops)
   expect postcards(trip.states, once_around.stops).map(card => card.village)
@@ -74,7 +75,7 @@ test "the first map's hint goes once round the ring, and then takes the branch" 
 
 test "a plan's bad line is left out, and its good one is kept" {
   bad: List<point.Point> = [spot(500, 50), spot(512, 50), spot(512, 62)]
-  good = planned(once_around, once_around.hint)
+  good = planned(once_around, hint_pegs(once_around))
   expect once_around.build(Plan { lines: [bad] + good.lines }) == once_around.build(good)
 }
 

@@ -1,6 +1,6 @@
 // Ways to make a path of short straight pieces look like a curve.
 import ./point { Point }
-import ./vector { Vector, turn_between }
+import ./vector { Vector, positions, turn_between }
 
 pub fn length(path: [Vector]) -> F64 {
   var total = 0.0
@@ -114,6 +114,9 @@ pub fn through(pegs: [Vector]) -> List<Vector> {
 
   path
 }
+
+// The same, for pegs that are written in the source as "10,20 30,40".
+pub fn from_pegs(pegs: Str) -> List<Vector> { through(positions(pegs)) }
 
 pub fn heading_at(path: [Vector], i: Int) -> F64 {
   path[max(i - 1, 0)].heading_to(path[min(i + 1, path.size - 1)])

@@ -1,5 +1,6 @@
 // The ground of a player's own map, and the limits that it has to keep.
 import unicode
+import ./hint { no_hint }
 import ./land { Circle }
 import ./layout { Allowance }
 import ./level { Level, Terminus }
@@ -211,7 +212,7 @@ pub fn level_of(chart: Chart) -> Level {
     allowance: chart.allowance,
     par_meters: 0,
     wish: [],
-    hint: [],
+    hint: no_hint,
   }
 }
 

@@ -13,7 +13,7 @@ const country = Land {
 }
 
 fn line(pegs: Str) -> List<Point> {
-  curve.evenly_spaced(curve.through(positions(pegs)), 10.0).map(position => position.point())
+  curve.evenly_spaced(curve.from_pegs(pegs), 10.0).map(position => position.point())
 }
 
 fn laid(lines: [Str], forks: Size = 9, bridges: Size = 9) -> Layout {

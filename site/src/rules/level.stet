@@ -1,13 +1,14 @@
 // A map to play on, and what comes of a player's plan for it.
 import ./caboose { State }
 import ./curve
+import ./hint { Hint }
 import ./land { Circle, Land }
 import ./layout { Allowance, Layout }
 import ./point { Point }
 import ./sketch { rail_length }
 import ./track { Track }
 import ./trip { Trip, travel }
-import ./vector { Vector, positions }
+import ./vector { Vector }
 import ./village { Stop, Village }
 
 // No track may come this close to the middle of the yard or the shed.
@@ -23,7 +24,7 @@ fn Terminus.stub(self) -> List<Point> {
 
 fn Terminus.grounds(self) -> Circle { Circle { center: @at, radius: grounds_radius } }
 
-// The track that's `given` is written as pegs for a stroke to pass through, as is the `hint`.
+// The track that's `given` is written as pegs for a stroke to pass through.
 pub data Level {
   title: Text,
   brief: Text,
@@ -40,7 +41,7 @@ pub data Level {
   par_meters: Int,
   // The strip of postcards that the special delivery asks for.
   wish: List<Village>,
-  hint: List<Text>,
+  hint: Hint,
 }
 
 // All that a player decides: the lines to lay, and which forks start out set to their side branch.
@@ -48,15 +49,9 @@ pub data Plan { lines: List<List<Point>> = [], thrown: List<Point> = [] }
 
 pub type Edit = draw(line: List<Point>) | erase(line: List<Point>) | flip(fork: Point) | clear
 
-pub fn stroke(pegs: Str) -> List<Vector> { curve.through(positions(pegs)) }
-
 pub fn Level.land(self) -> Land {
   obstacles = @crags + [@yard.grounds(), @shed.grounds()]
   Land { shores: @shores, lakes: @lakes, islands: @islands, obstacles }
-}
-
-pub fn Level.fit(self, pegs: Str, layout: Layout) -> List<Point> {
-  sketch.fit(stroke(pegs), layout, @land(), 20.0)
 }
 
 // Whether the layout has this map's allowance, and begins with its yard, shed and given track.
@@ -73,7 +68,10 @@ fn Level.bare_layout(self) -> Layout {
   var layout = Layout(@allowance)
   layout.lay(@yard.stub(), Land {})
   layout.lay(@shed.stub(), Land {})
-  for pegs in @given { layout.lay(@fit(pegs, layout), @land()) }
+  for pegs in @given {
+    layout.lay(sketch.fit(curve.from_pegs(pegs), layout, @land(), 20.0), @land())
+  }
+
   layout
 }
 

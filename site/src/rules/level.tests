@@ -1,7 +1,7 @@
 import random
 import ./atlas { levels }
 import ./layout { Refusal }
-import ./plans { planned }
+import ./plans { hint_pegs, planned }
 import ./point { spot }
 
 test "the caboose starts in the yard, facing out, and the shed is the end of its line" {
@@ -23,7 +23,7 @@ test "only the player's own lines are counted, to the nearest meter" {
 }
 
 test "erasing a line forgets the setting of a fork that has gone, and keeps the others" {
-  branched = planned(levels[0], levels[0].hint)
+  branched = planned(levels[0], hint_pegs(levels[0]))
   forks = levels[0].build(branched).track.forks
   expect forks.size == 2
   apart: List<Point> = [spot(500, 50), spot(530, 50)]

@@ -1,9 +1,9 @@
 import ./atlas { levels }
-import ./plans { planned }
+import ./plans { hint_pegs, planned }
 import ./point { Point, spot }
 
 test "a tour's cards arrive one by one, and its ending and stamps come with the last rail" {
-  outing = Outing(levels[0], planned(levels[0], levels[0].hint))
+  outing = Outing(levels[0], planned(levels[0], hint_pegs(levels[0])))
   second = outing.postcards[1].step
   expect outing.cards_sent(0) == 0 and outing.cards_sent(9999) == 4
   expect outing.cards_sent(second - 1) == 1 and outing.cards_sent(second) == 2

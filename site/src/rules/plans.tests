@@ -1,18 +1,30 @@
 // Plans and strokes that the tests of the maps share.
 import ./curve
 import ./level { Level, Plan }
+import ./stroke
 import ./vector { Vector }
 
-// Fails if any of the strokes is refused.
-pub fn planned(level: Level, strokes: [Text]) -> Plan {
-  var plan = Plan {}, layout = level.build(Plan {})
-  for pegs in strokes {
-    line = level.fit(pegs, layout)
-    layout.lay(line, level.land())
-    plan.lines.push(line)
+// Draws each stroke as the page's pen does, at its shortest reach. Each has to lay a line.
+pub fn drawn_by_pen(level: Level, strokes: [List<Vector>]) -> Plan {
+  var plan = Plan {}
+  for i, path in strokes {
+    outcome = stroke.outcome(path, level, level.build(plan), 20.0)
+    :fits(line, _) = outcome else panic("stroke {i + 1} laid nothing")
+    plan = level.edited(plan, :draw(line))
   }
 
   plan
+}
+
+// The same, for strokes that are written as pegs.
+pub fn planned(level: Level, strokes: [Text]) -> Plan {
+  drawn_by_pen(level, strokes.map(pegs => curve.from_pegs(pegs)))
+}
+
+// The strokes of one of the seven's hints.
+pub fn hint_pegs(level: Level) -> List<Text> {
+  :sketch(strokes) = level.hint else panic("each of the seven has a sketch")
+  strokes
 }
 
 // The plan with each of the ways that its switches can start.

@@ -37,6 +37,7 @@ fn Recipe.level(self) -> Level {
     brief: "Whoever made this map has earned all three stamps on it. Can you?",
     par_meters: @par_meters,
     wish: @wish,
+    hint: :tour(@tour),
   }
 }
 

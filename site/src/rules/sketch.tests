@@ -12,7 +12,7 @@ fn draw(edit layout: Layout, stroke: [Vector]) {
 
 fn drawn(strokes: [Str]) -> Layout {
   var layout = Layout(Allowance { forks: 9, bridges: 9 })
-  for pegs in strokes { draw(edit layout, curve.through(positions(pegs))) }
+  for pegs in strokes { draw(edit layout, curve.from_pegs(pegs)) }
   layout
 }
 
@@ -84,7 +84,7 @@ test "a stroke that passes through a joint crosses by a bridge" {
 test "a shaky hand can fork off either side of a curve" {
   var layout = drawn(["100,400 250,250 400,200 550,250 700,400"]), rng = random.new(each(0..40))
   pegs = each("400,200 480,170 600,100", "400,200 470,260 500,400", "200,120 320,170 400,200")
-  steady = curve.evenly_spaced(curve.through(positions(pegs)), 9.0)
+  steady = curve.evenly_spaced(curve.from_pegs(pegs), 9.0)
   draw(edit layout, steady.map(at => at + Vector(rng.float() - 0.5, rng.float() - 0.5) * 6.0))
   expect parts(layout) == (1, 3, 0)
 }

@@ -1,6 +1,6 @@
 // These are spoilers. They show that every stamp can be earned.
 import ./atlas { levels }
-import ./plans { every_setting, planned }
+import ./plans { every_setting, hint_pegs, planned }
 
 // The strokes for each map, in the atlas's order.
 const thrifty: List<List<Text>> = [
@@ -41,14 +41,14 @@ const wishful: List<List<Text>> = [
     "120,130 220,130 310,150 340,260 300,380 330,460 420,440 470,340 560,305 730,300",
     "225,130 150,175 125,280 160,380 190,430 170,472 130,480",
   ],
-  levels[2].hint,
+  hint_pegs(levels[2]),
   [
     "90,110 120,140 190,165 215,245 280,298 470,300 590,255 770,115",
     "490,297 590,345 770,480",
     "285,299 210,295 130,225 60,260 70,380 90,485",
   ],
-  levels[4].hint,
-  levels[5].hint,
+  hint_pegs(levels[4]),
+  hint_pegs(levels[5]),
   [
     "105,300 260,300 400,300 490,230 510,110 570,95 585,160 545,300 500,440 530,505 600,470 670,350 760,302 845,300",
     "330,300 420,265 460,190 400,115 195,95",
@@ -68,7 +68,7 @@ fn best_stamps(level: Level, strokes: [Text]) -> List<Stamp> {
 test "each map's Thrifty stamp can be earned, but not by tracing its hint" {
   number = each(0..levels.size)
   expect best_stamps(levels[number], thrifty[number]).has(:thrift)
-  expect not best_stamps(levels[number], levels[number].hint).has(:thrift)
+  expect not best_stamps(levels[number], hint_pegs(levels[number])).has(:thrift)
 }
 
 test "each map's special delivery can be made" {
@@ -77,7 +77,7 @@ test "each map's special delivery can be made" {
 }
 
 test "the same postcards in another order aren't the special delivery" {
-  expect best_stamps(levels[0], levels[0].hint) == [:tour]
+  expect best_stamps(levels[0], hint_pegs(levels[0])) == [:tour]
 }
 
 test "a tour is thrifty at par, but not a meter over" {

@@ -28,18 +28,13 @@ pub fn on_map(at: Vector) -> Vector {
   Vector(at.x.clamp(margin, F64(map_width) - margin), at.y.clamp(margin, F64(map_height) - margin))
 }
 
-// `hint` has the lines of a finished map's tour. The pen can't be relied on to fit its own curves a
-// second time, so a stroke that traces one lays that very line.
-pub fn outcome(
-  stroke: [Vector],
-  level: Level,
-  layout: Layout,
-  hint: [List<Point>],
-  reach: F64,
-) -> Outcome {
+// The pen can't be relied on to fit its own curves a second time, so a stroke that traces a line of
+// a finished map's hint lays that very line.
+pub fn outcome(stroke: [Vector], level: Level, layout: Layout, reach: F64) -> Outcome {
   (drawn, land) = (stroke.map(at => at.point()), level.land())
-  others = level.drawn_lines(layout).filter(line => not hint.has(line))
-  for line in hint {
+  hinted = level.hint.exact_lines()
+  others = level.drawn_lines(layout).filter(line => not hinted.has(line))
+  for line in hinted {
     if not traces(drawn, line, layout) or misses_join(line, others, layout, reach) { continue }
     traced = attempt(drawn, line, layout, land)
     if traced is :fits(_, _) { return traced }

@@ -4,14 +4,14 @@ import ./curve
 import ./design { bare_grass, level_of }
 import ./layout { Allowance }
 import ./level { Level, Plan }
-import ./plans { planned }
+import ./plans { hint_pegs, planned }
 import ./point { spot }
 import ./vector { positions }
 
 // One of the seven with its hint laid, and with forks and bridges to waste.
 fn well_supplied(level: Level) -> Layout {
   roomy = Level { ..level, allowance: Allowance { forks: 20, bridges: 20 } }
-  roomy.build(planned(roomy, roomy.hint))
+  roomy.build(planned(roomy, hint_pegs(roomy)))
 }
 
 // From joint to joint, taking either way at a fork, and sometimes turning back.
@@ -47,7 +47,7 @@ test "no stroke that stays on the ballast lays anything, wherever it goes" {
   var dice = random.new(number)
   for _ in 0..60 {
     stroke = unsteady(edit dice, wander(edit dice, layout), 7.0)
-    expect outcome(stroke, level, layout, [], 20.0) is not :fits(_, _)
+    expect outcome(stroke, level, layout, 20.0) is not :fits(_, _)
   }
 }
 
@@ -60,7 +60,7 @@ test "however loosely a stroke follows track, what it lays can be seen" {
   var dice = random.new(number), laid = 0
   for _ in 0..60 {
     stroke = unsteady(edit dice, wander(edit dice, layout), 30.0)
-    :fits(line, _) = outcome(stroke, level, layout, [], 32.0) else continue
+    :fits(line, _) = outcome(stroke, level, layout, 32.0) else continue
     expect dotted(line).any(at => old_track.all(other => other.distance(at) > 7.5))
     laid += 1
   }
@@ -74,12 +74,14 @@ test "a gap of one rail can be closed, but only by a stroke that crosses it" {
     layout.lay(List.filled_by(10, i => spot(start + i * 12, 300)), Land {})
   }
 
-  expect outcome(positions("370,300 442,300"), open_field, layout, [], 20.0) is :fits(line, _)
+  expect outcome(positions("370,300 442,300"), open_field, layout, 20.0) is :fits(line, _)
     and line == [spot(400, 300), spot(412, 300)]
-  expect outcome(positions("340,300 400,300"), open_field, layout, [], 20.0) is not :fits(_, _)
+  expect outcome(positions("340,300 400,300"), open_field, layout, 20.0) is not :fits(_, _)
 }
 
 const open_field = Level { ..level_of(bare_grass), allowance: Allowance { forks: 5, bridges: 7 } }
+
+fn with_hint(lines: [List<Point>]) -> Level { Level { ..open_field, hint: :tour(Plan { lines }) } }
 
 // The pointer keeps 10 m inside the map, and the pen hears of it every 3 m or more.
 fn penned(path: [Vector]) -> List<Vector> {
@@ -115,7 +117,7 @@ fn any_tour(edit dice: random.Rng) -> List<List<Point>> {
   for _ in 0..40 {
     stroke = any_stroke(edit dice, layout)
     reach = 20.0 + dice.float() * 12.0
-    if outcome(stroke, open_field, layout, [], reach) is :fits(_, more) { layout = more }
+    if outcome(stroke, open_field, layout, reach) is :fits(_, more) { layout = more }
   }
 
   open_field.drawn_lines(layout)
@@ -131,7 +133,7 @@ test "whatever the pen has drawn is laid again by tracing it, from either end an
     for line in tour {
       joints = unsteady(edit dice, line.map(joint => Vector.at(joint)), wobble)
       stroke = penned(if dice.below(2) == 0 { joints } else { joints.reversed() })
-      traced = outcome(stroke, open_field, layout, tour, 20.0)
+      traced = outcome(stroke, with_hint(tour), layout, 20.0)
       :fits(_, more) = traced else panic("tracing {line.size} joints laid nothing")
       layout = more
     }
@@ -144,7 +146,7 @@ test "whatever the pen has drawn is laid again by tracing it, from either end an
 fn laid_by(strokes: [Str], hint: [List<Point>]) -> List<List<Point>> {
   var layout = open_field.build(Plan {})
   for pegs in strokes {
-    if outcome(penned(positions(pegs)), open_field, layout, hint, 20.0) is :fits(_, more) {
+    if outcome(penned(positions(pegs)), with_hint(hint), layout, 20.0) is :fits(_, more) {
       layout = more
     }
   }

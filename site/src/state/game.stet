@@ -36,9 +36,6 @@ pub live chart = saves.work_for(@id).chart
 // This is none unless the open map is a finished one.
 pub live finished = if @source is some(:finished(puzzle)) { some(puzzle) } else { none }
 
-// The lines of a finished map's hint.
-pub live tour_lines = @finished?.recipe.tour.lines else []
-
 pub live plan = saves.work_for(@id).plan
 pub live layout = @level.build(@plan)
 pub live unlaid_lines = @level.unlaid_lines(@layout, @plan)

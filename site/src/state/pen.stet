@@ -26,7 +26,7 @@ pub var position = Vector(480, 300)
 // The eraser takes up one line, and then turns back into the pen.
 pub var is_erasing = false
 
-live draft = outcome(@stroke, game.level, game.layout, game.tour_lines, @reach)
+live draft = outcome(@stroke, game.level, game.layout, @reach)
 
 pub live is_down = not @stroke.is_empty()
 

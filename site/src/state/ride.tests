@@ -1,6 +1,7 @@
 import test_tabs { BrowserTab, css, open_tab, wait }
 import ../helpers { branch, click_at, draw, line_count, open_map }
 import ../rules/atlas
+import ../rules/plans { hint_pegs }
 import ../rules/vector { Vector, positions }
 
 with test_tabs
@@ -75,7 +76,7 @@ test "a click sets a switch, and a trip doesn't change how it starts" {
 test "a click on an arrow's head sets its own fork, though another is nearer" {
   tab = open_tab("/")
   open_map(tab, 6)
-  for pegs in atlas.levels[5].hint[..3] { draw(tab, pegs) }
+  for pegs in hint_pegs(atlas.levels[5])[..3] { draw(tab, pegs) }
   click_at(tab, 300.0, 300.0)
   expect tab.count(css("[data-setting=side]")) == 1
   head = place_of(tab, "[data-setting=side] path") + Vector(5, -4)
