@@ -1,8 +1,7 @@
 import random
 import ./layout { longest_rail }
 import ./level { Plan }
-import ./plans { every_setting, hint_pegs, planned, typed }
-import ./sketch
+import ./plans { drawn_by_pen, every_setting, hint_pegs, planned, typed }
 import ./tour { is_full_tour, postcards }
 import ./village { village_radius }
 
@@ -19,26 +18,20 @@ test "each map's hint makes a full tour, with some setting of its switches" {
 
 test "each hint can be traced by a hand that shakes, and is a little off" {
   level = levels[each(0..levels.size)]
-  var layout = level.build(Plan {}), dice = random.new(each(0..15))
-  for pegs in hint_pegs(level) {
+  var dice = random.new(each(0..15)), strokes = List<List<Vector>>()
+  for path in level.hint.paths() {
     off = wobble(edit dice, 8.0)
-    shaky =
-      curve.evenly_spaced(curve.from_pegs(pegs), 8.0).map(at => at + off + wobble(edit dice, 4.0))
-    layout.lay(sketch.fit(shaky, layout, level.land(), 20.0), level.land())
+    strokes.push(curve.evenly_spaced(path, 8.0).map(at => at + off + wobble(edit dice, 4.0)))
   }
 
-  expect layout.forks_left() == level.build(planned(level, hint_pegs(level))).forks_left()
+  shaky = level.build(drawn_by_pen(level, strokes))
+  expect shaky.forks_left() == level.build(planned(level, hint_pegs(level))).forks_left()
 }
 
 test "each map can be won by tracing its hint with the arrow keys" {
   level = levels[each(0..levels.size)]
-  var layout = level.build(Plan {})
-  for pegs in hint_pegs(level) {
-    layout.lay(sketch.fit(typed(curve.from_pegs(pegs)), layout, level.land(), 20.0), level.land())
-  }
-
-  plans = every_setting(level, Plan { lines: level.drawn_lines(layout) })
-  expect plans.any(plan => is_full_tour(level.release(layout, plan), level.stops))
+  plans = every_setting(level, drawn_by_pen(level, level.hint.paths().map(path => typed(path))))
+  expect plans.any(plan => is_full_tour(level.release(level.build(plan), plan), level.stops))
 }
 
 fn wobble(edit dice: random.Rng, size: F64) -> Vector {

@@ -3,6 +3,7 @@ import ./atlas { levels }
 import ./layout { Refusal }
 import ./plans { hint_pegs, planned }
 import ./point { spot }
+import ./stroke { outcome }
 
 test "the caboose starts in the yard, facing out, and the shed is the end of its line" {
   level = levels[each(0..levels.size)]
@@ -55,14 +56,17 @@ test "whatever is drawn, the saved plan builds just what was previewed" {
   var dice = random.new(each(0..5)), plan = Plan {}, preview = level.build(plan)
   for _ in 0..500 {
     if level.drawn_lines(preview).size == 4 { break }
-    line = sketch.fit(doodle(edit dice, preview.track), preview, level.land(), 32.0)
-    if line.is_empty() { continue }
-
-    // Refused lines stay in this plan, as they might in one that was saved under older rules.
-    plan = level.edited(plan, :draw(line))
-    preview.lay(line, level.land()) catch refusal {
-      expect refusal.reason != :too_long
-      continue
+    match outcome(doodle(edit dice, preview.track), level, preview, 32.0) {
+      :fits(line, extended) => {
+        plan = level.edited(plan, :draw(line))
+        preview = extended
+      }
+      // Refused lines stay in this plan, as they might in one that was saved under older rules.
+      :refused(refused) => {
+        expect refused.refusal.reason != :too_long
+        plan = level.edited(plan, :draw(refused.line))
+      }
+      :nothing | :along_track(_) => {}
     }
   }
 

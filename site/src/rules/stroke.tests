@@ -190,4 +190,7 @@ test "an older tour's line that's hidden under its track isn't laid by a stroke 
   hidden: List<Point> = [spot(408, 300), spot(420, 302), spot(432, 300)]
   hint = [level_line(120, 60, 300), hidden]
   expect laid_by(["120,300 840,300", "408,300 420,302 432,300"], hint) == hint[..1]
+
+  // Saved track keeps such a line.
+  expect open_field.drawn_lines(open_field.build(Plan { lines: hint })) == hint
 }
