@@ -5,7 +5,7 @@ import ./input
 import ./marks
 import ./models { Shed }
 import ./rails
-import ./refusal { Bubble, Complaint, RefusedLine, reason_for }
+import ./refusal { Bubble, CrossedOut, why_edit_is_refused, why_line_is_refused }
 import ./scenery
 import ./switches { HintedSwitches, Switches }
 import ./traveler { RepeatMark, Traveler }
@@ -37,18 +37,20 @@ pub view Board() {
       <marks.Unlaid/>
       <marks.Erasable/>
       if editor.is_on { <Handles/> } else if input.is_using_keys { <marks.Nib/> }
-      if pen.reject is some(reject) { <RefusedLine reject={reject}/> }
+      if pen.refused_line is some(refused) { <CrossedOut refused={refused}/> }
     </svg>
     <Prompt/>
-    if pen.reject is some(reject) { <Complaint refusal={reject.refusal}/> }
-    if editor.warning is some(warning) and warning.at is some(at) {
-      <Bubble place={at.point()} text={reason_for(warning.fault)} aria-hidden="true"/>
+    if pen.refused_line?.refusal is some(refusal) {
+      <Bubble place={refusal.at} text={why_line_is_refused(refusal.reason)} role="alert"/>
+    }
+    if editor.refused_edit is some(refused) and refused.at is some(at) {
+      <Bubble place={at.point()} text={why_edit_is_refused(refused.fault)} aria-hidden="true"/>
     }
   </div>
 }
 
 view Prompt() {
-  live is_untouched = game.own_lines.is_empty() and not pen.is_down and pen.reject is none
+  live is_untouched = game.own_lines.is_empty() and not pen.is_down and pen.refused_line is none
 
   if editor.is_on {
     if editor.grip is not some(held) {

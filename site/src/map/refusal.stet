@@ -1,12 +1,12 @@
 // Shows a line that can't be laid, and says why. It also says why an edit can't be made.
 import ./svg
 import ../rules/design { Fault }
-import ../rules/layout { Reason, Refusal }
+import ../rules/layout { Reason }
 import ../rules/point { Point, map_height, map_width }
-import ../rules/stroke { Reject }
+import ../rules/stroke { RefusedLine }
 import ../rules/vector { Vector }
 
-table explanation(reason: Reason) -> Str {
+pub table why_line_is_refused(reason: Reason) -> Str {
   :too_sharp     => "Too sharp! Bend and join at a gentle slant."
   :too_long      => "That's too long a reach. Start and finish closer to the track."
   :crowded       => "That runs on top of other track."
@@ -18,7 +18,7 @@ table explanation(reason: Reason) -> Str {
   :no_bridge     => "You have no bridges left."
 }
 
-pub table reason_for(fault: Fault) -> Str {
+pub table why_edit_is_refused(fault: Fault) -> Str {
   :title             => "A title has 1 to 30 characters."
   :allowance         => "A map allows up to 5 forks and 7 bridges."
   :termini           => "A map needs its yard and its shed."
@@ -34,16 +34,12 @@ pub table reason_for(fault: Fault) -> Str {
   :in_water          => "A village, the yard or the shed would be in water."
 }
 
-pub view RefusedLine(reject: Reject) {
-  <polyline class="refused" points={svg.points(reject.line)}/>
-  <g class="culprit" transform={svg.moved(Vector.at(reject.refusal.at))}>
+pub view CrossedOut(refused: RefusedLine) {
+  <polyline class="refused" points={svg.points(refused.line)}/>
+  <g class="culprit" transform={svg.moved(Vector.at(refused.refusal.at))}>
     <circle r="10"/>
     <path d="M-4-4L4 4M4-4L-4 4"/>
   </g>
-}
-
-pub view Complaint(refusal: Refusal) {
-  <Bubble place={refusal.at} text={explanation(refusal.reason)} role="alert"/>
 }
 
 // This is HTML over the map, so that it stays readable when the map is small.

@@ -1,6 +1,6 @@
 // The controls for editing a draft, which take the place of the goals.
 import icons { Icon }
-import ../map/refusal { reason_for }
+import ../map/refusal { why_edit_is_refused }
 import ../rules/design { Chart, most_bridges, most_forks }
 import ../rules/layout { Allowance }
 import ../rules/piece { Facing, Kind, Piece, Terrain }
@@ -19,7 +19,7 @@ pub view Bench(chart: Chart) {
       if editor.grip is some(held) { <Inspector held={held}/> }
     </div>
     <p class="objection" role="alert">
-      if editor.refusal is some(refused) { {reason_for(refused.fault)} }
+      if editor.last_refused_edit is some(refused) { {why_edit_is_refused(refused.fault)} }
     </p>
   </div>
 }

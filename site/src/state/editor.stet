@@ -11,7 +11,7 @@ import ../rules/vector { Vector }
 pub data Grip { original: Piece?, piece: Piece }
 
 // `at` is where the piece would have gone, if the edit was to one.
-pub data Objection { fault: Fault, at: Vector? }
+pub data RefusedEdit { fault: Fault, at: Vector? }
 
 type Drag = body(offset: Vector) | rim
 
@@ -19,7 +19,8 @@ var wants_editing = false
 var last_grip: Grip? = none
 var drag: Drag? = none
 
-pub var refusal: Objection? = none
+// The latest edit that was refused, for as long as it takes to read why.
+pub var last_refused_edit: RefusedEdit? = none
 
 // The map takes edits in place of strokes.
 pub live is_on = @wants_editing and game.is_draft
@@ -40,10 +41,11 @@ pub live grip_fault = if @grip is some(held) {
   none
 }
 
-pub live warning = if @grip_fault is some(fault) {
-  some(Objection { fault, at: @grip?.piece.center() })
+// The piece in hand comes first, if putting it down would be refused.
+pub live refused_edit = if @grip_fault is some(fault) {
+  some(RefusedEdit { fault, at: @grip?.piece.center() })
 } else {
-  @refusal
+  @last_refused_edit
 }
 
 fn Grip.change(self) -> Amendment {
@@ -78,7 +80,7 @@ fn hold(held: Grip) {
 pub fn let_go() {
   @last_grip = none
   @drag = none
-  @refusal = none
+  @last_refused_edit = none
 }
 
 pub fn propose(piece: Piece) {
@@ -108,21 +110,21 @@ pub fn amend(change: Amendment) { _ = make(change, none) }
 fn make(change: Amendment, at: Vector?) -> Bool {
   before = game.chart else return false
   after = amended(before, change) catch fault {
-    linger(Objection { fault, at })
+    linger(RefusedEdit { fault, at })
     return false
   }
 
-  @refusal = none
+  @last_refused_edit = none
   if after != before { game.reshape(after) }
   true
 }
 
-action linger(objection: Objection) {
+action linger(refused: RefusedEdit) {
   restart if running
 
-  @refusal = objection
+  @last_refused_edit = refused
   await sleep(6s)
-  @refusal = none
+  @last_refused_edit = none
 }
 
 pub fn press(at: Vector, reach: F64) {

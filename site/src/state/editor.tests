@@ -23,7 +23,7 @@ fn listed(tab: BrowserTab) -> List<Text> {
   })
 }
 
-fn objection(tab: BrowserTab) -> Text { tab.texts(css(".objection")).join("") }
+fn why_refused(tab: BrowserTab) -> Text { tab.texts(css(".objection")).join("") }
 
 fn held_label(tab: BrowserTab) -> List<Text> { tab.texts(css(".held text")) }
 
@@ -82,28 +82,28 @@ test "an edit that breaks a limit is refused with its reason, and changes nothin
   before = tab.stored(:local, "caboose.shelf")
   in_water = "A village, the yard or the shed would be in water."
   remove_piece(tab, "Millbrook at 480,300")
-  expect objection(tab) == "A map needs at least one village."
+  expect why_refused(tab) == "A map needs at least one village."
   add_village(tab, "Pippin", 630, 300)
-  expect objection(tab) == "Villages, the yard and the shed stay 160 m apart."
+  expect why_refused(tab) == "Villages, the yard and the shed stay 160 m apart."
   add_round(tab, "lake", 50, 480, 220)
-  expect objection(tab) == in_water
+  expect why_refused(tab) == in_water
   add_round(tab, "crag", 30, 130, 300)
-  expect objection(tab) == "A crag can't touch a village, the yard or the shed."
+  expect why_refused(tab) == "A crag can't touch a village, the yard or the shed."
   add_round(tab, "crag", 20, 130, 100)
-  expect objection(tab) == "A radius is from 30 to 300 m."
+  expect why_refused(tab) == "A radius is from 30 to 300 m."
   add_round(tab, "lake", 50, 99_999_999_999, -40)
-  expect objection(tab) == "That has to stay on the map."
+  expect why_refused(tab) == "That has to stay on the map."
   retitle(tab, "a".repeat(31))
-  expect objection(tab) == "A title has 1 to 30 characters." and tab.value("Title") == "Untitled"
+  expect why_refused(tab) == "A title has 1 to 30 characters." and tab.value("Title") == "Untitled"
   expect tab.stored(:local, "caboose.shelf") == before and tab.is_disabled("Undo")
 
   add_village(tab, "Pippin", 640, 300)
   add_round(tab, "lake", 50, 480, 200)
   add_round(tab, "island", 60, 480, 300)
   move_piece(tab, "Lake at 480,200, radius 50", 480, 220)
-  expect objection(tab) == ""
+  expect why_refused(tab) == ""
   remove_piece(tab, "Island at 480,300, radius 60")
-  expect objection(tab) == in_water
+  expect why_refused(tab) == in_water
   expect listed(tab)[3..]
     == ["Pippin at 640,300", "Lake at 480,220, radius 50", "Island at 480,300, radius 60"]
 }
@@ -166,7 +166,7 @@ test "each new village takes the next name that's free, and a seventh is refused
 
   tab.click("Add village")
   click_at(tab, 480.0, 500.0)
-  expect objection(tab) == "A map has at most six villages."
+  expect why_refused(tab) == "A map has at most six villages."
   expect listed(tab)[3..] == [
     "Gull Point at 100,80",
     "St Agnes at 280,80",
