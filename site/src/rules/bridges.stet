@@ -9,8 +9,8 @@ const fork_length = 4
 
 // A bridge is limited in rails and in meters, so a wide lake has to be crossed from island to
 // island.
-const most_rails = 13
-const most_meters = 170.0
+const most_deck_rails = 13
+const most_deck_meters = 170.0
 
 // An unbroken stretch of raised rails. Its first and last points are on the ground.
 pub data Bridge { deck: List<Point> }
@@ -18,7 +18,7 @@ pub data Bridge { deck: List<Point> }
 pub fn Bridge.middle(self) -> Point { @deck[@deck.size / 2] }
 
 pub fn Bridge.is_too_wide(self) -> Bool {
-  @deck.size - 1 > most_rails or curve.meters(@deck) > most_meters
+  @deck.size - 1 > most_deck_rails or curve.meters(@deck) > most_deck_meters
 }
 
 pub fn Bridge.holds_up(self, point: Point) -> Bool {

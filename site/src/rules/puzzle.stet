@@ -7,10 +7,10 @@ import ./tour { is_full_tour, postcards }
 import ./village { Village }
 
 pub const most_postcards = 20
-pub const most_rails = 1000
+pub const most_tour_rails = 1000
 
 // How much more track than its maker's a thrifty tour may use, in meters.
-const leeway = 20
+const spare_meters = 20
 
 // All that there is to a finished map, before any of it has been checked.
 pub data Recipe { design: Design, tour: Plan, par_meters: Int, wish: List<Village> }
@@ -60,7 +60,7 @@ pub fn Puzzle.new(recipe: Recipe) -> Puzzle {
   // The time to lay a tour grows with the square of its rails, so they're counted first.
   claim if rails_in(recipe.tour) > 1000 { Level.build never called }
 
-  if rails_in(recipe.tour) > most_rails { fail Flaw.too_many_rails }
+  if rails_in(recipe.tour) > most_tour_rails { fail Flaw.too_many_rails }
   if recipe.design.fault() is not none or recipe.wish.size > most_postcards {
     fail Flaw.breaks_limit
   }
@@ -72,7 +72,7 @@ pub fn Puzzle.new(recipe: Recipe) -> Puzzle {
   laid = level.laid_part(layout, recipe.tour)
   if laid.lines != recipe.tour.lines
       or laid.thrown != recipe.tour.thrown
-      or recipe.par_meters != level.meters_drawn(layout) + leeway {
+      or recipe.par_meters != level.meters_drawn(layout) + spare_meters {
     fail Flaw.breaks_limit
   }
 
@@ -89,7 +89,7 @@ pub fn Puzzle.meters(self) -> Int {
     result == @level().meters_drawn(@level().build(@recipe.tour))
   }
 
-  @recipe.par_meters - leeway
+  @recipe.par_meters - spare_meters
 }
 
 // The same puzzle, with a player's shorter tour in place of its own. That has to earn all three
@@ -114,7 +114,11 @@ pub fn Puzzle.tightened(self, plan: Plan) -> Puzzle {
   layout = level.build(plan)
   meters = level.meters_drawn(layout)
   if meters >= @meters() { fail NoShorter {} }
-  Puzzle(Recipe { ..@recipe, tour: level.laid_part(layout, plan), par_meters: meters + leeway })
+  Puzzle(Recipe {
+    ..@recipe,
+    tour: level.laid_part(layout, plan),
+    par_meters: meters + spare_meters,
+  })
 }
 
 // What a plan for a draft would make of it, whether or not it's a tour.
@@ -132,7 +136,7 @@ pub fn recipe_for(chart: Chart, plan: Plan) -> Recipe {
   Recipe {
     design: in_order(chart),
     tour: level.laid_part(layout, plan),
-    par_meters: level.meters_drawn(layout) + leeway,
+    par_meters: level.meters_drawn(layout) + spare_meters,
     wish: postcards(level.release(layout, plan).states, level.stops).map(card => card.village),
   }
 }

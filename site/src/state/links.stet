@@ -10,7 +10,7 @@ import widgets/toasts
 import ./saves { MapId }
 import ./workshop
 import ../rules/link
-import ../rules/puzzle { Flaw, Puzzle, most_rails }
+import ../rules/puzzle { Flaw, Puzzle, most_tour_rails }
 import ../rules/shelf { Source }
 
 // The maps that links have opened in this tab.
@@ -33,7 +33,7 @@ task open_link {
     reason = match error {
       link.Damaged(_) => "It's damaged, or part of it is missing."
       Flaw(:breaks_limit) => "Its map breaks a limit."
-      Flaw(:too_many_rails) => "Its tour has over {most_rails.with_commas()} rails."
+      Flaw(:too_many_rails) => "Its tour has over {most_tour_rails.with_commas()} rails."
       Flaw(:unsolved) => "Its tour doesn't earn all three stamps."
     }
 

@@ -3,9 +3,9 @@ import ./game
 import ./saves
 import ./workshop
 import ../rules/offer
-import ../rules/puzzle { Flaw, NoShorter, Puzzle, most_rails, recipe_for }
+import ../rules/puzzle { Flaw, NoShorter, Puzzle, most_tour_rails, recipe_for }
 
-const too_long_notice = "This tour is too long. A finished map's has at most {most_rails.with_commas()} rails, which is about 12 km."
+const too_long_notice = "This tour is too long. A finished map's has at most {most_tour_rails.with_commas()} rails, which is about 12 km."
 
 pub live can_finish = game.is_draft and saves.is_toured(game.id)
 pub live can_tighten = game.finished is not none and saves.is_toured(game.id)
