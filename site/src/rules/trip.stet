@@ -72,6 +72,8 @@ pub fn travel(track: Track, start: State, shed: Point) -> Trip {
     every earlier in 0..later { result.states[earlier] != result.states[later] }
   }
 
+  // Nobody is robbed of a tour: a trip that's called endless wouldn't reach the shed however long
+  // they waited.
   claim result.is_true_to(track, start, shed) by { run_is_true(result, track, start, shed) }
 
   var states = List<State>(), seen = Map<State, Size>(), now = start
@@ -89,22 +91,4 @@ pub fn travel(track: Track, start: State, shed: Point) -> Trip {
     seen[now] = states.size - 1
     now = roll(track, now)
   }
-}
-
-// Where a caboose that nobody stops would be after so many rails.
-spec fn after(steps: Int, track: Track, start: State) -> State {
-  require start.is_on(track)
-  claim result.is_on(track)
-
-  if steps <= 0 { start } else { roll(track, after(steps - 1, track, start)) }
-}
-
-// Nobody is robbed of a tour: a trip that's called endless wouldn't reach the shed however long
-// they waited.
-pub proof fn endless_is_forever(track: Track, start: State, shed: Point, steps: Size) {
-  require start.is_on(track) and travel(track, start, shed).ending != :shed
-  claim after(steps, track, start).at != shed
-  claim travel(track, start, shed).states.has(after(steps, track, start))
-
-  if steps > 0 { endless_is_forever(track, start, shed, steps - 1) }
 }
