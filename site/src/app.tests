@@ -1,5 +1,7 @@
 import test_tabs { css, open_tab }
-import ./helpers { branch, draw, line_count, map, open_map, supplies, take_trip, verdict }
+import ./helpers {
+  branch, draw, line_count, map, open_map, shown_map, supplies, take_trip, track_laid, verdict,
+}
 import ./rules/atlas
 import ./rules/plans { hint_pegs }
 import ./rules/vector { positions }
@@ -8,7 +10,7 @@ with test_tabs
 
 test "the first map shows its villages" {
   tab = open_tab("/")
-  expect tab.texts(css("h2")) == ["Once Around"]
+  expect shown_map(tab) == "Once Around"
   expect tab.texts(css(".name")) == ["Millbrook", "St Agnes", "Pippin", "Merry End"]
 }
 
@@ -32,10 +34,10 @@ test "each map keeps its own track, and a trip or an undo doesn't follow to the 
   draw(tab, "500,60 800,60")
   tab.click("Release the caboose")
   open_map(tab, 2)
-  expect tab.texts(css("h2")) == ["There and Back"] and supplies(tab) == ["1", "1", "0 m"]
+  expect shown_map(tab) == "There and Back" and supplies(tab) == ["1", "1", "0 m"]
   expect tab.is_visible("Release the caboose") and tab.is_disabled("Undo")
   open_map(tab, 1)
-  expect supplies(tab)[2] == "300 m"
+  expect track_laid(tab) == "300 m"
 }
 
 test "every map's hint can be traced by hand" {

@@ -6,18 +6,31 @@ import ./rules/charts { straight_line }
 import ./rules/curve
 import ./rules/level { Plan }
 import ./rules/shelf { OwnMap, Shelf, Source }
+import ./rules/vector { Vector }
 
 pub const map = css("#map")
 
 // A branch that completes the first map.
 pub const branch = "390,468 500,425 590,290 670,175 780,175 850,290 860,460"
 
-// Drags along a curve through the pegs, and keeps the button down.
-pub fn trace_pegs(tab: BrowserTab, pegs: Str) {
-  for i, at in curve.evenly_spaced(curve.from_pegs(pegs), 30.0) {
+// Drags straight from each position to the next, and keeps the button down.
+fn press_along(tab: BrowserTab, path: [Vector]) {
+  for i, at in path {
     tab.point_at(map, at.x, at.y)
     if i == 0 { tab.pointer_down() }
   }
+}
+
+pub fn drag(tab: BrowserTab, path: [Vector]) {
+  press_along(tab, path)
+  tab.pointer_up()
+}
+
+pub fn click_at(tab: BrowserTab, x: F64, y: F64) { drag(tab, [Vector(x, y)]) }
+
+// Drags along a curve through the pegs, and keeps the button down.
+pub fn trace_pegs(tab: BrowserTab, pegs: Str) {
+  press_along(tab, curve.evenly_spaced(curve.from_pegs(pegs), 30.0))
 }
 
 pub fn draw(tab: BrowserTab, pegs: Str) {
@@ -25,18 +38,14 @@ pub fn draw(tab: BrowserTab, pegs: Str) {
   tab.pointer_up()
 }
 
+pub fn shown_map(tab: BrowserTab) -> Text { tab.texts(css("h2")).join(", ") }
+
 // The forks left, the bridges left and the length of the track.
 pub fn supplies(tab: BrowserTab) -> List<Text> { tab.texts(css(".supplies dd")) }
 
 pub fn track_laid(tab: BrowserTab) -> Text { supplies(tab)[2] }
 
 pub fn line_count(tab: BrowserTab) -> Int { tab.count(css(".railway .ballast polyline")) }
-
-pub fn click_at(tab: BrowserTab, x: F64, y: F64) {
-  tab.point_at(map, x, y)
-  tab.pointer_down()
-  tab.pointer_up()
-}
 
 // Runs a whole trip, and gives the villages on its postcards.
 pub fn take_trip(tab: BrowserTab) -> List<Text> {
@@ -126,9 +135,10 @@ pub fn win_straight(tab: BrowserTab) {
   tab.click("Back to the yard")
 }
 
-// The words of each toast, without its button.
-pub fn toasts_in(tab: BrowserTab) -> List<Text> {
-  tab.texts(css(".toast")).map(text => text.replace(" ×", ""))
+// The words of each toast, or of each of one kind, without its button.
+pub fn toasts_in(tab: BrowserTab, kind: Str? = none) -> List<Text> {
+  selector = if kind is some(name) { ".toast[data-kind={name}]" } else { ".toast" }
+  tab.texts(css(selector)).map(text => text.replace(" ×", ""))
 }
 
 // The address in the link that Share shows and copies.
@@ -142,14 +152,16 @@ pub fn shared_address(tab: BrowserTab) -> Text {
   "/#{code else panic("a link has a code")}"
 }
 
+pub const full_notice = "My maps is full, at 20 maps. Delete one to make room."
+
 pub const too_long_notice =
   "This tour is too long. A finished map's has at most 1,000 rails, which is about 12 km."
 
 // Opens a page whose only one of My maps is this, with this track on it.
-pub fn open_saved(source: Source, plan: Plan) -> BrowserTab {
+pub fn open_saved(source: Source, plan: Plan, browser: Str = "tab") -> BrowserTab {
   var shelf = Shelf {}
   shelf.maps["saved"] = OwnMap { source, leaf: Leaf { plan } }
-  tab = open_tab("/")
+  tab = open_tab("/", browser: browser)
   tab.store(:local, "caboose.shelf", json.encode(shelf))
   open_own_map(tab, 1)
   tab

@@ -1,5 +1,5 @@
 import test_tabs { BrowserTab, css, open_tab }
-import ../helpers { draw, line_count, map, open_map, supplies }
+import ../helpers { draw, line_count, map, open_map, track_laid }
 
 with test_tabs
 
@@ -14,7 +14,7 @@ fn press_keys(tab: BrowserTab, presses: [(Str, Int)]) {
 test "track can be drawn with the keys" {
   tab = open_tab("/")
   press_keys(tab, [("up", 15), ("enter", 1), ("right", 10), ("enter", 1)])
-  expect supplies(tab)[2] == "150 m" and not tab.is_disabled("Undo")
+  expect track_laid(tab) == "150 m" and not tab.is_disabled("Undo")
   expect tab.attribute(css(".nib"), "transform") == "translate(630.0,75.0)"
 }
 
@@ -36,7 +36,7 @@ test "the pointer takes the pen from the keys" {
   tab = open_tab("/")
   press_keys(tab, [("up", 13), ("enter", 1), ("right", 10)])
   draw(tab, "500,60 800,60")
-  expect supplies(tab)[2] == "300 m"
+  expect track_laid(tab) == "300 m"
 }
 
 test "the keys can bridge a channel on a slant, as the pointer can" {

@@ -1,5 +1,5 @@
 import test_tabs { css, open_tab }
-import ../helpers { branch, click_at, draw, open_map, take_trip, verdict }
+import ../helpers { branch, click_at, draw, earned_stamps, open_map, shown_map, take_trip, verdict }
 import ../rules/atlas
 import ../rules/plans { hint_pegs }
 
@@ -15,7 +15,7 @@ test "a short tour earns two stamps, which a longer one doesn't take away" {
   draw(tab, branch)
   _ = take_trip(tab)
   tab.click("Back to the yard")
-  expect tab.texts(css(".earned h3")) == ["Grand tour", "Thrifty"] and tab.count(css(".lit")) == 2
+  expect earned_stamps(tab) == ["Grand tour", "Thrifty"] and tab.count(css(".lit")) == 2
 }
 
 test "a trip that's called back early earns nothing" {
@@ -31,7 +31,7 @@ test "a win leads on to the next map, which has its own stamps" {
   draw(tab, branch)
   _ = take_trip(tab)
   tab.click("Next map")
-  expect tab.texts(css("h2")) == ["There and Back"] and tab.count(css(".earned")) == 0
+  expect shown_map(tab) == "There and Back" and tab.count(css(".earned")) == 0
   expect tab.count(css("[role=tab]:first-child .lit")) == 1
 }
 

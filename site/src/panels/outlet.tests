@@ -1,12 +1,13 @@
 import test_tabs { BrowserTab, css, open_tab, wait }
 import ../helpers {
   add_round, add_village, all_stamps, click_at, delete_own_map, draw, earned_stamps,
-  finish_straight, move_piece, my_maps, new_map, open_map, open_own_map, open_saved, shared_address,
-  too_long_notice, remove_piece, retitle, take_trip, toasts_in, track_laid, verdict, win_straight,
+  finish_straight, full_notice, move_piece, my_maps, new_map, open_map, open_own_map, open_saved,
+  remove_piece, retitle, shared_address, take_trip, toasts_in, too_long_notice, track_laid, verdict,
+  win_straight,
 }
 import ../rules/charts { chopped_line, hill_branch, spare_line, straight_line }
-import ../rules/vector { positions }
 import ../rules/design { bare_grass }
+import ../rules/vector { positions }
 
 with test_tabs
 
@@ -103,7 +104,7 @@ test "with My maps full, Finish opens a map that's there, and is refused for a n
   tab.type("Forks", "3")
   _ = take_trip(tab)
   tab.click("Finish")
-  expect toasts_in(tab) == ["My maps is full, at 20 maps. Delete one to make room."]
+  expect toasts_in(tab) == [full_notice]
   expect tab.is_visible("Edit the map") and tab.is_visible("Finish") and my_maps(tab).size == 20
 }
 
@@ -289,7 +290,7 @@ test "Tighten is refused while My maps is full, and works once there's room" {
   win_straight(tab)
   before = tab.stored(:local, "caboose.shelf")
   tab.click("Tighten")
-  expect toasts_in(tab) == ["My maps is full, at 20 maps. Delete one to make room."]
+  expect toasts_in(tab) == [full_notice]
   expect allows(tab, 840) and track_laid(tab) == "720 m" and earned_stamps(tab) == all_stamps
   expect tab.stored(:local, "caboose.shelf") == before
   delete_own_map(tab, 3)

@@ -1,6 +1,6 @@
 import test_tabs { css, open_tab }
 import ../helpers {
-  branch, click_at, draw, line_count, map, open_map, supplies, take_trip, trace_pegs,
+  branch, click_at, draw, line_count, map, open_map, supplies, take_trip, trace_pegs, track_laid,
 }
 
 with test_tabs
@@ -11,13 +11,13 @@ test "undo and redo go through lines and a clearing, one at a time" {
   draw(tab, "500,60 800,60")
   draw(tab, "500,100 600,100")
   tab.click("Clear")
-  expect supplies(tab)[2] == "0 m"
+  expect track_laid(tab) == "0 m"
   tab.click("Undo")
-  expect supplies(tab)[2] == "400 m"
+  expect track_laid(tab) == "400 m"
   tab.press("ctrl+z")
-  expect supplies(tab)[2] == "300 m"
+  expect track_laid(tab) == "300 m"
   tab.click("Redo")
-  expect supplies(tab)[2] == "400 m"
+  expect track_laid(tab) == "400 m"
 }
 
 test "the eraser takes the nearest of the player's lines, and never the map's own" {
@@ -30,7 +30,7 @@ test "the eraser takes the nearest of the player's lines, and never the map's ow
   tab.point_at(map, 550.0, 84.0)
   expect tab.count(css(".erasable + .doomed")) == 1
   click_at(tab, 550.0, 84.0)
-  expect supplies(tab)[2] == "300 m" and tab.count(css(".erasable")) == 0
+  expect track_laid(tab) == "300 m" and tab.count(css(".erasable")) == 0
 }
 
 test "erasing a branch gives its fork back, and forgets how it was set" {

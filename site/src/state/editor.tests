@@ -1,12 +1,12 @@
-import json
 import test_tabs { BrowserTab, css, open_tab }
 import ../helpers {
-  add_round, add_village, click_at, draw, map, move_piece, new_map, open_map, open_own_map,
-  remove_piece, retitle, supplies, take_trip, track_laid,
+  add_round, add_village, click_at, drag, draw, map, move_piece, new_map, open_map, open_own_map,
+  open_saved, remove_piece, retitle, shown_map, supplies, take_trip, track_laid,
 }
 import ../rules/charts { charted, round, straight_line }
 import ../rules/design { Amendment }
-import ../rules/shelf { Shelf }
+import ../rules/level { Plan }
+import ../rules/vector { Vector, positions }
 
 with test_tabs
 
@@ -29,13 +29,6 @@ fn held_label(tab: BrowserTab) -> List<Text> { tab.texts(css(".held text")) }
 
 fn is_dashed(tab: BrowserTab) -> Bool {
   tab.count(css(".unlaid")) == 1 and track_laid(tab) == "0 m"
-}
-
-fn drag_piece(tab: BrowserTab, from: (F64, F64), to: (F64, F64)) {
-  tab.point_at(map, from.0, from.1)
-  tab.pointer_down()
-  tab.point_at(map, to.0, to.1)
-  tab.pointer_up()
 }
 
 const bare: List<Text> = ["Yard at 60,300", "Shed at 900,300", "Millbrook at 480,300"]
@@ -114,9 +107,9 @@ test "the pointer places, moves and resizes a piece, which snaps and shows its p
   tab.click("Add lake")
   click_at(tab, 303.0, 116.0)
   expect held_label(tab) == ["Lake at 300,120, radius 50"]
-  drag_piece(tab, (280.0, 110.0), (224.0, 132.0))
-  drag_piece(tab, (290.0, 140.0), (322.0, 140.0))
-  drag_piece(tab, (60.0, 300.0), (90.0, 500.0))
+  drag(tab, positions("280,110 224,132"))
+  drag(tab, positions("290,140 322,140"))
+  drag(tab, positions("60,300 90,500"))
   tab.click("Face north")
   expect listed(tab) == [Text("Yard at 90,500")] + bare[1..] + ["Lake at 240,140, radius 80"]
   expect tab.attribute(css(".railway .ballast polyline:first-child"), "points")
@@ -125,7 +118,7 @@ test "the pointer places, moves and resizes a piece, which snaps and shows its p
 
   // Neither a click nor a refused drag is a step.
   click_at(tab, 482.0, 302.0)
-  drag_piece(tab, (480.0, 300.0), (800.0, 300.0))
+  drag(tab, positions("480,300 800,300"))
   expect held_label(tab) == ["Millbrook at 480,300"] and tab.has_text(css(".complaint"), "160 m")
   for _ in 0..5 { tab.click("Undo") }
   expect listed(tab) == bare and tab.is_disabled("Undo")
@@ -204,9 +197,9 @@ fn open_phone_draft() -> BrowserTab {
 }
 
 // A swipe from a place to itself is a tap.
-fn swipe(tab: BrowserTab, from: (F64, F64), to: (F64, F64)) {
-  tab.finger_down(map, from.0, from.1)
-  if to != from { tab.finger_move(map, to.0, to.1) }
+fn swipe(tab: BrowserTab, from: Vector, to: Vector) {
+  tab.finger_down(map, from.x, from.y)
+  if to != from { tab.finger_move(map, to.x, to.y) }
   tab.finger_up()
 }
 
@@ -214,10 +207,10 @@ test "by touch, a title that's typed before a line is drawn is the earlier step"
   set_time_limit(120s)
   tab = open_phone_draft()
   tab.type("Title", "Phone")
-  swipe(tab, (120.0, 300.0), (840.0, 300.0))
+  swipe(tab, Vector(120, 300), Vector(840, 300))
   expect track_laid(tab) == "720 m"
   tab.tap("Undo")
-  expect track_laid(tab) == "0 m" and tab.texts(css("h2")) == ["Phone"]
+  expect track_laid(tab) == "0 m" and shown_map(tab) == "Phone"
 }
 
 test "by touch, a new lake has the radius that was typed" {
@@ -225,7 +218,7 @@ test "by touch, a new lake has the radius that was typed" {
   tab = open_phone_draft()
   tab.tap("Add lake")
   tab.type("Radius", "100")
-  swipe(tab, (700.0, 120.0), (700.0, 120.0))
+  swipe(tab, Vector(700, 120), Vector(700, 120))
   tab.tap("Draw track")
   expect listed(tab) == bare + ["Lake at 700,120, radius 100"]
 }
@@ -234,9 +227,9 @@ test "by touch, a radius that's typed for one lake doesn't go to another" {
   set_time_limit(120s)
   tab = open_phone_draft()
   for x in [300, 700] { add_round(tab, "lake", 50, x, 120) }
-  swipe(tab, (300.0, 120.0), (300.0, 120.0))
+  swipe(tab, Vector(300, 120), Vector(300, 120))
   tab.type("Radius", "90")
-  swipe(tab, (700.0, 120.0), (700.0, 120.0))
+  swipe(tab, Vector(700, 120), Vector(700, 120))
   tab.tap("Apply")
   expect listed(tab) == bare + ["Lake at 300,120, radius 50", "Lake at 700,120, radius 50"]
 }
@@ -253,13 +246,10 @@ table Typing | field: Str | text: Str {
 }
 
 // All that the draft shows after the typing and a gesture on the map, and then after an Undo.
-fn shown_after(typing: Typing, to: (F64, F64), is_touch: Bool) -> List<Text> {
+fn shown_after(typing: Typing, to: Vector, is_touch: Bool) -> List<Text> {
   lakes = [300, 700].map(x => Amendment.add(round(:lake, 50, x, 120)))
-  var shelf = Shelf {}
-  _ = shelf.add("saved", :draft(charted(lakes)))
-  tab = open_tab("/", browser: if is_touch { "phone" } else { "desk" })
-  tab.store(:local, "caboose.shelf", json.encode(shelf))
-  open_own_map(tab, 1)
+  browser = if is_touch { "phone" } else { "desk" }
+  tab = open_saved(:draft(charted(lakes)), Plan {}, browser: browser)
   match typing {
     :pen_title => {}
     :new_title | :new_radius => tab.click("Add lake")
@@ -267,7 +257,8 @@ fn shown_after(typing: Typing, to: (F64, F64), is_touch: Bool) -> List<Text> {
   }
 
   tab.type(typing.field, typing.text)
-  if is_touch { swipe(tab, (700.0, 120.0), to) } else { drag_piece(tab, (700.0, 120.0), to) }
+  from = Vector(700, 120)
+  if is_touch { swipe(tab, from, to) } else { drag(tab, [from, to]) }
   if tab.is_visible("Apply") { tab.click("Apply") }
   shown = [tab.screen(), tab.value("Title")] + listed(tab)
   if tab.is_enabled("Undo") { tab.click("Undo") }
@@ -276,7 +267,7 @@ fn shown_after(typing: Typing, to: (F64, F64), is_touch: Bool) -> List<Text> {
 
 test "a finger does just what the mouse does, whichever field was being typed in" {
   set_time_limit(120s)
-  (typing, to) = (each(Typing.all), each((700.0, 120.0), (840.0, 100.0)))
+  (typing, to) = (each(Typing.all), each(Vector(700, 120), Vector(840, 100)))
   expect shown_after(typing, to, true) == shown_after(typing, to, false)
 }
 
@@ -296,7 +287,7 @@ test "an edit ends the Undo of a Clear across a reload, as any change does" {
   tab.click("Clear")
   retitle(tab, " Pond ")
   tab.reload()
-  expect tab.texts(css("h2")) == ["Pond"] and tab.is_disabled("Undo")
+  expect shown_map(tab) == "Pond" and tab.is_disabled("Undo")
 }
 
 test "another tab's edit calls the caboose back or drops the piece in hand, and ends that map's Undo" {

@@ -2,9 +2,9 @@ import json
 import random
 import test_tabs { BrowserTab, css, open_blank_tab, open_tab, wait }
 import ../helpers {
-  all_stamps, click_at, delete_own_map, draw, earned_stamps, finish_straight, move_piece, my_maps,
-  new_map, open_map, retitle, shared_address, take_trip, toasts_in, track_laid, verdict,
-  win_straight,
+  all_stamps, click_at, delete_own_map, draw, earned_stamps, finish_straight, full_notice, map,
+  move_piece, my_maps, new_map, open_map, retitle, shared_address, shown_map, take_trip, toasts_in,
+  track_laid, verdict, win_straight,
 }
 import ../rules/charts {
   chopped_recipe, hill_branch, recipe_with, round, straight_line, straight_puzzle,
@@ -110,7 +110,7 @@ test "a link that's followed in an open page opens its map each time, but a relo
   draw(tab, "500,60 800,60")
   for _ in 0..2 {
     tab.visit(address_of("Plain"))
-    expect tab.texts(css("h2")) == ["Plain"] and tab.address() == "/"
+    expect shown_map(tab) == "Plain" and tab.address() == "/"
     open_map(tab, 1)
 
     // The page wasn't loaded afresh, or this would have gone.
@@ -126,10 +126,10 @@ test "with My maps full, a link to a new map is refused, and one to a map that's
   set_time_limit(120s)
   tab = open_tab("/")
   for i in 1..=21 { tab.visit(address_of("Map {i}")) }
-  expect toasts_in(tab) == ["My maps is full, at 20 maps. Delete one to make room."]
-  expect tab.texts(css("h2")) == ["Map 20"]
+  expect toasts_in(tab) == [full_notice]
+  expect shown_map(tab) == "Map 20"
   tab.visit(address_of("Map 3"))
-  expect tab.texts(css("h2")) == ["Map 3"] and my_maps(tab).size == 20
+  expect shown_map(tab) == "Map 3" and my_maps(tab).size == 20
 }
 
 test "a link whose tour has 1,000 rails opens, and one with more changes nothing" {
@@ -143,7 +143,7 @@ test "a link whose tour has 1,000 rails opens, and one with more changes nothing
     expect toasts_in(tab) == ["That link can't be opened. Its tour has over 1,000 rails."]
     tab.click("Dismiss")
     wait(1s)
-    expect tab.texts(css("h2")) == ["Untitled"] and tab.stored(:local, "caboose.shelf") == before
+    expect shown_map(tab) == "Untitled" and tab.stored(:local, "caboose.shelf") == before
   }
 }
 
@@ -160,8 +160,6 @@ fn open_unaware(title: Str, earlier: Text?) -> BrowserTab {
   tab.visit(address_of(title))
   tab
 }
-
-fn shown_map(tab: BrowserTab) -> Text { tab.texts(css("h2")).join("") }
 
 // The titles of the finished maps in My maps, sorted.
 fn finished_titles(tab: BrowserTab) -> List<Text> {

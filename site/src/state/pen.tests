@@ -1,7 +1,7 @@
 import test_tabs { BrowserTab, css, open_tab, wait }
 import ../helpers {
-  all_stamps, branch, click_at, draw, earned_stamps, finish_straight, line_count, map, new_map,
-  open_map, supplies, take_trip, trace_pegs, track_laid, verdict,
+  all_stamps, branch, click_at, drag, draw, earned_stamps, finish_straight, line_count, map,
+  new_map, open_map, supplies, take_trip, trace_pegs, track_laid, verdict,
 }
 import ../rules/charts { straight_line }
 import ../rules/vector { positions }
@@ -54,7 +54,7 @@ test "a stroke that has run into a crag can be backed out of it" {
   expect tab.is_visible("Something's in the way here.")
   for x in [120.0, 150.0, 180.0, 200.0] { tab.point_at(map, x, 90.0) }
   tab.pointer_up()
-  expect supplies(tab)[2] == "200 m" and tab.count(css(".complaint")) == 0
+  expect track_laid(tab) == "200 m" and tab.count(css(".complaint")) == 0
 }
 
 test "a second finger doesn't disturb the first" {
@@ -65,7 +65,7 @@ test "a second finger doesn't disturb the first" {
   tab.finger_up(finger: 2)
   tab.finger_move(map, 800.0, 60.0)
   tab.finger_up()
-  expect supplies(tab)[2] == "300 m" and line_count(tab) == 4
+  expect track_laid(tab) == "300 m" and line_count(tab) == 4
 }
 
 test "a touch that's interrupted lays nothing" {
@@ -148,16 +148,6 @@ test "a stroke along a line and on past its end extends it" {
   expect supplies(tab) == ["2", "1", "360 m"]
 }
 
-// Drags straight from each position to the next.
-fn follow(tab: BrowserTab, path: [Vector]) {
-  for i, at in path {
-    tab.point_at(map, at.x, at.y)
-    if i == 0 { tab.pointer_down() }
-  }
-
-  tab.pointer_up()
-}
-
 // This was shared before a hint could be traced. Its tour is the straight line, and a spur that was
 // drawn from 400,300 to 450,240.
 const old_link = "/#h_EkbC3fMOFULXrYx2HNoQKLrfiyGfAPGbgLSFVudGl0bGVk6gNWSwEAdgIAAKYNAQAZMwOCq3pr7wIBogL0YQGdGrgmt1h4eAB4AHgAeAB4AHgAeAB4AHgAeAB4AHgAeAB4AHgAeAB4AHgAeAB4AHgAeAB4AHgAeAB4AHgAeAB4AHgAeAB4AHgAeAB4AHgAeAB4AHgAeAB4AHgAeAB4AHgAeAB4AHgAeAB4AHgAeAB4AHgAeAB4AHgAeAB4AHgAG7iabgLsDnThX8g5oCGWG5MkljigYcAAvYCZTfQ"
@@ -171,7 +161,7 @@ test "the spur of a friend's hint can be traced from either end, though the hint
   expect tab.is_visible("Make a tour with no more than 819 m of track.")
   for path in [spur, spur.reversed()] {
     draw(tab, straight_line)
-    follow(tab, path)
+    drag(tab, path)
     expect tab.texts(css(".complaint")).is_empty() and track_laid(tab) == "799 m"
     click_at(tab, 408.0, 300.0)
     _ = take_trip(tab)
@@ -189,7 +179,7 @@ test "each line that a finished map's hint shows can be traced" {
   tab.click("Finish")
   tab.click("Hint")
   for n in [1, 2] {
-    follow(tab, positions(tab.attribute(css(".hint:nth-of-type({n})"), "points") else ""))
+    drag(tab, positions(tab.attribute(css(".hint:nth-of-type({n})"), "points") else ""))
     expect line_count(tab) == 2 + n
   }
 

@@ -1,7 +1,8 @@
 import json
 import test_tabs { BrowserTab, css, open_tab, wait }
 import ../helpers {
-  branch, click_at, draw, line_count, map, new_map, open_map, supplies, take_trip, track_laid,
+  branch, click_at, draw, earned_stamps, line_count, map, new_map, open_map, shown_map, supplies,
+  take_trip, toasts_in, track_laid,
 }
 
 with test_tabs
@@ -13,9 +14,9 @@ test "the open map, the track, the switches and the stamps all outlast a reload"
   click_at(tab, 395.0, 466.0)
   open_map(tab, 3)
   tab.reload()
-  expect tab.texts(css("h2")) == ["The Far Shore"]
+  expect shown_map(tab) == "The Far Shore"
   open_map(tab, 1)
-  expect tab.texts(css(".earned h3")) == ["Grand tour"]
+  expect earned_stamps(tab) == ["Grand tour"]
   expect take_trip(tab) == ["Pippin", "Merry End"]
 }
 
@@ -40,7 +41,7 @@ test "track that was cleared can be brought back, though another tab has drawn o
   draw(second, "300,30 400,30")
   expect not first.is_disabled("Undo")
   first.click("Undo")
-  expect supplies(first)[2] == "300 m" and supplies(second)[2] == "100 m"
+  expect track_laid(first) == "300 m" and track_laid(second) == "100 m"
 }
 
 test "another tab's stamp leaves a trip alone, on a map that was saved earlier or just opened" {
@@ -132,7 +133,7 @@ fn open_with_grazing_line() -> BrowserTab {
 test "a saved line that breaks a rule is still saved after the next one is drawn" {
   tab = open_with_grazing_line()
   draw(tab, "500,60 800,60")
-  expect supplies(tab)[2] == "300 m"
+  expect track_laid(tab) == "300 m"
   expect (tab.stored(:local, "caboose.album") else "").contains(grazing)
 }
 
@@ -145,7 +146,8 @@ test "a saved line that breaks a rule is shown and explained, and can be erased"
   expect tab.count(css(".unlaid, .caution")) == 0 and tab.is_disabled("Clear")
 }
 
-const damaged = `{"leaves":{"Once Around":{"plan":{"lines":[[{"x":5000,"y":600},{"x":5120,"y":600}]]},"stamps":["tour"]},"Open Country":{"plan":{"lines":[[{"x":"oops","y":3600},{"x":5000,"y":3600}]]},"stamps":["tour"]}}}`
+const sound = `{"leaves":{"Once Around":{"plan":{"lines":[[{"x":5000,"y":600},{"x":5120,"y":600}]]},"stamps":["tour"]},"Open Country":{"plan":{"lines":[[{"x":4500,"y":3600},{"x":5000,"y":3600}]]},"stamps":["tour"]}}}`
+const damaged = sound.replace("4500", `"oops"`)
 
 const open_country_notice = "Your save is damaged. Something was lost from Open Country."
 
@@ -156,42 +158,36 @@ fn open_with(text: Str) -> BrowserTab {
   tab
 }
 
-// The words of each notice, without its button.
-fn notices(tab: BrowserTab) -> List<Text> {
-  tab.texts(css("[data-kind=warning]")).map(text => text.replace(" ×", ""))
-}
-
 // Opens a map, and gives the length of its track and then its stamps.
 fn holdings(tab: BrowserTab, number: Int) -> List<Text> {
   open_map(tab, number)
-  [track_laid(tab)] + tab.texts(css(".earned h3"))
+  [track_laid(tab)] + earned_stamps(tab)
 }
 
 test "one bad number costs just its map's track, and is reported until the page saves afresh" {
   tab = open_with(damaged)
   expect holdings(tab, 1) == ["12 m", "Grand tour"] and holdings(tab, 7) == ["0 m", "Grand tour"]
   draw(tab, "300,30 400,30")
-  expect notices(tab) == [open_country_notice]
+  expect toasts_in(tab, kind: "warning") == [open_country_notice]
   tab.reload()
   expect holdings(tab, 1) == ["12 m", "Grand tour"] and holdings(tab, 7) == ["100 m", "Grand tour"]
-  expect notices(tab).is_empty() and tab.stored(:local, "caboose.album.unread") == damaged
+  expect toasts_in(tab).is_empty() and tab.stored(:local, "caboose.album.unread") == damaged
 }
 
 test "a sound save gets no notice, and an unknown stamp is dropped alone" {
-  sound = damaged.replace(`"oops"`, "4500")
   tab = open_with(sound)
-  expect holdings(tab, 7) == ["50 m", "Grand tour"] and notices(tab).is_empty()
+  expect holdings(tab, 7) == ["50 m", "Grand tour"] and toasts_in(tab).is_empty()
   tab.store(:local, "caboose.album", sound.replace(`["tour"]}}}`, `["gold","tour"]}}}`))
   if each(true, false) { tab.reload() }
-  expect holdings(tab, 7) == ["50 m", "Grand tour"] and notices(tab) == [open_country_notice]
+  expect holdings(tab, 7) == ["50 m", "Grand tour"] and toasts_in(tab) == [open_country_notice]
 }
 
 test "a save that's cut short leaves the seven empty, and says so" {
-  tab = open_with(damaged.replace(`"oops"`, "4500"))
+  tab = open_with(sound)
   tab.store(:local, "caboose.album", damaged.first_bytes(100))
   if each(true, false) { tab.reload() }
   for number in 1..=7 { expect holdings(tab, number) == ["0 m"] }
-  expect notices(tab)
+  expect toasts_in(tab)
     == ["Your save is damaged, and nothing could be read. The seven maps start empty."]
 }
 
@@ -208,31 +204,31 @@ table Part | path: Str                  | left: Str {
 
 test "damage to any part of a map costs just that part, whenever it arrives, and is reported" {
   (part, is_open) = (each(Part.all), each(false, true))
-  sound = damaged.replace(`"oops"`, "4500").replace(`["tour"]}}}`, `["tour","thrift"]}}}`)
-  var tree = json.parse(sound).tree()
+  stamped = sound.replace(`["tour"]}}}`, `["tour","thrift"]}}}`)
+  var tree = json.parse(stamped).tree()
   expect tree.put_at("leaves/{part.path}".split('/').list(), :text("oops"))
-  tab = open_with(if is_open { sound } else { tree.json() })
+  tab = open_with(if is_open { stamped } else { tree.json() })
   if is_open { tab.store(:local, "caboose.album", tree.json()) }
-  expect notices(tab) == [open_country_notice]
+  expect toasts_in(tab) == [open_country_notice]
 
   // These two save afresh.
   for tool in ["Clear", "Undo"] { tab.click(tool) }
   tab.reload()
   expect holdings(tab, 1) == ["12 m", "Grand tour"] and holdings(tab, 7).join(", ") == part.left
-  expect notices(tab).is_empty() and tab.stored(:local, "caboose.album.unread") == tree.json()
+  expect toasts_in(tab).is_empty() and tab.stored(:local, "caboose.album.unread") == tree.json()
 }
 
 test "a notice stays until it's dismissed, and comes back only with new damage" {
   tab = open_tab("/")
-  expect notices(tab).is_empty()
+  expect toasts_in(tab).is_empty()
   for _ in 0..2 {
     tab.store(:local, "caboose.album", damaged)
     wait(10m)
-    expect notices(tab) == [open_country_notice]
+    expect toasts_in(tab) == [open_country_notice]
     tab.click("Dismiss")
     tab.click("Clear")
     wait(1s)
-    expect notices(tab).is_empty()
+    expect toasts_in(tab).is_empty()
   }
 }
 
@@ -241,26 +237,26 @@ test "each open tab is told once of every map that lost something, whichever the
   tabs[0].store(:local, "caboose.album", damaged.replace("tour", "gold"))
   tabs[1].click("Clear")
   for tab in tabs {
-    expect notices(tab)
+    expect toasts_in(tab)
       == ["Your save is damaged. Something was lost from Once Around, Open Country."]
   }
 }
 
 test "damage is reported and kept aside though it's found only by a save, or the first save fails" {
   is_full = each(false, true)
-  tab = open_with(damaged.replace(`"oops"`, "4500"))
+  tab = open_with(sound)
   tab.store(:local, "caboose.album", damaged, is_heard: false)
   tab.set_storage_full(is_full)
   tab.click("Clear")
   tab.set_storage_full(false)
   tab.click("Undo")
-  expect notices(tab) == [open_country_notice]
+  expect toasts_in(tab, kind: "warning") == [open_country_notice]
   expect tab.stored(:local, "caboose.album.unread") == damaged
   expect holdings(tab, 1) == ["12 m", "Grand tour"] and holdings(tab, 7) == ["0 m", "Grand tour"]
 }
 
 test "cleared track that can't be read costs only that Undo" {
-  tab = open_with(damaged.replace(`"oops"`, "4500"))
+  tab = open_with(sound)
   for number in [1, 7] {
     open_map(tab, number)
     tab.click("Clear")
@@ -269,7 +265,7 @@ test "cleared track that can't be read costs only that Undo" {
   text = tab.stored(:local, "caboose.album") else panic("Clear saves")
   tab.store(:local, "caboose.album", text.replace("4500", `"oops"`))
   if each(true, false) { tab.reload() }
-  expect notices(tab) == [open_country_notice]
+  expect toasts_in(tab) == [open_country_notice]
   expect holdings(tab, 7) == ["0 m", "Grand tour"] and tab.is_disabled("Undo")
   open_map(tab, 1)
   tab.click("Undo")
@@ -283,18 +279,18 @@ test "each damaged save has its own notice, and is kept aside only when it's sav
   tab.store(:local, "caboose.shelf", "[", is_heard: false)
   tab.reload()
   about_my_maps = "Your save of My maps is damaged, and nothing could be read. It starts empty."
-  expect notices(tab) == [
+  expect toasts_in(tab) == [
     about_my_maps,
     "Your save is damaged, and nothing could be read. The seven maps start empty.",
   ]
   draw(tab, "500,60 800,60")
   tab.reload()
-  expect track_laid(tab) == "300 m" and notices(tab) == [about_my_maps]
+  expect track_laid(tab) == "300 m" and toasts_in(tab) == [about_my_maps]
   expect tab.stored(:local, "caboose.album.unread") == "\{"
   expect tab.stored(:local, "caboose.shelf.unread") is none
   new_map(tab)
   tab.reload()
-  expect notices(tab).is_empty() and tab.stored(:local, "caboose.shelf.unread") == "["
+  expect toasts_in(tab).is_empty() and tab.stored(:local, "caboose.shelf.unread") == "["
 }
 
 test "a notice covers neither the map nor its controls, on a desk or a phone" {

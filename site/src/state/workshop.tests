@@ -1,8 +1,9 @@
 import json
 import test_tabs { css, open_tab }
 import ../helpers {
-  all_stamps, branch, delete_own_map, draw, earned_stamps, finish_straight, open_saved, my_maps,
-  open_map, open_own_map, new_map, supplies, take_trip, toasts_in, track_laid, verdict,
+  all_stamps, branch, delete_own_map, draw, earned_stamps, finish_straight, full_notice, my_maps,
+  new_map, open_map, open_own_map, open_saved, shown_map, supplies, take_trip, toasts_in,
+  too_long_notice, track_laid, verdict,
 }
 import ../rules/charts { charted, chopped_line, loose_puzzle, straight_line, two_villages }
 import ../rules/design { level_of }
@@ -13,14 +14,12 @@ import ../rules/shelf { Shelf }
 
 with test_tabs
 
-const full_notice = "My maps is full, at 20 maps. Delete one to make room."
-
 test "a new map is a draft on bare grass, which plays like any other but has no stamps or hint" {
   set_time_limit(120s)
   tab = open_tab("/")
   expect my_maps(tab).is_empty()
   new_map(tab)
-  expect tab.texts(css("h2")) == ["Untitled"] and tab.texts(css(".name")) == ["Millbrook"]
+  expect shown_map(tab) == "Untitled" and tab.texts(css(".name")) == ["Millbrook"]
   expect supplies(tab) == ["2", "1", "0 m"]
     and tab.is_disabled("Hint")
     and tab.count(css(".goal")) == 0
@@ -38,7 +37,7 @@ test "the keys can still reach the seven while one of My maps is open" {
   new_map(tab)
   tab.press_in("My maps", "shift+tab")
   tab.press("enter")
-  expect tab.texts(css("h2")) == ["Once Around"]
+  expect shown_map(tab) == "Once Around"
 }
 
 test "a twenty-first map is refused, and deleting one asks first" {
@@ -50,9 +49,9 @@ test "a twenty-first map is refused, and deleting one asks first" {
   delete_own_map(tab, 3, answer: "Cancel")
   expect my_maps(tab).size == 20
   delete_own_map(tab, 3)
-  expect my_maps(tab).size == 19 and tab.texts(css("h2")) == ["Untitled"]
+  expect my_maps(tab).size == 19 and shown_map(tab) == "Untitled"
   delete_own_map(tab, 19)
-  expect my_maps(tab).size == 18 and tab.texts(css("h2")) == ["Once Around"]
+  expect my_maps(tab).size == 18 and shown_map(tab) == "Once Around"
 }
 
 test "two tabs can each make a map, and one's deletion closes it in the other" {
@@ -65,7 +64,7 @@ test "two tabs can each make a map, and one's deletion closes it in the other" {
   expect track_laid(first) == "720 m" and first.is_enabled("Undo") and my_maps(first).size == 2
   first.click("Release the caboose")
   delete_own_map(second, 1)
-  expect first.texts(css("h2")) == ["Once Around"] and first.is_visible("Release the caboose")
+  expect shown_map(first) == "Once Around" and first.is_visible("Release the caboose")
   open_own_map(first, 1)
   expect track_laid(first) == "100 m" and first.is_disabled("Undo") and second.is_enabled("Undo")
 }
@@ -76,7 +75,7 @@ test "a line that's drawn just after another tab deleted its map goes on no othe
   new_map(tab)
   tab.store(:local, "caboose.shelf", `{"maps":{}}`, is_heard: false)
   draw(tab, "300,30 400,30")
-  expect tab.texts(css("h2")) == ["Once Around"] and my_maps(tab).is_empty()
+  expect shown_map(tab) == "Once Around" and my_maps(tab).is_empty()
   expect track_laid(tab) == "0 m" and tab.is_disabled("Undo")
 }
 
@@ -139,7 +138,7 @@ test "Tighten refuses a tour of over 1,000 rails, and says why" {
   tab = open_saved(:finished(loose_puzzle()), chopped_line(1001))
   _ = take_trip(tab)
   tab.click("Tighten")
-  expect toasts_in(tab) == [helpers.too_long_notice] and my_maps(tab).size == 1
+  expect toasts_in(tab) == [too_long_notice] and my_maps(tab).size == 1
 }
 
 test "a grand tour of one of the seven doesn't offer Tighten" {
