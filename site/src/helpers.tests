@@ -154,9 +154,6 @@ pub fn shared_address(tab: BrowserTab) -> Text {
 
 pub const full_notice = "My maps is full, at 20 maps. Delete one to make room."
 
-pub const too_long_notice =
-  "This tour is too long. A finished map's has at most 1,000 rails, which is about 12 km."
-
 // Opens a page whose only one of My maps is this, with this track on it.
 pub fn open_saved(source: Source, plan: Plan, browser: Str = "tab") -> BrowserTab {
   var shelf = Shelf {}

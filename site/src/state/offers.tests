@@ -1,15 +1,23 @@
+import json
 import test_tabs { BrowserTab, css, open_tab, wait }
 import ../helpers {
-  add_round, add_village, all_stamps, click_at, delete_own_map, draw, earned_stamps,
+  add_round, add_village, all_stamps, branch, click_at, delete_own_map, draw, earned_stamps,
   finish_straight, full_notice, move_piece, my_maps, new_map, open_map, open_own_map, open_saved,
-  remove_piece, retitle, shared_address, take_trip, toasts_in, too_long_notice, track_laid, verdict,
-  win_straight,
+  remove_piece, retitle, shared_address, take_trip, toasts_in, track_laid, verdict, win_straight,
 }
-import ../rules/charts { chopped_line, hill_branch, spare_line, straight_line }
-import ../rules/design { bare_grass }
+import ../rules/charts {
+  charted, chopped_line, hill_branch, loose_puzzle, spare_line, straight_line, two_villages,
+}
+import ../rules/design { bare_grass, level_of }
+import ../rules/journal { Work }
+import ../rules/plans { every_setting, planned }
+import ../rules/shelf { Shelf }
 import ../rules/vector { positions }
 
 with test_tabs
+
+const over_1000_rails =
+  "This tour is too long. A finished map's has at most 1,000 rails, which is about 12 km."
 
 test "a grand tour finishes a draft, and sets the goals of a map that starts afresh" {
   set_time_limit(120s)
@@ -88,7 +96,7 @@ test "Finish refuses a tour of over 1,000 rails, and says why" {
   tab = open_saved(:draft(bare_grass), chopped_line(1001))
   _ = take_trip(tab)
   tab.click("Finish")
-  expect toasts_in(tab) == [too_long_notice] and my_maps(tab) == ["Untitled: Draft"]
+  expect toasts_in(tab) == [over_1000_rails] and my_maps(tab) == ["Untitled: Draft"]
 }
 
 test "with My maps full, Finish opens a map that's there, and is refused for a new one" {
@@ -331,4 +339,59 @@ test "Finish comes back when a lake is put back as it was, though a crag was add
   expect not tab.is_visible("Finish")
   add_round(tab, "lake", 50, 300, 120)
   expect tab.is_visible("Finish")
+}
+
+test "a shorter tour that misses Special delivery can't tighten a map, and the page says why" {
+  set_time_limit(120s)
+  chart = charted(two_villages)
+  with_spur = planned(level_of(chart), [straight_line, "480,300 540,345"])
+  puzzle = Puzzle(recipe_for(chart, every_setting(level_of(chart), with_spur)[1]))
+  tab = open_saved(:finished(puzzle), planned(puzzle.level(), [straight_line]))
+  expect take_trip(tab) == ["Millbrook", "Pippin"] and puzzle.recipe.wish.size == 4
+  before = tab.stored(:local, "caboose.shelf")
+  tab.click("Tighten")
+  expect toasts_in(tab) == [
+    "To tighten this map, your tour has to earn Special delivery too, since the new map keeps that goal.",
+  ]
+  expect verdict(tab).last() == "Stamps: Grand tour, Thrifty."
+  expect tab.stored(:local, "caboose.shelf") == before
+}
+
+test "Tighten refuses a tour of over 1,000 rails, and says why" {
+  set_time_limit(120s)
+  tab = open_saved(:finished(loose_puzzle()), chopped_line(1001))
+  _ = take_trip(tab)
+  tab.click("Tighten")
+  expect toasts_in(tab) == [over_1000_rails] and my_maps(tab).size == 1
+}
+
+test "a grand tour of one of the seven doesn't offer Tighten" {
+  set_time_limit(120s)
+  tab = open_tab("/")
+  draw(tab, branch)
+  _ = take_trip(tab)
+  expect tab.is_visible("A grand tour!") and not tab.is_visible("Tighten")
+}
+
+test "two tabs that tighten a map by the same tour add just one" {
+  set_time_limit(120s)
+  first = open_saved(:finished(loose_puzzle()), chopped_line(60))
+  second = open_tab("/")
+  _ = take_trip(first)
+  for tab in [second, first] {
+    tab.click("Tighten")
+    expect track_laid(tab) == "0 m" and my_maps(tab).size == 2
+  }
+}
+
+test "a trip that ends just after another tab changed the track doesn't vouch for the new track" {
+  set_time_limit(120s)
+  tab = open_saved(:finished(loose_puzzle()), chopped_line(60))
+  tab.click("Release the caboose")
+  var shelf = json.decode<Shelf>(tab.stored(:local, "caboose.shelf") else "")
+  shelf.keep_work("saved", Work { plan: planned(loose_puzzle().level(), ["120,300 600,300"]) })
+  tab.store(:local, "caboose.shelf", json.encode(shelf), is_heard: false)
+  tab.click("Skip")
+  expect track_laid(tab) == "480 m" and not tab.is_visible("Tighten")
+  expect earned_stamps(tab) == all_stamps
 }
